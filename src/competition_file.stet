@@ -1,0 +1,145 @@
+// Reads a competition file. README.md describes the format.
+import time
+import unicode
+import ./competition { Competition, Kickoff, League, Match, Points, Side, Stage }
+import ./lines { BadLine, Line }
+
+// The line that opens a stage, and the lines below it.
+data Section { heading: Line, body: List<Line> }
+
+data Reader {
+  stages: List<Stage> = [],
+  matches: List<Match> = [],
+  id_keys: Set<Text> = Set(),
+  entered: Set<Side> = Set(),
+}
+
+pub fn read(file: Str) -> Competition {
+  all = lines.meaningful(file)
+  opening = all.first() else fail BadLine { number: 1, problem: "the file is empty" }
+  title = setting(opening, "competition") else fail opening.bad("expected `competition: NAME`")
+
+  var reader = Reader {}
+  for section in sections(all[1..]) { reader.add_stage(section) }
+  Competition { title, stages: reader.stages, matches: reader.matches }
+}
+
+// Returns the value of a line such as `teams: Ashford, Brill`, if the line has this key.
+fn setting(line: Line, key: Str) -> Str? { line.text.strip_prefix("{key}: ") }
+
+fn sections(all: [Line]) -> List<Section> {
+  var found = List<Section>()
+  for line in all {
+    if setting(line, "league") is not none {
+      found.push(Section { heading: line, body: [] })
+    } else if found.is_empty() {
+      fail line.bad("expected a stage, such as `league: NAME`")
+    } else {
+      found[found.size - 1].body.push(line)
+    }
+  }
+
+  found
+}
+
+fn Reader.add_stage(edit self, section: Section) {
+  name = setting(section.heading, "league") else panic("a section starts with a heading")
+  if @find_stage(name) is not none { fail section.heading.bad("another stage has this name") }
+
+  first = @matches.size
+  var stage = Stage { name, format: :league(League {}), sides: [], first, end: first }
+  @read_league(edit stage, section.body)
+  stage.end = @matches.size
+  if stage.end == first { fail section.heading.bad("this stage has no matches") }
+  @stages.push(stage)
+}
+
+fn Reader.find_stage(self, name: Str) -> Size? {
+  key = unicode.name_key(name)
+  @stages.find_where(stage => unicode.name_key(stage.name) == key)
+}
+
+fn Reader.read_league(edit self, edit stage: Stage, body: [Line]) {
+  var league = League {}
+  for line in body {
+    if setting(line, "teams") is some(names) {
+      for name in names.split(',') { @enter(edit stage, read_side(line, name), line) }
+    } else if setting(line, "points") is some(numbers) {
+      league.points = read_points(numbers) else fail line.bad("expected `points: WIN DRAW LOSS`")
+    } else {
+      @add_match(stage, read_fixture(line), line)
+    }
+  }
+
+  stage.format = :league(league)
+}
+
+fn read_points(text: Str) -> Points? {
+  [win, draw, loss] = text.words().map(word => u16.of(try word.to_u64())) else return none
+  Points { win: try win, draw: try draw, loss: try loss }
+}
+
+fn read_side(line: Line, text: Str) -> Side {
+  name = text.trim()
+  if name.is_empty() { fail line.bad("a team's name is missing") }
+  :team(name)
+}
+
+// Sides are the same if their keys are, however they're capitalized.
+fn side_key(side: Side) -> Side {
+  match side {
+    :team(name) => :team(unicode.name_key(name))
+  }
+}
+
+fn Reader.enter(edit self, edit stage: Stage, side: Side, line: Line) {
+  if not @entered.add(side_key(side)) { fail line.bad("a side here is already in a stage") }
+  stage.sides.push(side)
+}
+
+// A match's line, before its sides have been looked up.
+data Fixture { id: Text, kickoff: Kickoff, home: Text, away: Text }
+
+fn read_fixture(line: Line) -> Fixture {
+  (id, some(after_id)) = line.text.cut(' ') else fail line.bad(expected_match)
+  if id.ends_with(":") { fail line.bad("this stage has no such setting") }
+  if not is_id(id) {
+    fail line.bad("a match's id has only letters, digits, - and _")
+  }
+
+  (date_text, some(after_date)) = after_id.cut(' ') else fail line.bad(expected_match)
+  date = time.Date.parse(date_text) else fail line.bad("expected a date, such as 2027-01-31")
+  (clock, sides) = cut_time(after_date) else fail line.bad("expected a time, such as 19:45")
+  [home, away] = sides.split_text(" v ").list() else fail line.bad(expected_match)
+  Fixture { id, kickoff: Kickoff { date, time: clock }, home, away }
+}
+
+const expected_match = "expected a match: `ID DATE [TIME] HOME v AWAY`"
+
+// An id can't start with a dash, or the command line would take it for an option.
+fn is_id(id: Str) -> Bool {
+  not id.starts_with("-") and id.bytes.all(b => b.is_letter() or b.is_digit() or b is '-' | '_')
+}
+
+// Splits off a leading time, if there is one. Returns none if it's a time that doesn't exist.
+fn cut_time(text: Str) -> (time.TimeOfDay?, Str)? {
+  (word, some(rest)) = text.cut(' ') else return (none, text)
+  (hours, some(minutes)) = word.cut(':') else return (none, text)
+  if hours.to_u64() is none { return (none, text) }
+  clock = try time.TimeOfDay.of(try hours.to_int(), try minutes.to_int(), 0)
+  (clock, rest)
+}
+
+fn Reader.add_match(edit self, stage: Stage, fixture: Fixture, line: Line) {
+  home = find_side(stage, fixture.home, line)
+  away = find_side(stage, fixture.away, line)
+  if home == away { fail line.bad("a side can't play itself") }
+  if not @id_keys.add(fixture.id.lower_ascii()) { fail line.bad("another match has this id") }
+  @matches.push(Match { id: fixture.id, stage: @stages.size, kickoff: fixture.kickoff, home, away })
+}
+
+fn find_side(stage: Stage, text: Str, line: Line) -> Size {
+  key = side_key(read_side(line, text))
+  stage.sides.find_where(side => side_key(side) == key)
+    else fail line.bad("a side here isn't in this stage")
+}
