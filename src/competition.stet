@@ -20,3 +20,8 @@ pub data Kickoff { date: time.Date, time: time.TimeOfDay? }
 pub data Match { id: Text, stage: Size, kickoff: Kickoff, home: Size, away: Size }
 
 pub data Competition { title: Text, stages: List<Stage>, matches: List<Match> }
+
+// Ids may be typed in either case, so each is found here by its lower-case form.
+pub fn Competition.ids_by_key(self) -> Map<Text, Text> {
+  Map.of(@matches, each => (each.id.lower_ascii(), each.id))
+}
