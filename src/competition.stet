@@ -7,7 +7,8 @@ pub type Format = league(League)
 // What a league awards for a win, a draw and a loss.
 pub data Points { win: u16 = 3, draw: u16 = 1, loss: u16 = 0 }
 
-pub data League { points: Points = Points {} }
+// `tiebreak` is the organizer's order for sides that finish level on points.
+pub data League { points: Points = Points {}, tiebreak: List<Size> = [] }
 
 pub type Side = team(Text)
 

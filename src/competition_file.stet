@@ -66,6 +66,8 @@ fn Reader.read_league(edit self, edit stage: Stage, body: [Line]) {
       for name in names.split(',') { @enter(edit stage, read_side(line, name), line) }
     } else if setting(line, "points") is some(numbers) {
       league.points = read_points(numbers) else fail line.bad("expected `points: WIN DRAW LOSS`")
+    } else if setting(line, "tiebreak") is some(names) {
+      for name in names.split(',') { league.tiebreak.push(find_side(stage, name, line)) }
     } else {
       @add_match(stage, read_fixture(line), line)
     }

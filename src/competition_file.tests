@@ -31,6 +31,12 @@ test "a league is read with its teams, points and matches" {
   expect cup.matches.map(m => m.kickoff.time) == [time.TimeOfDay.of(19, 45, 0), none]
 }
 
+test "a tiebreak lists some of the league's own teams" {
+  cup = read(group + "tiebreak: Brill, Ashford\nA1 2027-01-02 Brill v Ashford")
+  expect cup.stages[0].format == :league(League { tiebreak: [1, 0] })
+  expect problem(group + "tiebreak: Cowes") == "5: a side here isn't in this stage"
+}
+
 test "a mistake in the outline is refused by its line" {
   expect problem("") == "1: the file is empty"
   expect problem("league: A") == "1: expected `competition: NAME`"

@@ -1,0 +1,122 @@
+// League tables.
+import ./competition { Points }
+import ./score { Game }
+
+pub data Row {
+  side: Size,
+  won: Int = 0,
+  drawn: Int = 0,
+  lost: Int = 0,
+  scored: Int = 0,
+  conceded: Int = 0,
+  points: Int = 0,
+}
+
+pub fn Row.played(self) -> Int { @won + @drawn + @lost }
+
+pub fn Row.difference(self) -> Int { @scored - @conceded }
+
+// The rows are in order, best first.
+pub data Table { rows: List<Row>, tiebreak: List<Size> }
+
+pub spec fn plays_in(side: Int, game: Game) -> Bool { game.home == side or game.away == side }
+
+pub spec fn goals_for(side: Int, game: Game) -> Int {
+  if game.home == side {
+    game.score.goals.home
+  } else if game.away == side {
+    game.score.goals.away
+  } else {
+    0
+  }
+}
+
+pub spec fn goals_against(side: Int, game: Game) -> Int {
+  if game.home == side {
+    game.score.goals.away
+  } else if game.away == side {
+    game.score.goals.home
+  } else {
+    0
+  }
+}
+
+pub spec fn adds_up(row: Row, games: [Game], points: Points) -> Bool {
+  row.won == games.count(game => goals_for(row.side, game) > goals_against(row.side, game))
+    and row.lost == games.count(game => goals_for(row.side, game) < goals_against(row.side, game))
+    and row.drawn == games.count(
+      game => plays_in(row.side, game) and game.score.goals.home == game.score.goals.away
+    )
+    and row.scored == games.sum(game => goals_for(row.side, game))
+    and row.conceded == games.sum(game => goals_against(row.side, game))
+    and row.points == row.won * points.win + row.drawn * points.draw + row.lost * points.loss
+}
+
+fn Row.add(edit self, scored: u32, conceded: u32, points: Points) {
+  @scored += scored
+  @conceded += conceded
+  if scored > conceded { @won += 1 } else if scored == conceded { @drawn += 1 } else { @lost += 1 }
+
+  @points = @won * points.win + @drawn * points.draw + @lost * points.loss
+}
+
+// Returns a row for each side, in the sides' own order.
+fn tally(side_count: Size, games: [Game], points: Points) -> List<Row> {
+  require games.all(game => game.home != game.away)
+  claim result.size == side_count
+  claim every side, row in result { row.side == side and adds_up(row, games, points) }
+
+  // No goal or win comes from nowhere.
+  claim result.sum(row => row.scored) == result.sum(row => row.conceded)
+  claim result.sum(row => row.won) == result.sum(row => row.lost)
+
+  var rows = List.filled_by(side_count, side => Row { side })
+  for at, game in games {
+    invariant rows.size == side_count
+    invariant every side, row in rows { row.side == side and adds_up(row, games[..at], points) }
+    invariant rows.sum(row => row.scored) == rows.sum(row => row.conceded)
+    invariant rows.sum(row => row.won) == rows.sum(row => row.lost)
+
+    goals = game.score.goals
+    rows[game.home].add(goals.home, goals.away, points)
+    rows[game.away].add(goals.away, goals.home, points)
+  }
+
+  rows
+}
+
+pub fn table_of(side_count: Size, games: [Game], points: Points, tiebreak: [Size]) -> Table {
+  require games.all(game => game.home != game.away)
+  claim result.rows.size == side_count
+  claim every side in 0..side_count { result.rows.any(row => row.side == side) }
+  claim every row in result.rows { adds_up(row, games, points) }
+  claim result.rows.sum(row => row.scored) == result.rows.sum(row => row.conceded)
+  claim result.rows.sum(row => row.won) == result.rows.sum(row => row.lost)
+
+  var rows = tally(side_count, games, points)
+
+  // A tiebreak can only order the sides that have the same points if it lists them all.
+  deciding = tiebreak.filter(side => {
+    rows.all(row => row.points != rows[side].points or tiebreak.has(row.side))
+  })
+
+  rows.sort_by(row => rank(row, deciding))
+  Table { rows, tiebreak: deciding }
+}
+
+// A lower rank is better.
+fn rank(row: Row, tiebreak: [Size]) -> (Int, Int, Int, Int) {
+  (-row.points, tiebreak.find(row.side) else tiebreak.size, -row.difference(), -row.scored)
+}
+
+// Returns the position of a row, from 1. Sides that nothing separates share one.
+pub fn Table.position(self, row: Row) -> Int {
+  1 + @rows.count(other => rank(other, @tiebreak) < rank(row, @tiebreak))
+}
+
+// Returns the side in a place, counting from 0, or none if several share it.
+pub fn Table.side_in(self, place: Size) -> Size? {
+  row = @rows[place]
+  sharing = @rows.count(other => rank(other, @tiebreak) == rank(row, @tiebreak))
+  if sharing == 1 { row.side } else { none }
+}

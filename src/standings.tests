@@ -1,0 +1,34 @@
+import ./score
+
+fn game(home: Size, away: Size, text: Str) -> Game {
+  Game { home, away, score: score.parse(text) else panic("that's a score") }
+}
+
+fn Table.sides(self) -> List<Size> { @rows.map(row => row.side) }
+
+test "a table counts each game for both sides, and ignores a shoot-out" {
+  games = [game(0, 1, "0-2"), game(1, 2, "1-1 pens 5-4")]
+  expect table_of(4, games, Points { win: 4, draw: 2, loss: 1 }, []).rows == [
+    Row { side: 1, won: 1, drawn: 1, scored: 3, conceded: 1, points: 6 },
+    Row { side: 2, drawn: 1, scored: 1, conceded: 1, points: 2 },
+    Row { side: 0, lost: 1, conceded: 2, points: 1 },
+    Row { side: 3 },
+  ]
+}
+
+test "sides that are level on points go by goal difference, and then by goals" {
+  games = [game(0, 3, "1-0"), game(1, 3, "3-2"), game(2, 3, "2-0")]
+  expect table_of(4, games, Points {}, []).sides() == [2, 1, 0, 3]
+}
+
+test "sides that nothing separates share a position, and neither takes the place" {
+  level = table_of(3, [game(0, 2, "1-0"), game(1, 2, "1-0")], Points {}, [])
+  expect level.rows.map(row => level.position(row)) == [1, 1, 3]
+  expect level.side_in(0) is none and level.side_in(1) is none and level.side_in(2) == 2
+}
+
+test "a tiebreak orders the sides on the same points, if it lists them all" {
+  games = [game(0, 3, "3-0"), game(1, 3, "2-0"), game(2, 3, "1-0")]
+  expect table_of(4, games, Points {}, [3, 2, 0, 1]).sides() == [2, 0, 1, 3]
+  expect table_of(4, games, Points {}, [2, 1]).sides() == [0, 1, 2, 3]
+}
