@@ -1,8 +1,9 @@
 // A competition's structure: its stages, who is in each, and when its matches are. There are no
 // results here, so all of it is safe to show.
 import time
+import ./knockout { Tie }
 
-pub type Format = league(League)
+pub type Format = league(League) | tie(Tie)
 
 // What a league awards for a win, a draw and a loss.
 pub data Points { win: u16 = 3, draw: u16 = 1, loss: u16 = 0 }
@@ -10,12 +11,19 @@ pub data Points { win: u16 = 3, draw: u16 = 1, loss: u16 = 0 }
 // `tiebreak` is the organizer's order for sides that finish level on points.
 pub data League { points: Points = Points {}, tiebreak: List<Size> = [] }
 
-pub type Side = team(Text)
+// A side is a team, or whoever takes a place in an earlier stage. Places count from 0, so a tie's
+// winner is 0 and its loser is 1.
+pub type Side = team(Text) | placed(stage: Size, place: Size)
 
 // A stage's matches are `first..end` in its competition's list.
 pub data Stage { name: Text, format: Format, sides: List<Side>, first: Size, end: Size }
 
 pub data Kickoff { date: time.Date, time: time.TimeOfDay? }
+
+// Returns a number that sorts kickoffs. One with no time counts as the start of its day.
+pub fn Kickoff.instant(self) -> Int {
+  @date.day_number() * 86_400_000 + (@time?.ms_since_midnight() else 0)
+}
 
 // `home` and `away` are positions in the stage's sides.
 pub data Match { id: Text, stage: Size, kickoff: Kickoff, home: Size, away: Size }
@@ -26,3 +34,31 @@ pub data Competition { title: Text, stages: List<Stage>, matches: List<Match> }
 pub fn Competition.ids_by_key(self) -> Map<Text, Text> {
   Map.of(@matches, each => (each.id.lower_ascii(), each.id))
 }
+
+// Says what a side is called until its team is known.
+pub fn Competition.describe(self, side: Side) -> Text {
+  match side {
+    :team(name) => name
+    :placed(source, place) => {
+      stage = @stages[source]
+      match stage.format {
+        :league(_) => "{ordinal(place + 1)} in {stage.name}"
+        :tie(_) => "{if place == 0 { "winner" } else { "loser" }} of {stage.name}"
+      }
+    }
+  }
+}
+
+fn ordinal(number: Int) -> Text {
+  if 11 <= number % 100 <= 13 { return "{number}th" }
+  suffix = match number % 10 {
+    1 => "st"
+    2 => "nd"
+    3 => "rd"
+    else => "th"
+  }
+
+  "{number}{suffix}"
+}
+
+expect [1, 2, 3, 4, 11, 22, 113].map(n => ordinal(n)).join(" ") == "1st 2nd 3rd 4th 11th 22nd 113th"

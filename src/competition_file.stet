@@ -1,11 +1,12 @@
 // Reads a competition file. README.md describes the format.
 import time
 import unicode
-import ./competition { Competition, Kickoff, League, Match, Points, Side, Stage }
+import ./competition { Competition, Format, Kickoff, League, Match, Points, Side, Stage }
+import ./knockout { Tie, has_right_size }
 import ./lines { BadLine, Line }
 
 // The line that opens a stage, and the lines below it.
-data Section { heading: Line, body: List<Line> }
+data Section { heading: Line, name: Text, format: Format, body: List<Line> }
 
 data Reader {
   stages: List<Stage> = [],
@@ -30,8 +31,8 @@ fn setting(line: Line, key: Str) -> Str? { line.text.strip_prefix("{key}: ") }
 fn sections(all: [Line]) -> List<Section> {
   var found = List<Section>()
   for line in all {
-    if setting(line, "league") is not none {
-      found.push(Section { heading: line, body: [] })
+    if read_heading(line) is some((name, format)) {
+      found.push(Section { heading: line, name, format, body: [] })
     } else if found.is_empty() {
       fail line.bad("expected a stage, such as `league: NAME`")
     } else {
@@ -42,15 +43,33 @@ fn sections(all: [Line]) -> List<Section> {
   found
 }
 
+fn read_heading(line: Line) -> (Str, Format)? {
+  if setting(line, "league") is some(name) { return (name, :league(League {})) }
+  for tie in Tie.all {
+    if setting(line, tie.heading) is some(name) { return (name, :tie(tie)) }
+  }
+
+  none
+}
+
 fn Reader.add_stage(edit self, section: Section) {
-  name = setting(section.heading, "league") else panic("a section starts with a heading")
-  if @find_stage(name) is not none { fail section.heading.bad("another stage has this name") }
+  heading = section.heading
+  if @find_stage(section.name) is not none { fail heading.bad("another stage has this name") }
 
   first = @matches.size
-  var stage = Stage { name, format: :league(League {}), sides: [], first, end: first }
-  @read_league(edit stage, section.body)
+  var stage = Stage { name: section.name, format: section.format, sides: [], first, end: first }
+  match section.format {
+    :league(_) => @read_league(edit stage, section.body)
+    :tie(tie) => {
+      @read_tie(edit stage, tie, section.body)
+      if not has_right_size(tie, section.body.size) {
+        fail heading.bad("this stage should have {tie.expected}")
+      }
+    }
+  }
+
   stage.end = @matches.size
-  if stage.end == first { fail section.heading.bad("this stage has no matches") }
+  if stage.end == first { fail heading.bad("this stage has no matches") }
   @stages.push(stage)
 }
 
@@ -63,11 +82,11 @@ fn Reader.read_league(edit self, edit stage: Stage, body: [Line]) {
   var league = League {}
   for line in body {
     if setting(line, "teams") is some(names) {
-      for name in names.split(',') { @enter(edit stage, read_side(line, name), line) }
+      for name in names.split(',') { @enter(edit stage, @read_side(line, name), line) }
     } else if setting(line, "points") is some(numbers) {
       league.points = read_points(numbers) else fail line.bad("expected `points: WIN DRAW LOSS`")
     } else if setting(line, "tiebreak") is some(names) {
-      for name in names.split(',') { league.tiebreak.push(find_side(stage, name, line)) }
+      for name in names.split(',') { league.tiebreak.push(@find_side(stage, name, line)) }
     } else {
       @add_match(stage, read_fixture(line), line)
     }
@@ -81,21 +100,74 @@ fn read_points(text: Str) -> Points? {
   Points { win: try win, draw: try draw, loss: try loss }
 }
 
-fn read_side(line: Line, text: Str) -> Side {
+// A tie's sides are those of its first match.
+fn Reader.read_tie(edit self, edit stage: Stage, tie: Tie, body: [Line]) {
+  for index, line in body {
+    fixture = read_fixture(line)
+    if index == 0 {
+      for name in [fixture.home, fixture.away] { @enter(edit stage, @read_side(line, name), line) }
+    }
+
+    @add_match(stage, fixture, line)
+    if index > 0 {
+      [before, this] = @matches.last_items(2) else panic("this isn't the tie's first match")
+      if this.kickoff.instant() < before.kickoff.instant() {
+        fail line.bad("a tie's matches have to be in date order")
+      }
+
+      if tie == :away_goals and this.home == before.home {
+        fail line.bad("away goals need each side to be at home once")
+      }
+    }
+  }
+}
+
+fn Reader.read_side(self, line: Line, text: Str) -> Side {
   name = text.trim()
   if name.is_empty() { fail line.bad("a team's name is missing") }
-  :team(name)
+  reference = read_reference(name) else return :team(name)
+  source = @find_stage(reference.stage_name) else fail line.bad("no earlier stage has this name")
+
+  stage = @stages[source]
+  if (stage.format is :league(_)) != reference.is_to_league {
+    fail line.bad("write `winner of` or `loser of` for a tie, and `1st in` for a league")
+  }
+
+  if not 1 <= reference.position <= stage.sides.size { fail line.bad("there's no such place") }
+  :placed(source, reference.position - 1)
+}
+
+// A side such as `winner of Semi-final 1` or `2nd in Group A`.
+data Reference { stage_name: Text, position: Int, is_to_league: Bool }
+
+fn read_reference(text: Str) -> Reference? {
+  (first, some(rest)) = text.cut(' ') else return none
+  (second, some(stage_name)) = rest.cut(' ') else return none
+  word = first.lower_ascii()
+  match (word[..], second.lower_ascii()[..]) {
+    ("winner", "of") => Reference { stage_name, position: 1, is_to_league: false }
+    ("loser", "of") => Reference { stage_name, position: 2, is_to_league: false }
+    (_, "in") => {
+      digits = try ["st", "nd", "rd", "th"].filter_map(suffix => word.strip_suffix(suffix)).first()
+      Reference { stage_name, position: try digits.to_int(), is_to_league: true }
+    }
+    else => none
+  }
 }
 
 // Sides are the same if their keys are, however they're capitalized.
 fn side_key(side: Side) -> Side {
-  match side {
-    :team(name) => :team(unicode.name_key(name))
-  }
+  if side is :team(name) { :team(unicode.name_key(name)) } else { side }
 }
 
+// A team is named in one stage only. Its name in a later one would show that it got through.
 fn Reader.enter(edit self, edit stage: Stage, side: Side, line: Line) {
-  if not @entered.add(side_key(side)) { fail line.bad("a side here is already in a stage") }
+  if not @entered.add(side_key(side)) {
+    fail line.bad(
+      "a side here is already entered. For a later stage, write `winner of STAGE` or `1st in STAGE`"
+    )
+  }
+
   stage.sides.push(side)
 }
 
@@ -133,15 +205,15 @@ fn cut_time(text: Str) -> (time.TimeOfDay?, Str)? {
 }
 
 fn Reader.add_match(edit self, stage: Stage, fixture: Fixture, line: Line) {
-  home = find_side(stage, fixture.home, line)
-  away = find_side(stage, fixture.away, line)
+  home = @find_side(stage, fixture.home, line)
+  away = @find_side(stage, fixture.away, line)
   if home == away { fail line.bad("a side can't play itself") }
   if not @id_keys.add(fixture.id.lower_ascii()) { fail line.bad("another match has this id") }
   @matches.push(Match { id: fixture.id, stage: @stages.size, kickoff: fixture.kickoff, home, away })
 }
 
-fn find_side(stage: Stage, text: Str, line: Line) -> Size {
-  key = side_key(read_side(line, text))
+fn Reader.find_side(self, stage: Stage, text: Str, line: Line) -> Size {
+  key = side_key(@read_side(line, text))
   stage.sides.find_where(side => side_key(side) == key)
     else fail line.bad("a side here isn't in this stage")
 }

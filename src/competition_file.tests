@@ -47,7 +47,7 @@ test "a mistake in the outline is refused by its line" {
 }
 
 test "a mistake in a league is refused by its line" {
-  expect problem(group + "teams: BRILL") == "5: a side here is already in a stage"
+  expect problem(group + "teams: BRILL").starts_with("5: a side here is already entered")
   expect problem(group + "teams: Cowes,") == "5: a team's name is missing"
   expect problem(group + "points: 3 1") == "5: expected `points: WIN DRAW LOSS`"
   expect problem(group + "points: 3 1 -1") == "5: expected `points: WIN DRAW LOSS`"
@@ -63,4 +63,49 @@ test "a mistake in a match is refused by its line" {
   expect problem(group + "A1 2027-01-02 Brill v Brill") == "5: a side can't play itself"
   expect problem(group + "A1 2027-01-02 Ashford v Brill\na1 2027-01-03 Brill v Ashford")
     == "6: another match has this id"
+}
+
+const played_group = group + "A1 2027-01-02 Ashford v Brill\n"
+
+test "later stages take their sides from earlier ones" {
+  cup = read(
+    played_group + """
+      two legs: Semi
+        S1 2027-01-09 1st in group a v Cowes
+        S2 2027-01-16 Cowes v 1st in Group A
+      league: Plate
+        teams: Loser of Semi, 3rd in Group A
+        P 2027-01-23 loser of Semi v 3rd in Group A
+      """
+  )
+  expect cup.stages[1].format == :tie(:two_legs)
+  expect cup.stages[1].sides == [:placed(0, 0), :team("Cowes")]
+  expect cup.stages[2].sides.map(side => cup.describe(side)) == ["loser of Semi", "3rd in Group A"]
+  expect cup.matches.map(m => (m.stage, m.home)) == [(0, 0), (1, 0), (1, 1), (2, 0)]
+}
+
+test "a team that's named again in a later stage is refused, and isn't named in the refusal" {
+  refusal = problem(played_group + "knockout: Final\nF 2027-01-09 Ashford v Cowes")
+  expect refusal.starts_with("7: a side here is already entered")
+    and not refusal.contains("Ashford")
+}
+
+test "a reference has to be to a place in an earlier stage" {
+  final = played_group + "knockout: Final\nF 2027-01-09 Cowes v "
+  expect problem(final + "winner of Final") == "7: no earlier stage has this name"
+  expect problem(final + "winner of Group A").starts_with("7: write `winner of`")
+  expect problem(final + each("0th", "4th") + " in Group A") == "7: there's no such place"
+}
+
+test "a tie has the right number of matches, in order, between the same two sides" {
+  first = "G1 2027-01-09 Cowes v Deal\n"
+  expect problem("competition: C\ntwo legs: T\n{first}") == "2: this stage should have two matches"
+  expect problem("competition: C\nseries: T\n{first}G2 2027-01-10 Deal v Cowes")
+    == "2: this stage should have an odd number of matches"
+  expect problem("competition: C\ntwo legs: T\n{first}G2 2027-01-08 Deal v Cowes")
+    == "4: a tie's matches have to be in date order"
+  expect problem("competition: C\ntwo legs: T\n{first}G2 2027-01-10 Ely v Cowes")
+    == "4: a side here isn't in this stage"
+  expect problem("competition: C\ntwo legs with away goals: T\n{first}G2 2027-01-10 Cowes v Deal")
+    == "4: away goals need each side to be at home once"
 }
