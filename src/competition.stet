@@ -29,6 +29,30 @@ pub fn Kickoff.instant(self) -> Int {
 pub data Match { id: Text, stage: Size, kickoff: Kickoff, home: Size, away: Size }
 
 pub data Competition { title: Text, stages: List<Stage>, matches: List<Match> }
+  where is_well_formed(stages, matches)
+
+// The stages share out the matches, and each only draws on stages that come before it.
+fn is_well_formed(stages: [Stage], matches: [Match]) -> Bool {
+  (every at, fixture in matches {
+    fixture.stage < stages.size
+      and stages[fixture.stage].first <= at < stages[fixture.stage].end
+      and fixture.home < stages[fixture.stage].sides.size
+      and fixture.away < stages[fixture.stage].sides.size
+  })
+    and every index, stage in stages {
+      stage.first <= stage.end <= matches.size
+        and (every at in stage.first..stage.end { matches[at].stage == index })
+        and every _, side in stage.sides {
+          if side is :placed(source, _) { source < index and stages[source].end <= stage.first }
+        }
+    }
+}
+
+pub fn Competition.stage_of(self, at: Size) -> read Stage { @stages[@matches[at].stage] }
+
+pub fn Competition.home(self, at: Size) -> read Side { @stage_of(at).sides[@matches[at].home] }
+
+pub fn Competition.away(self, at: Size) -> read Side { @stage_of(at).sides[@matches[at].away] }
 
 // Ids may be typed in either case, so each is found here by its lower-case form.
 pub fn Competition.ids_by_key(self) -> Map<Text, Text> {

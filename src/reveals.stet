@@ -1,0 +1,54 @@
+// Which matches give away which others.
+import ./competition { Competition, Side }
+
+// A match reveals the earlier ones in its tie, by the aggregate or by being played at all. It also
+// reveals each match of a stage that one of its sides came from, by who that side turned out to be.
+pub spec fn reveals(competition: Competition, later: Int, earlier: Int) -> Bool {
+  if not (0 <= later < competition.matches.size and 0 <= earlier < competition.matches.size) {
+    return false
+  }
+
+  fixture = competition.matches[later]
+  stage = competition.stages[fixture.stage]
+  source = competition.matches[earlier].stage
+  (source == fixture.stage and stage.format is :tie(_) and earlier < later)
+    or comes_from(stage.sides[fixture.home], source)
+    or comes_from(stage.sides[fixture.away], source)
+}
+
+spec fn comes_from(side: Side, stage: Int) -> Bool {
+  side is :placed(source, _) and source == stage
+}
+
+// Each match here reveals the next, so the first reveals them all.
+pub spec fn is_chain(competition: Competition, chain: [Size]) -> Bool {
+  every link in 1..chain.size { reveals(competition, chain[link - 1], chain[link]) }
+}
+
+// Returns the matches that this one reveals directly. Some may be listed twice.
+pub fn revealed_by(competition: Competition, at: Size) -> List<Size> {
+  require at < competition.matches.size
+  claim every earlier in result { earlier < at and reveals(competition, at, earlier) }
+  claim every earlier in 0..competition.matches.size {
+    if reveals(competition, at, earlier) { result.has(earlier) }
+  }
+
+  stage = competition.stage_of(at)
+  in_tie = if stage.format is :tie(_) { between(stage.first, at) } else { List<Size>() }
+  in_tie + deciding(competition, competition.home(at)) + deciding(competition, competition.away(at))
+}
+
+// Returns the matches that decide who a side is.
+fn deciding(competition: Competition, side: Side) -> List<Size> {
+  :placed(source, _) = side else return []
+  between(competition.stages[source].first, competition.stages[source].end)
+}
+
+pub fn between(first: Size, end: Size) -> List<Size> {
+  require first <= end
+  claim result.size == end - first
+  claim every offset, at in result { at == first + offset }
+  claim every at in first..end { result.has(at) }
+
+  List.filled_by(end - first, offset => Size(first + offset))
+}
