@@ -1,0 +1,88 @@
+// The competition as the fan may know it. A view holds no hidden result, so nothing that's worked
+// out from one can leak.
+import ./competition { Competition, League, Side }
+import ./knockout
+import ./reveals { between }
+import ./score { Game, Score }
+import ./standings { Table }
+
+pub type Status =
+  | shown(Score)
+  | awaited     // The fan may see its result, but none has come in.
+  | not_needed  // Results that are shown have settled its tie without it.
+  | protected   // The fan means to watch it.
+  | held        // It isn't protected, but it would reveal a match that isn't settled.
+
+// There's nothing left to find out about a settled match.
+pub fn Status.is_settled(self) -> Bool { self is :shown(_) | :not_needed }
+
+// While a view is being built, it only has statuses for the first few matches.
+pub data View { competition: read Competition, statuses: [Status] }
+
+pub fn View.score(self, at: Size) -> Score? {
+  if @statuses.get(at) is some(:shown(score)) { score } else { none }
+}
+
+fn View.game(self, at: Size) -> Game? {
+  fixture = @competition.matches[at]
+  Game { home: fixture.home, away: fixture.away, score: try @score(at) }
+}
+
+// Returns the results that are shown among the matches `first..end`.
+pub fn View.games(self, first: Size, end: Size) -> List<Game> {
+  between(first, end).filter_map(at => @game(at))
+}
+
+pub fn View.is_complete(self, stage_index: Size) -> Bool {
+  stage = @competition.stages[stage_index]
+  stage.end <= @statuses.size
+    and @statuses[stage.first..stage.end].all(status => status.is_settled())
+}
+
+pub fn View.table(self, stage_index: Size, league: League) -> Table {
+  stage = @competition.stages[stage_index]
+
+  // The organizer chose the tiebreak knowing every result, so it could hint at those that aren't
+  // shown.
+  tiebreak = if @is_complete(stage_index) { league.tiebreak[..] } else { [] }
+  standings.table_of(stage.sides.size, @games(stage.first, stage.end), league.points, tiebreak)
+}
+
+// Returns which of a stage's sides took a place, if the results that are shown say so.
+pub fn View.side_in(self, stage_index: Size, place: Size) -> Size? {
+  stage = @competition.stages[stage_index]
+  match stage.format {
+    :league(league) => {
+      if not @is_complete(stage_index) { return none }
+      @table(stage_index, league).side_in(place)
+    }
+    :tie(tie) => {
+      winner = try knockout.winner(tie, stage.end - stage.first, @games(stage.first, stage.end))
+      if place == 0 { winner } else { Size(1 - winner) }
+    }
+  }
+}
+
+// Returns the team that a side turned out to be, if the fan may know.
+pub fn View.team(self, side: Side) -> Text? {
+  match side {
+    :team(name) => name
+    :placed(source, place) => @team(@competition.stages[source].sides[try @side_in(source, place)])
+  }
+}
+
+pub fn View.name(self, side: Side) -> Text { @team(side) else @competition.describe(side) }
+
+// Says whether a match's tie was settled before it.
+pub fn View.is_unneeded(self, at: Size) -> Bool {
+  stage = @competition.stage_of(at)
+  :tie(tie) = stage.format else return false
+  knockout.winner(tie, stage.end - stage.first, @games(stage.first, at)) is not none
+}
+
+pub fn View.is_sure_to_be_played(self, at: Size) -> Bool {
+  stage = @competition.stage_of(at)
+  :tie(tie) = stage.format else return true
+  games = @games(stage.first, at)
+  knockout.is_sure_to_be_played(tie, stage.end - stage.first, games, at - stage.first)
+}
