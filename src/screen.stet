@@ -1,0 +1,166 @@
+// Decides which results the fan may see. This is the only module that looks a result up.
+import ./competition { Competition, Side }
+import ./fan { Fan }
+import ./reveals { revealed_by, reveals }
+import ./score { Score }
+import ./view { Status, View }
+
+pub type Results = Map<Text, Score>
+
+// Says why the next match's result is closed to the fan, or returns none if it's open. This isn't
+// given the results, so it can only go by what the fan may know of the earlier matches.
+fn reason_to_close(competition: Competition, fan: Fan, earlier: [Status]) -> Status? {
+  at = earlier.size
+  view = View { competition, statuses: earlier }
+  is_clear = revealed_by(competition, at).all(other => earlier[other].is_settled())
+  if is_clear and view.is_unneeded(at) { return :not_needed }
+
+  home = view.team(competition.home(at))
+  away = view.team(competition.away(at))
+  if fan.protects(competition.matches[at].id, home, away) { return :protected }
+  if is_clear { none } else { :held }
+}
+
+fn next_status(competition: Competition, fan: Fan, earlier: [Status], found: Score?) -> Status {
+  if reason_to_close(competition, fan, earlier) is some(closed) { return closed }
+  if found is some(score) { :shown(score) } else { :awaited }
+}
+
+spec fn has_right_status(
+  competition: Competition,
+  fan: Fan,
+  results: Results,
+  statuses: [Status],
+  at: Int,
+) -> Bool {
+  found = results.get(competition.matches[at].id)
+  next_status(competition, fan, statuses[..at], found) returns _
+    and next_status(competition, fan, statuses[..at], found) == statuses[at]
+}
+
+spec fn is_screening(
+  competition: Competition,
+  fan: Fan,
+  results: Results,
+  statuses: [Status],
+) -> Bool {
+  statuses.size == competition.matches.size
+    and every at in 0..statuses.size { has_right_status(competition, fan, results, statuses, at) }
+}
+
+// Returns each match's status.
+pub fn screen(competition: Competition, fan: Fan, results: Results) -> List<Status> {
+  claim is_screening(competition, fan, results, result)
+
+  // A score that's shown is that match's own.
+  claim every at, fixture in competition.matches {
+    if result[at] is :shown(score) { results.get(fixture.id) == score }
+  }
+
+  // What the fan wants to watch is protected, unless they've seen that it won't be played.
+  claim every at in 0..result.size {
+    if is_wanted(competition, fan, at) { result[at] is :protected | :not_needed }
+  }
+
+  // Nothing is let out that would reveal a match that the fan hasn't seen.
+  claim keeps_secrets(competition, result)
+
+  // A match that the fan is done with is open, once there's nothing left for it to reveal.
+  claim every at, fixture in competition.matches {
+    if fan.marks.get(fixture.id) is some(:watched | :given_up) and every earlier in 0..at {
+      if reveals(competition, at, earlier) { result[earlier].is_settled() }
+    } {
+      result[at] is :not_needed
+        or result[at] is :shown(_)
+        or (result[at] is :awaited and not results.has(fixture.id))
+    }
+  }
+
+  var statuses = List<Status>()
+  for done, fixture in competition.matches {
+    invariant statuses.size == done
+    invariant every at in 0..done { has_right_status(competition, fan, results, statuses, at) }
+
+    statuses.push(next_status(competition, fan, statuses, results.get(fixture.id)))
+  }
+
+  statuses
+}
+
+spec fn is_wanted(competition: Competition, fan: Fan, at: Int) -> Bool {
+  fixture = competition.matches[at]
+  sides = competition.stages[fixture.stage].sides
+  match fan.marks.get(fixture.id) {
+    some(mark) => mark == :saved
+    none => fan.following.size == 0
+      or is_followed(fan, sides[fixture.home])
+      or is_followed(fan, sides[fixture.away])
+  }
+}
+
+spec fn is_followed(fan: Fan, side: Side) -> Bool {
+  side is :team(name) and fan.following.has(name)
+}
+
+spec fn keeps_secrets(competition: Competition, statuses: [Status]) -> Bool {
+  every later in 0..statuses.size {
+    every earlier in 0..statuses.size {
+      if statuses[later] is not (:protected | :held) and reveals(competition, later, earlier) {
+        statuses[earlier] is :shown(_) | :not_needed
+      }
+    }
+  }
+}
+
+pub spec fn is_open(status: Status) -> Bool { status is :shown(_) | :awaited }
+
+// The two sets of results may differ in any way for a match that's closed to the fan, even in
+// whether they have a result for it.
+pub spec fn agree_where_open(
+  competition: Competition,
+  statuses: [Status],
+  one: Results,
+  other: Results,
+) -> Bool {
+  every at, fixture in competition.matches {
+    if at < statuses.size and is_open(statuses[at]) { one.get(fixture.id) == other.get(fixture.id) }
+  }
+}
+
+pub proof fn closed_results_change_nothing(
+  competition: Competition,
+  fan: Fan,
+  one: Results,
+  other: Results,
+) {
+  claim if screen(competition, fan, one) returns first
+      and screen(competition, fan, other) returns second {
+    if agree_where_open(competition, first, one, other) { first == second }
+  }
+
+  if screen(competition, fan, one) returns first
+      and screen(competition, fan, other) returns second {
+    if agree_where_open(competition, first, one, other) {
+      same_so_far(competition, fan, one, other, first, second, first.size)
+    }
+  }
+}
+
+proof fn same_so_far(
+  competition: Competition,
+  fan: Fan,
+  one: Results,
+  other: Results,
+  first: [Status],
+  second: [Status],
+  count: Size,
+) {
+  require count <= competition.matches.size
+  require is_screening(competition, fan, one, first), is_screening(competition, fan, other, second)
+  require agree_where_open(competition, first, one, other)
+  claim first[..count] == second[..count]
+
+  if count > 0 {
+    same_so_far(competition, fan, one, other, first, second, count - 1)
+  }
+}

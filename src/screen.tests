@@ -1,0 +1,53 @@
+import ./fan { Mark }
+import ./results_file
+import ./samples
+
+// Ashford win the group and the semi-final, and Ely win the play-off in two.
+const all_results = "A1 1-0\nA2 1-0\nA3 0-1\nS1 2-0\nS2 1-0\nP1 1-0\nP2 0-1\nF 3-2"
+
+fn results_of(file: Str) -> Results {
+  entries = results_file.read(file, samples.cup())
+  Map.of(entries, entry => (entry.id, entry.score else panic("each line has a score")))
+}
+
+fn having_watched(ids: Str, following: List<Text> = []) -> Fan {
+  Fan { marks: Map.of(ids.words().list(), id => (Text(id), Mark.watched)), following }
+}
+
+// Returns a word for each match of the sample cup.
+fn outline(fan: Fan, file: Str = all_results) -> Text {
+  words = screen(samples.cup(), fan, results_of(file)).map(status => match status {
+    :shown(score) => score.written()
+    :awaited => "awaited"
+    :not_needed => "unneeded"
+    :protected => "?"
+    :held => "held"
+  })
+
+  words.join(" ")
+}
+
+test "nothing is shown until it's watched" {
+  expect outline(Fan {}) == "? ? ? ? ? ? ? ? ?"
+  expect outline(having_watched("A2")) == "? 1-0 ? ? ? ? ? ? ?"
+}
+
+test "a match that was watched out of turn is held until those that it reveals are seen" {
+  expect outline(having_watched("A1 A2 S1 S2 P2 F")) == "1-0 1-0 ? held held ? held ? held"
+  expect outline(having_watched("A1 A2 A3 S2")) == "1-0 1-0 0-1 ? held ? ? ? ?"
+}
+
+test "a game is only known to be unneeded once the fan has seen the series end" {
+  expect outline(having_watched("P1 P3")) == "? ? ? ? ? 1-0 ? held ?"
+  expect outline(having_watched("P1 P2")) == "? ? ? ? ? 1-0 0-1 unneeded ?"
+}
+
+test "a result that hasn't come in holds up the matches that reveal it" {
+  expect outline(having_watched("P1 P2"), "P2 0-1") == "? ? ? ? ? awaited held ? ?"
+}
+
+test "a followed team's later rounds open up once the fan has seen it go out" {
+  expect outline(having_watched("A2", ["Cowes"])) == "1-0 1-0 ? ? ? 1-0 0-1 unneeded ?"
+  expect outline(having_watched("A2 A3", ["Cowes"])) == "1-0 1-0 0-1 2-0 1-0 1-0 0-1 unneeded 3-2"
+  expect outline(having_watched("A1 A3", ["Ashford"])) == "1-0 1-0 0-1 ? ? 1-0 0-1 unneeded ?"
+}
