@@ -20,9 +20,11 @@ pub data Stage { name: Text, format: Format, sides: List<Side>, first: Size, end
 
 pub data Kickoff { date: time.Date, time: time.TimeOfDay? }
 
+pub const ms_in_day = 86_400_000
+
 // Returns a number that sorts kickoffs. One with no time counts as the start of its day.
 pub fn Kickoff.instant(self) -> Int {
-  @date.day_number() * 86_400_000 + (@time?.ms_since_midnight() else 0)
+  @date.day_number() * ms_in_day + (@time?.ms_since_midnight() else 0)
 }
 
 // `home` and `away` are positions in the stage's sides.

@@ -1,0 +1,123 @@
+// The order in which to watch the protected matches.
+//
+// This goes by the calendar, and not by which results have come in, since a result for a replay or
+// a seventh game says how the matches before it went.
+import time
+import ./competition { Competition, ms_in_day }
+import ./reveals { between, is_chain, revealed_by, reveals }
+import ./view { Status }
+
+spec fn respects_reveals(competition: Competition, due: [Int], from: Int) -> Bool {
+  every later in from..due.size {
+    every earlier in 0..due.size {
+      if reveals(competition, later, earlier) { earlier < later and due[earlier] <= due[later] }
+    }
+  }
+}
+
+// Returns when each match is due. That's its kickoff, unless a match that reveals it is dated
+// earlier, as when a series ends early and the next round is brought forward.
+fn due_times(competition: Competition) -> List<Int> {
+  claim result.size == competition.matches.size
+  claim every at, fixture in competition.matches { result[at] <= fixture.kickoff.instant() }
+  claim respects_reveals(competition, result, 0)
+
+  var due = competition.matches.map(fixture => fixture.kickoff.instant())
+  for later in reverse 0..competition.matches.size {
+    invariant due.size == competition.matches.size
+    invariant every at, fixture in competition.matches { due[at] <= fixture.kickoff.instant() }
+    invariant respects_reveals(competition, due, later)
+
+    bring_forward(edit due, revealed_by(competition, later), due[later])
+  }
+
+  due
+}
+
+fn bring_forward(edit due: List<Int>, matches: [Size], deadline: Int) {
+  claim due.size == (old due).size
+  claim every at in 0..due.size {
+    due[at] == if matches.has(at) { min((old due)[at], deadline) } else { (old due)[at] }
+  }
+
+  for at in matches { due[at] = min(due[at], deadline) }
+}
+
+pub fn viewing_order(competition: Competition, statuses: [Status], today: time.Date) -> List<Size> {
+  require statuses.size == competition.matches.size
+
+  // It has only protected matches, none of them twice, and all that are dated up to today.
+  claim every at in result { at < statuses.size and statuses[at] is :protected }
+  claim every turn in 0..result.size {
+    every before in 0..turn { result[before] != result[turn] }
+  }
+
+  claim every at, fixture in competition.matches {
+    if statuses[at] is :protected and fixture.kickoff.date.day_number() <= today.day_number() {
+      result.has(at)
+    }
+  }
+
+  // If a match reveals a protected one, even by way of others, that one comes first.
+  claim every chain: List<Size> {
+    if chain.size >= 2
+        and is_chain(competition, chain)
+        and statuses[chain[chain.size - 1]] is :protected {
+      is_ahead_of(result, chain[chain.size - 1], chain[0])
+    }
+  }
+
+  due = due_times(competition)
+  tomorrow = (today.day_number() + 1) * ms_in_day
+  var order =
+    between(0, statuses.size).filter(at => statuses[at] is :protected and due[at] < tomorrow)
+  order.sort_by(at => (due[at], at))
+  prove is_in_due_order(order, due)
+  prove every chain: List<Size> {
+    if chain.size >= 2
+        and is_chain(competition, chain)
+        and statuses[chain[chain.size - 1]] is :protected {
+      is_ahead_of(order, chain[chain.size - 1], chain[0])
+    }
+  } by {
+    if chain.size >= 2
+        and is_chain(competition, chain)
+        and statuses[chain[chain.size - 1]] is :protected {
+      chain_goes_back(competition, due, chain, chain.size - 1)
+      prove if order.has(chain[0]) { order.has(chain[chain.size - 1]) }
+      sorted_ahead(order, due, chain[chain.size - 1], chain[0])
+    }
+  }
+
+  order
+}
+
+// Wherever `later` is in the order, `earlier` has already been.
+spec fn is_ahead_of(order: [Size], earlier: Size, later: Size) -> Bool {
+  every turn in 0..order.size {
+    if order[turn] == later { order[..turn].has(earlier) }
+  }
+}
+
+spec fn is_in_due_order(order: [Size], due: [Int]) -> Bool {
+  (every at in order { at < due.size }) and every turn in 0..order.size {
+    every before in 0..turn {
+      due[order[before]] < due[order[turn]]
+        or (due[order[before]] == due[order[turn]] and order[before] <= order[turn])
+    }
+  }
+}
+
+proof fn sorted_ahead(order: [Size], due: [Int], earlier: Size, later: Size) {
+  require is_in_due_order(order, due), earlier < later < due.size, due[earlier] <= due[later]
+  require if order.has(later) { order.has(earlier) }
+  claim is_ahead_of(order, earlier, later)
+}
+
+proof fn chain_goes_back(competition: Competition, due: [Int], chain: [Size], link: Int) {
+  require due.size == competition.matches.size, respects_reveals(competition, due, 0)
+  require is_chain(competition, chain), 1 <= link < chain.size
+  claim chain[link] < chain[0] < due.size and due[chain[link]] <= due[chain[0]]
+
+  if link > 1 { chain_goes_back(competition, due, chain, link - 1) }
+}

@@ -1,0 +1,26 @@
+import ./samples
+
+// Returns the viewing order on a day in January, for a fan who has seen nothing but these matches.
+fn order_on(day: Int, file: Str = samples.cup_file, done: Str = "") -> Text {
+  cup = samples.read(file)
+  statuses = cup.matches.map(m => if done.words().has(m.id) { Status.held } else { :protected })
+  today = time.Date.of(2027, 1, day) else panic("that's a date")
+  samples.ids(cup, viewing_order(cup, statuses, today))
+}
+
+test "the backlog is the protected matches up to today, in the order that they were played" {
+  expect order_on(2) == "A1 A2"
+  expect order_on(9, done: "A2") == "A1 A3 P1"
+  expect order_on(31) == "A1 A2 A3 P1 S1 P2 S2 P3 F"
+}
+
+test "a match is moved up if one that reveals it is dated earlier" {
+  postponed = samples.cup_file.replace("A2 2027-01-02", "A2 9999-12-31")
+  expect order_on(9, postponed) == "A1 A3 P1"
+  expect order_on(10, postponed) == "A1 A3 P1 A2 S1"
+}
+
+test "that holds when the matches between the two aren't in the backlog" {
+  early_final = samples.cup_file.replace("F 2027-01-20", "F 2027-01-01")
+  expect order_on(1, early_final, done: "S1 S2 P1 P2 P3") == "A1 A2 A3 F"
+}
