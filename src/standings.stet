@@ -114,9 +114,11 @@ pub fn Table.position(self, row: Row) -> Int {
   1 + @rows.count(other => rank(other, @tiebreak) < rank(row, @tiebreak))
 }
 
+pub fn Table.is_shared(self, row: Row) -> Bool {
+  @rows.count(other => rank(other, @tiebreak) == rank(row, @tiebreak)) > 1
+}
+
 // Returns the side in a place, counting from 0, or none if several share it.
 pub fn Table.side_in(self, place: Size) -> Size? {
-  row = @rows[place]
-  sharing = @rows.count(other => rank(other, @tiebreak) == rank(row, @tiebreak))
-  if sharing == 1 { row.side } else { none }
+  if @is_shared(@rows[place]) { none } else { @rows[place].side }
 }

@@ -1,0 +1,107 @@
+// The lines that describe a match, a tie or a table. They're made from a view, so they're all safe.
+import time
+import unicode { Align }
+import ./competition { Kickoff, League }
+import ./knockout { Tie }
+import ./score { Score }
+import ./view { View }
+
+pub fn date(day: time.Date) -> Text {
+  "{["Mon", "Tue", "Wed", "Thu", "Fri", "Sat", "Sun"][day.weekday() - 1]} {day}"
+}
+
+fn kickoff(start: Kickoff) -> Text {
+  clock = start.time else return date(start.date)
+  "{date(start.date)} {clock.hour.zero_pad(2)}:{clock.minute.zero_pad(2)}"
+}
+
+table round(tie: Tie, index: Size) -> Text {
+  :single                  | _ => ""
+  :replay                  | 0 => ""
+  :replay                  | _ => ", replay"
+  :two_legs or :away_goals | 0 => ", first leg"
+  :two_legs or :away_goals | _ => ", second leg"
+  :series                  | _ => ", game {index + 1}"
+}
+
+// Returns a match's cells: its id, when it is, its stage and its sides, with the score if it's
+// shown.
+pub fn match_cells(view: View, at: Size) -> List<Text> {
+  fixture = view.competition.matches[at]
+  stage = view.competition.stage_of(at)
+  var label = copy stage.name
+  if stage.format is :tie(tie) { label.add(round(tie, at - stage.first)) }
+
+  home = view.name(view.competition.home(at))
+  away = view.name(view.competition.away(at))
+  sides = match view.score(at) {
+    some(score) => "{home} {score.goals.home}-{score.goals.away} {away}{ending(score)}"
+    none => "{home} v {away}{if view.is_sure_to_be_played(at) { "" } else { " (if needed)" }}"
+  }
+
+  [fixture.id, kickoff(fixture.kickoff), label, sides]
+}
+
+fn ending(score: Score) -> Text {
+  var notes = List<Text>()
+  if score.had_extra_time { notes.push("aet") }
+  if score.shootout is some(kicks) { notes.push("{kicks.home}-{kicks.away} on penalties") }
+  if notes.is_empty() { "" } else { " ({notes.join(", ")})" }
+}
+
+// Says where a tie stands.
+pub fn tie_line(view: View, stage_index: Size, tie: Tie) -> Text {
+  stage = view.competition.stages[stage_index]
+  games = view.games(stage.first, stage.end)
+  names = stage.sides.map(side => view.name(side))
+
+  var sentences = List<Text>()
+  match tie {
+    :single | :replay => {}
+    :two_legs | :away_goals => sentences.push(
+      "{names[0]} {knockout.aggregate(0, games)}-{knockout.aggregate(1, games)} {names[1]} on aggregate."
+    )
+    :series => sentences.push(
+      "{names[0]} {knockout.wins(0, games)}-{knockout.wins(1, games)} {names[1]} in games."
+    )
+  }
+
+  sentences.push(match view.side_in(stage_index, 0) {
+    some(winner) => "Won by {names[winner]}."
+    none if view.is_complete(stage_index) => "The results name no winner. Is a shoot-out missing?"
+    none => "Seen {games.size} of {stage.end - stage.first}."
+  })
+
+  "{stage.name}: {sentences.join(" ")}\n"
+}
+
+pub fn table_lines(view: View, stage_index: Size, league: League) -> Text {
+  stage = view.competition.stages[stage_index]
+  standing = view.table(stage_index, league)
+
+  var rows: List<List<Text>> = [["#", "Team", "P", "W", "D", "L", "F", "A", "GD", "Pts"]]
+  for row in standing.rows {
+    rows.push([
+      "{standing.position(row)}",
+      view.name(stage.sides[row.side]),
+      "{row.played()}",
+      "{row.won}",
+      "{row.drawn}",
+      "{row.lost}",
+      "{row.scored}",
+      "{row.conceded}",
+      "{if row.difference() > 0 { "+" } else { "" }}{row.difference()}",
+      "{row.points}",
+    ])
+  }
+
+  alignments = List.filled_by(rows[0].size, column => if column == 1 { Align.left } else { :right })
+  var text = unicode.format_table(rows, alignments)
+  if view.is_complete(stage_index) and standing.rows.any(row => standing.is_shared(row)) {
+    text.add(
+      "Some teams are level. A `tiebreak:` line in the competition file would separate them.\n"
+    )
+  }
+
+  text
+}
