@@ -1,6 +1,9 @@
 // Competitions that several files of tests use.
 import ./competition { Competition }
 import ./competition_file
+import ./fan { Fan, Mark }
+import ./results_file
+import ./screen { Results }
 
 // A group, whose winner plays two legs to reach a final against the winner of a series.
 pub const cup_file = """
@@ -29,4 +32,16 @@ pub fn cup() -> Competition { read(cup_file) }
 
 pub fn ids(competition: Competition, matches: [Size]) -> Text {
   matches.map(at => competition.matches[at].id).join(" ")
+}
+
+// Ashford win the group and the semi-final, and Ely win the play-off in two.
+pub const all_results = "A1 1-0\nA2 1-0\nA3 0-1\nS1 2-0\nS2 1-0\nP1 1-0\nP2 0-1\nF 3-2"
+
+pub fn results_of(file: Str) -> Results {
+  entries = results_file.read(file, cup())
+  Map.of(entries, entry => (entry.id, entry.score else panic("each line has a score")))
+}
+
+pub fn having_watched(ids: Str, following: List<Text> = []) -> Fan {
+  Fan { marks: Map.of(ids.words().list(), id => (Text(id), Mark.watched)), following }
 }

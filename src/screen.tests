@@ -1,18 +1,4 @@
-import ./fan { Mark }
-import ./results_file
-import ./samples
-
-// Ashford win the group and the semi-final, and Ely win the play-off in two.
-const all_results = "A1 1-0\nA2 1-0\nA3 0-1\nS1 2-0\nS2 1-0\nP1 1-0\nP2 0-1\nF 3-2"
-
-fn results_of(file: Str) -> Results {
-  entries = results_file.read(file, samples.cup())
-  Map.of(entries, entry => (entry.id, entry.score else panic("each line has a score")))
-}
-
-fn having_watched(ids: Str, following: List<Text> = []) -> Fan {
-  Fan { marks: Map.of(ids.words().list(), id => (Text(id), Mark.watched)), following }
-}
+import ./samples { all_results, having_watched, results_of }
 
 // Returns a word for each match of the sample cup.
 fn outline(fan: Fan, file: Str = all_results) -> Text {
