@@ -17,7 +17,7 @@ spec fn respects_reveals(competition: Competition, due: [Int], from: Int) -> Boo
 
 // Returns when each match is due. That's its kickoff, unless a match that reveals it is dated
 // earlier, as when a series ends early and the next round is brought forward.
-fn due_times(competition: Competition) -> List<Int> {
+pub fn due_times(competition: Competition) -> List<Int> {
   claim result.size == competition.matches.size
   claim every at, fixture in competition.matches { result[at] <= fixture.kickoff.instant() }
   claim respects_reveals(competition, result, 0)
@@ -42,6 +42,9 @@ fn bring_forward(edit due: List<Int>, matches: [Size], deadline: Int) {
 
   for at in matches { due[at] = min(due[at], deadline) }
 }
+
+// Returns the first instant after a day, to compare with due times.
+pub fn end_of(day: time.Date) -> Int { (day.day_number() + 1) * ms_in_day }
 
 pub fn viewing_order(competition: Competition, statuses: [Status], today: time.Date) -> List<Size> {
   require statuses.size == competition.matches.size
@@ -68,7 +71,7 @@ pub fn viewing_order(competition: Competition, statuses: [Status], today: time.D
   }
 
   due = due_times(competition)
-  tomorrow = (today.day_number() + 1) * ms_in_day
+  tomorrow = end_of(today)
   var order =
     between(0, statuses.size).filter(at => statuses[at] is :protected and due[at] < tomorrow)
   order.sort_by(at => (due[at], at))

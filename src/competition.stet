@@ -56,9 +56,21 @@ pub fn Competition.home(self, at: Size) -> read Side { @stage_of(at).sides[@matc
 
 pub fn Competition.away(self, at: Size) -> read Side { @stage_of(at).sides[@matches[at].away] }
 
-// Ids may be typed in either case, so each is found here by its lower-case form.
-pub fn Competition.ids_by_key(self) -> Map<Text, Text> {
-  Map.of(@matches, each => (each.id.lower_ascii(), each.id))
+pub fn Competition.ids(self) -> Set<Text> { Set.of(@matches.map(fixture => fixture.id)) }
+
+// Ids may be typed in either case, so each match is found here by its id in lower case.
+pub fn Competition.positions_by_key(self) -> Map<Text, Size> {
+  var positions = Map<Text, Size>()
+  for at, fixture in @matches { positions[fixture.id.lower_ascii()] = at }
+  positions
+}
+
+pub fn Competition.teams(self) -> List<Text> {
+  @stages.flat_map(stage => stage.sides.filter_map(side => if side is :team(name) {
+    name
+  } else {
+    none
+  }))
 }
 
 // Says what a side is called until its team is known.

@@ -10,10 +10,12 @@ import ./score { Score }
 pub data Entry { id: Text, score: Score? }
 
 pub fn read(file: Str, competition: Competition) -> List<Entry> {
-  ids = competition.ids_by_key()
+  positions = competition.positions_by_key()
   lines.meaningful(file).map(line => {
     (word, some(text)) = line.text.cut(' ') else fail line.bad(expected_result)
-    id = ids.get(word.lower_ascii()) else fail line.bad("the competition has no match with this id")
+    at = positions.get(word.lower_ascii())
+      else fail line.bad("the competition has no match with this id")
+    id = competition.matches[at].id
     if text == "none" { return Entry { id, score: none } }
     Entry { id, score: score.parse(text) else fail line.bad(expected_result) }
   })

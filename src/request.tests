@@ -1,0 +1,57 @@
+import ./samples
+
+fn january(day: Int) -> time.Date { time.Date.of(2027, 1, day) else panic("that's a date") }
+
+fn after(request: Request, before: Fan = Fan {}) -> Fan {
+  apply(request, before, samples.cup(), january(9))
+}
+
+fn refusal(request: Request, before: Fan = Fan {}) -> Text {
+  _ = after(request, before) catch e { return e.reason }
+  ""
+}
+
+fn with_mark(id: Str, mark: Mark) -> Fan { Fan { marks: Map.of_pairs([(Text(id), mark)]) } }
+
+test "a mark replaces the one before it, in whichever case the id is typed" {
+  expect after(Request { marks: [("a1", :saved)] }, with_mark("A1", :watched))
+    == with_mark("A1", :saved)
+}
+
+test "a mark that looks like a slip is refused" {
+  expect refusal(Request { marks: [("A9", :watched)] }) == "the competition has no match A9"
+  expect refusal(Request { marks: [("A1", :watched), ("a1", :saved)] })
+    == "A1 is marked in two ways"
+  expect refusal(Request { marks: [("S1", :watched)] }).contains("hasn't been played yet")
+  expect refusal(Request { give_up_through: january(10) }) == "--give-up-through is after today"
+}
+
+test "today's match can be watched, and a later one can be given up on" {
+  expect refusal(Request { marks: [("P1", :watched), ("F", :given_up)] }) == ""
+}
+
+test "giving up through a day spares what's saved" {
+  fan = after(Request { marks: [("A1", :saved)], give_up_through: january(2) })
+  expect fan.marks == Map.of_pairs([("A1", Mark.saved), ("A2", Mark.given_up)])
+}
+
+test "teams are followed under the competition's own spelling" {
+  fan = after(Request { follow: ["ELY", "deal", "Ely"] })
+  expect fan.following == ["Ely", "Deal"]
+  expect after(Request { unfollow: ["ely"] }, fan).following == ["Deal"]
+  expect refusal(Request { follow: ["Eli"] }) == "the competition has no team Eli"
+  expect refusal(Request { unfollow: ["Brill"] }, fan) == "you don't follow Brill"
+}
+
+test "a followed team or a saved match that the file has renamed is refused until it's let go" {
+  follower = Fan { following: ["Ely Town"] }
+  expect refusal(Request {}, follower).starts_with("you follow Ely Town")
+  expect after(Request { unfollow: ["Ely Town"], follow: ["Ely"] }, follower).following == ["Ely"]
+
+  saver = with_mark("Old", :saved)
+  expect refusal(Request {}, saver).starts_with("you saved Old")
+  expect after(Request { marks: [("Old", :given_up), ("F", :saved)] }, saver)
+    == with_mark("F", :saved)
+  expect after(Request { marks: [("f", :given_up), ("F", :saved)] }, with_mark("f", :saved))
+    == with_mark("F", :saved)
+}
