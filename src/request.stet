@@ -43,7 +43,7 @@ fn set_marks(edit fan: Fan, marks: [(Text, Mark)], competition: Competition, tod
     }
 
     at = positions.get(typed.lower_ascii())
-      else fail Refusal { reason: "the competition has no match {typed}" }
+      else fail Refusal { reason: "the competition has no match `{typed}`" }
     id = competition.matches[at].id
     if given.get_or_insert(at, mark) != mark {
       fail Refusal { reason: "{id} is marked in two ways" }

@@ -1,0 +1,99 @@
+// These tests run the real main on a simulated machine.
+import server/scenarios {
+  CommandResult, check_all_or_nothing, check_concurrent, read_file, read_file_bytes, run_command,
+  start_command, write_file,
+}
+import ./samples
+
+fn with_tool(scene: fn()) {
+  files = [("cup", samples.cup_file), ("results", samples.all_results)]
+  scenarios.run(main, autostart: false, files: files.map(x => (x.0, x.1.bytes)), scene)
+}
+
+const cup = "cup --today 2027-01-31"
+
+fn refused(message: Str) -> CommandResult {
+  CommandResult { exit_code: 1, stderr: "scores: {message}\n" }
+}
+
+test "results and marks are remembered from one run to the next" with scenarios {
+  with_tool(() => {
+    expect run_command("{cup} --results results").stdout.contains("No new results")
+    expect run_command("{cup} --watched A1").stdout.contains("Ashford 1-0 Brill")
+
+    third = run_command("{cup} --watched A2 --give-up A3").stdout
+    expect third.contains("Brill 1-0 Cowes") and third.contains("Ashford v Deal")
+    expect not third.contains("Ashford 1-0 Brill")
+    expect run_command("{cup} --all").stdout.contains("Ashford 1-0 Brill")
+  })
+}
+
+test "results can come from standard input, and be corrected or taken back" with scenarios {
+  with_tool(() => {
+    expect run_command("{cup} -r - -w A1,A2", input: "A1 5-0\nA1 4-0").stdout
+      .contains("Ashford 4-0")
+    expect run_command("{cup} -r -", input: "A1 3-0").stdout.contains("3-0 Brill  (corrected)")
+    expect run_command("{cup} -r -", input: "A1 none").stdout.contains("v Brill  no result yet")
+  })
+}
+
+test "a mark in one competition doesn't touch another's match of the same id" with scenarios {
+  with_tool(() => {
+    write_file("other", samples.cup_file.replace("competition: Cup", "competition: Shield"))
+    _ = run_command("{cup} -r results -w A1")
+    expect run_command("other --today 2027-01-31 -r results").stdout.contains("No new results")
+    expect run_command("{cup} --all").stdout.contains("Ashford 1-0 Brill")
+  })
+}
+
+test "a refused command says why, and changes nothing" with scenarios {
+  with_tool(() => {
+    _ = run_command(cup)
+    before = read_file_bytes("scores.memory")
+    expect run_command("{cup} -r results -w A1,Z") == refused("the competition has no match `Z`")
+    expect run_command("{cup} -w A1 -r -", input: "A1 1-0\nZ 7-0")
+      == refused("line 2 of the results file: the competition has no match with this id")
+    expect run_command("results")
+      == refused("line 1 of the competition file: expected `competition: NAME`")
+    expect run_command("missing") == refused("missing: no such file or folder")
+    expect run_command("{cup} --today").exit_code == 2
+    expect read_file_bytes("scores.memory") == before
+  })
+}
+
+test "a file that isn't a memory is left alone" with scenarios {
+  with_tool(() => {
+    expect run_command("{cup} --memory cup")
+      == refused("the memory file is damaged, or isn't one. It hasn't been changed")
+    expect read_file("cup") == samples.cup_file
+  })
+}
+
+test "the marks are kept if the roundup can't be printed" with scenarios {
+  with_tool(() => {
+    process = start_command("{cup} -r results -w A1")
+    process.close_output()
+    expect process.wait_for_exit(1m) == 3
+    expect run_command("{cup} --all").stdout.contains("Ashford 1-0 Brill")
+  })
+}
+
+table Concurrent | arguments: Str {
+  add_results    | "-r results -w A1"
+  watch          | "-w A2"
+  save           | "--save A1"
+}
+
+test "two commands at once act as if one ran after the other" (
+  first: Concurrent,
+  second: Concurrent,
+) with scenarios {
+  with_tool(() => check_concurrent("{cup} {first.arguments}", "{cup} {second.arguments}"))
+}
+
+test "whatever fails, the memory is the old one or the new one" with scenarios {
+  with_tool(() => {
+    _ = run_command("{cup} -w A1")
+    check_all_or_nothing("{cup} -r results -w A2", reads: ["{cup} --all"])
+  })
+}
