@@ -106,6 +106,11 @@ fn report(exit_code: u8, message: Str) -> u8 {
 }
 
 fn main() -> u8 {
+  // All that's printed is a roundup, so what's proved of one holds of the output.
+  claim before io.write_stdout(printed) {
+    any roundup.make(_, _, _, _) returned made { printed == made.text.bytes }
+  }
+
   options = cli.read<Options>("scores") catch e { return cli.report(e) }
   text = catch_up(options) catch e {
     return match e {

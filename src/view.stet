@@ -2,9 +2,8 @@
 // out from one can leak.
 import ./competition { Competition, League, Side }
 import ./knockout
-import ./reveals { between }
 import ./score { Game, Score }
-import ./standings { Table }
+import ./standings { Table, adds_up }
 
 pub type Status =
   | shown(Score)
@@ -23,6 +22,20 @@ pub fn View.score(self, at: Size) -> Score? {
   if @statuses.get(at) is some(:shown(score)) { score } else { none }
 }
 
+spec fn shown_game(view: View, at: Int) -> Game? {
+  if not 0 <= at < min(view.statuses.size, view.competition.matches.size) { return none }
+  :shown(score) = view.statuses[at] else return none
+  Game { home: view.competition.matches[at].home, away: view.competition.matches[at].away, score }
+}
+
+spec fn shown_games(view: View, first: Int, end: Int) -> [Game] {
+  decreases end - first
+
+  if end <= first { return [] }
+  before = shown_games(view, first, end - 1)
+  if shown_game(view, end - 1) is some(game) { before + [game] } else { before }
+}
+
 fn View.game(self, at: Size) -> Game? {
   fixture = @competition.matches[at]
   Game { home: fixture.home, away: fixture.away, score: try @score(at) }
@@ -30,7 +43,16 @@ fn View.game(self, at: Size) -> Game? {
 
 // Returns the results that are shown among the matches `first..end`.
 pub fn View.games(self, first: Size, end: Size) -> List<Game> {
-  between(first, end).filter_map(at => @game(at))
+  claim result == shown_games(self, first, end)
+
+  var games = List<Game>()
+  for at in first..end {
+    invariant games == shown_games(self, first, at)
+
+    if @game(at) is some(game) { games.push(game) }
+  }
+
+  games
 }
 
 pub fn View.is_complete(self, stage_index: Size) -> Bool {
@@ -40,6 +62,14 @@ pub fn View.is_complete(self, stage_index: Size) -> Bool {
 }
 
 pub fn View.table(self, stage_index: Size, league: League) -> Table {
+  // Each side has one row, which adds up the stage's shown results and no others.
+  spec own = @competition.stages[stage_index]
+  claim result.rows.size == own.sides.size
+  claim every side in 0..own.sides.size { result.rows.any(row => row.side == side) }
+  claim every row in result.rows {
+    adds_up(row, shown_games(self, own.first, own.end), league.points)
+  }
+
   stage = @competition.stages[stage_index]
 
   // The organizer chose the tiebreak knowing every result, so it could hint at those that aren't
