@@ -1,0 +1,28 @@
+#!/bin/sh
+# Runs a season far longer than any real one: a league of 200 teams and 39,800 matches, and then a
+# bracket of best-of-seven series for its top 128. The team with the lower number always wins.
+set -eu
+
+awk 'BEGIN {
+  print "competition: Large\nleague: League"
+  for (t = 1; t <= 200; t++) print "teams: T" t
+  for (h = 1; h <= 200; h++) for (a = 1; a <= 200; a++) if (h != a) {
+    print "L" h "-" a, "2027-01-01 T" h " v T" a
+    print "L" h "-" a, (h < a ? "1-0" : "0-1") > "results"
+  }
+  for (t = 1; t <= 128; t++) side[t] = t "th in League"
+  for (left = 64; left >= 1; left /= 2) for (t = 1; t <= left; t++) {
+    name = "R" left "-" t
+    print "series: " name
+    for (g = 1; g <= 7; g++) print name "-" g, "2027-02-01", side[t], "v", side[2 * left + 1 - t]
+    for (g = 1; g <= 4; g++) print name "-" g, "1-0" > "results"
+    side[t] = "winner of " name
+  }
+}' > competition
+
+"$PROGRAM" competition --today 2027-03-01 --results results > out
+test "$(grep -cE '^ +[0-9]+\. ' out)" = 40689
+
+"$PROGRAM" competition --today 2027-03-01 --give-up-through 2027-03-01 > out
+grep -qE '^ +1 +T1 +398 +398 +0 +0 +398 +0 +\+398 +1194$' out
+grep -qF 'R1-1: T1 4-0 T2 in games. Won by T1.' out
