@@ -4,8 +4,7 @@ import ./samples
 fn order_on(day: Int, file: Str = samples.cup_file, done: Str = "") -> Text {
   cup = samples.read(file)
   statuses = cup.matches.map(m => if done.words().has(m.id) { Status.held } else { :protected })
-  today = time.Date.of(2027, 1, day) else panic("that's a date")
-  samples.ids(cup, viewing_order(cup, statuses, today))
+  samples.ids(cup, viewing_order(cup, statuses, samples.january(day)))
 }
 
 test "the backlog is the protected matches up to today, in the order that they were played" {

@@ -1,6 +1,4 @@
-import ./samples
-
-fn january(day: Int) -> time.Date { time.Date.of(2027, 1, day) else panic("that's a date") }
+import ./samples { january }
 
 fn after(request: Request, before: Fan = Fan {}) -> Fan {
   apply(request, before, samples.cup(), january(9))

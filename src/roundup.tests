@@ -1,6 +1,4 @@
-import ./samples { all_results, having_watched, results_of }
-
-fn january(day: Int) -> time.Date { time.Date.of(2027, 1, day) else panic("that's a date") }
+import ./samples { all_results, having_watched, january, results_of }
 
 fn text_for(watched: Str, occasion: Occasion, results: Str = all_results) -> Text {
   make(samples.cup(), having_watched(watched), results_of(results), occasion).text

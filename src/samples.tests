@@ -1,8 +1,10 @@
 // Competitions that several files of tests use.
+import time
 import ./competition { Competition }
 import ./competition_file
 import ./fan { Fan, Mark }
 import ./results_file
+import ./score { Score }
 import ./screen { Results }
 
 // A group, whose winner plays two legs to reach a final against the winner of a series.
@@ -44,4 +46,13 @@ pub fn results_of(file: Str) -> Results {
 
 pub fn having_watched(ids: Str, following: List<Text> = []) -> Fan {
   Fan { marks: Map.of(ids.words().list(), id => (Text(id), Mark.watched)), following }
+}
+
+pub fn january(day: Int) -> time.Date { time.Date.of(2027, 1, day) else panic("that's a date") }
+
+pub fn written(score: Score) -> Text {
+  var text = "{score.goals.home}-{score.goals.away}"
+  if score.had_extra_time { text.add(" aet") }
+  if score.shootout is some(kicks) { text.add(" pens {kicks.home}-{kicks.away}") }
+  text
 }

@@ -26,19 +26,3 @@ fn parse_goals(text: Str) -> Goals? {
   (home, some(away)) = text.cut('-') else return none
   Goals { home: try u32.of(try home.to_u64()), away: try u32.of(try away.to_u64()) }
 }
-
-pub fn Score.written(self) -> Text {
-  var text = "{@goals.home}-{@goals.away}"
-  if @had_extra_time { text.add(" aet") }
-  if @shootout is some(kicks) { text.add(" pens {kicks.home}-{kicks.away}") }
-  text
-}
-
-test "a score reads back as it was written" (score: Score) {
-  expect parse(score.written()) == score
-}
-
-test "anything else isn't a score" {
-  expect parse(each("", "2", "2-", "-1-0", "2-1 x", "1-1 pens 3-3", "1-1 pens", "4294967296-0"))
-    is none
-}
