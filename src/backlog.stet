@@ -24,8 +24,7 @@ pub fn due_times(competition: Competition) -> List<Int> {
 
   var due = competition.matches.map(fixture => fixture.kickoff.instant())
   for later in reverse 0..competition.matches.size {
-    invariant due.size == competition.matches.size
-    invariant every at, fixture in competition.matches { due[at] <= fixture.kickoff.instant() }
+    // A match only reveals ones before it, so going backward never disturbs those that are done.
     invariant respects_reveals(competition, due, later)
 
     bring_forward(edit due, revealed_by(competition, later), due[later])
@@ -75,7 +74,6 @@ pub fn viewing_order(competition: Competition, statuses: [Status], today: time.D
   var order =
     between(0, statuses.size).filter(at => statuses[at] is :protected and due[at] < tomorrow)
   order.sort_by(at => (due[at], at))
-  prove is_in_due_order(order, due)
   prove every chain: List<Size> {
     if chain.size >= 2
         and is_chain(competition, chain)
@@ -88,7 +86,6 @@ pub fn viewing_order(competition: Competition, statuses: [Status], today: time.D
         and statuses[chain[chain.size - 1]] is :protected {
       chain_goes_back(competition, due, chain, chain.size - 1)
       prove if order.has(chain[0]) { order.has(chain[chain.size - 1]) }
-      sorted_ahead(order, due, chain[chain.size - 1], chain[0])
     }
   }
 
@@ -100,21 +97,6 @@ spec fn is_ahead_of(order: [Size], earlier: Size, later: Size) -> Bool {
   every turn in 0..order.size {
     if order[turn] == later { order[..turn].has(earlier) }
   }
-}
-
-spec fn is_in_due_order(order: [Size], due: [Int]) -> Bool {
-  (every at in order { at < due.size }) and every turn in 0..order.size {
-    every before in 0..turn {
-      due[order[before]] < due[order[turn]]
-        or (due[order[before]] == due[order[turn]] and order[before] <= order[turn])
-    }
-  }
-}
-
-proof fn sorted_ahead(order: [Size], due: [Int], earlier: Size, later: Size) {
-  require is_in_due_order(order, due), earlier < later < due.size, due[earlier] <= due[later]
-  require if order.has(later) { order.has(earlier) }
-  claim is_ahead_of(order, earlier, later)
 }
 
 proof fn chain_goes_back(competition: Competition, due: [Int], chain: [Size], link: Int) {

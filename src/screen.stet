@@ -78,6 +78,7 @@ pub fn screen(competition: Competition, fan: Fan, results: Results) -> List<Stat
 
   var statuses = List<Status>()
   for done, fixture in competition.matches {
+    // Each status comes from those before it, and from its own result only if that's open.
     invariant statuses.size == done
     invariant every at in 0..done { has_right_status(competition, fan, results, statuses, at) }
 

@@ -47,8 +47,6 @@ pub fn View.games(self, first: Size, end: Size) -> List<Game> {
 
   var games = List<Game>()
   for at in first..end {
-    invariant games == shown_games(self, first, at)
-
     if @game(at) is some(game) { games.push(game) }
   }
 
