@@ -5,7 +5,10 @@
   watched, and of "saved" results. The safe reading is the default: every match is protected until
   it's watched or given up on. A fan can narrow that by following teams.
 - **Is it a spoiler that a match has been played?** It can be, as with a replay or a seventh game.
-  So the backlog goes by the calendar, and never by which results have come in.
+  So the backlog goes by the calendar, and never by which results have come in. A postponed match
+  stays in it until the competition file has its new date.
+- **Which formats are needed?** The spec names none. There are no point deductions, bonus points,
+  points carried between stages, or places for the best third-placed teams.
 
 ## Rules that must always hold
 1. My roundup is exactly the same whichever way a protected match ended.
@@ -16,3 +19,23 @@
    protected match that's due.
 5. Tables add up exactly from the results that I'm allowed to see.
 6. What I've told the program is remembered, all of it or none of it.
+
+## Other rules
+- A match that's watched or given up on out of turn is listed under "Waiting", without its score,
+  until the matches that it reveals are shown. So is one whose result hasn't come in.
+- A league's qualifiers aren't named until all of its matches are shown, even if a place is certain.
+- Teams that nothing separates share a position, and neither goes through until there's a tiebreak.
+- A shoot-out doesn't count in a league. A level tie with no shoot-out has no winner.
+- A replay or a late game of a series is listed "if needed" until the fan has seen whether it is. A
+  result for one that wasn't needed is ignored.
+- For a fan who follows teams, a match whose teams aren't known yet is protected until they are.
+- The backlog includes today's matches, whatever the time. It's in kickoff order, except that a
+  match is moved up if one that reveals it is dated earlier. With no time, a match starts its day.
+- A table or a tie is printed when one of its results is new, corrected or withdrawn, though a tie
+  with no result to show is left out. "Coming up" is seven days from the next fixture.
+- `--watched` is refused for a match that isn't due yet, and `--give-up-through` for a future day.
+- If a followed team or a saved match is no longer in the competition file, each run is refused
+  until the fan lets it go, since a renamed one would lose its protection.
+- An error in a file gives the line's number, and never its text.
+- Each competition is remembered under its exact title, so a new title starts afresh.
+- Ids and team names can be typed in either case. An id has ASCII letters, digits, `-` and `_`.
