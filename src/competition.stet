@@ -56,10 +56,17 @@ pub fn Competition.home(self, at: Size) -> read Side { @stage_of(at).sides[@matc
 
 pub fn Competition.away(self, at: Size) -> read Side { @stage_of(at).sides[@matches[at].away] }
 
-pub fn Competition.ids(self) -> Set<Text> { Set.of(@matches.map(fixture => fixture.id)) }
+pub fn Competition.ids(self) -> Set<Text> {
+  claim every fixture in @matches { result.has(fixture.id) }
+
+  Set.of(@matches.map(fixture => fixture.id))
+}
 
 // Ids may be typed in either case, so each match is found here by its id in lower case.
 pub fn Competition.positions_by_key(self) -> Map<Text, Size> {
+  claim every key, at in result { at < @matches.size and @matches[at].id.lower_ascii() == key }
+  claim every fixture in @matches { result.has(fixture.id.lower_ascii()) }
+
   var positions = Map<Text, Size>()
   for at, fixture in @matches { positions[fixture.id.lower_ascii()] = at }
   positions

@@ -15,8 +15,84 @@ pub data Request {
 
 pub data Refusal { reason: Text }
 
+// The fan typed this id, in either case, to give it this mark.
+spec fn gives_mark(marks: [(Text, Mark)], id: Str, mark: Mark) -> Bool {
+  any given in marks {
+    given.0.lower_ascii() == id.lower_ascii() and given.1 == mark
+  }
+}
+
+spec fn lets_go(marks: [(Text, Mark)], id: Str) -> Bool {
+  gives_mark(marks, id, :watched) or gives_mark(marks, id, :given_up)
+}
+
+spec fn is_done_with(fan: Fan, id: Str) -> Bool { fan.marks.get(id) is some(:watched | :given_up) }
+
+spec fn has_saved(fan: Fan, competition: Competition, typed: Str) -> Bool {
+  any fixture in competition.matches {
+    fixture.id.lower_ascii() == typed.lower_ascii() and fan.marks.get(fixture.id) == :saved
+  }
+}
+
+spec fn is_dated_by(competition: Competition, id: Str, last_day: time.Date) -> Bool {
+  any fixture in competition.matches { fixture.id == id and fixture.kickoff.date <= last_day }
+}
+
+spec fn names_team(typed: [Text], team: Str) -> Bool {
+  any name in typed { unicode.name_key(name) == unicode.name_key(team) }
+}
+
 // Returns the fan as they are after the request.
 pub fn apply(request: Request, before: Fan, competition: Competition, today: time.Date) -> Fan {
+  // A saved match stays saved until the fan names it as watched or given up on.
+  claim if succeeds {
+    every id: Text {
+      if before.marks.get(id) == :saved and not lets_go(request.marks, id) {
+        result.marks.get(id) == :saved
+      }
+    }
+  }
+
+  // A match that the fan asks to save is saved, whatever else they ask for.
+  claim if succeeds {
+    every given in request.marks {
+      if given.1 == :saved { has_saved(result, competition, given.0) }
+    }
+  }
+
+  // The fan is only done with a match once they say so, by its id or by its date.
+  claim if succeeds {
+    every id: Text {
+      if is_done_with(result, id) and not is_done_with(before, id) {
+        lets_go(request.marks, id)
+          or (request.give_up_through is some(last_day) and is_dated_by(competition, id, last_day))
+      }
+    }
+  }
+
+  // A team stays followed until the fan names it.
+  claim if succeeds {
+    every team in before.following {
+      result.following.has(team) or names_team(request.unfollow, team)
+    }
+  }
+
+  // A team that the fan asks to follow is followed, under the competition's own spelling.
+  claim if succeeds {
+    every typed in request.follow { names_team(result.following, typed) }
+  }
+
+  claim if succeeds {
+    every team in result.following { competition.teams().has(team) }
+  }
+
+  // Following a first team lets the others' results out, so that only happens when it's asked for.
+  claim if succeeds {
+    every team in result.following {
+      before.following.has(team) or names_team(request.follow, team)
+    }
+  }
+
   var fan = copy before
   set_marks(edit fan, request.marks, competition, today)
   if request.give_up_through is some(last_day) {
@@ -30,11 +106,29 @@ pub fn apply(request: Request, before: Fan, competition: Competition, today: tim
 }
 
 fn set_marks(edit fan: Fan, marks: [(Text, Mark)], competition: Competition, today: time.Date) {
+  claim if succeeds {
+    every each in marks {
+      if each.1 == :saved { has_saved(fan, competition, each.0) }
+    }
+  }
+
   ids = competition.ids()
   positions = competition.positions_by_key()
   due = backlog.due_times(competition)
   var given = Map<Size, Mark>()
-  for (typed, mark) in marks {
+  for done, (typed, mark) in marks {
+    invariant every at, kept in given {
+      at < competition.matches.size
+        and positions.get(competition.matches[at].id.lower_ascii()) == at
+        and fan.marks.get(competition.matches[at].id) == kept
+    }
+
+    invariant every each in marks[..done] {
+      if each.1 == :saved {
+        positions.get(each.0.lower_ascii()) is some(at) and given.get(at) == :saved
+      }
+    }
+
     // Giving up is how a fan lets go of a saved match that has left the competition.
     is_gone = not ids.has(typed) and fan.marks.get(typed) == :saved
     if is_gone and mark == :given_up {
@@ -60,6 +154,11 @@ fn set_marks(edit fan: Fan, marks: [(Text, Mark)], competition: Competition, tod
 
 // This leaves alone the matches that have a mark, so one that's saved stays saved.
 fn give_up_through(edit fan: Fan, last_day: time.Date, competition: Competition) {
+  claim every id: Text {
+    fan.marks.get(id) == (old fan).marks.get(id)
+      or (not (old fan).marks.has(id) and is_dated_by(competition, id, last_day))
+  }
+
   for fixture in competition.matches {
     if fixture.kickoff.date <= last_day and not fan.marks.has(fixture.id) {
       fan.marks[fixture.id] = :given_up

@@ -53,3 +53,39 @@ test "a followed team or a saved match that the file has renamed is refused unti
   expect after(Request { marks: [("f", :given_up), ("F", :saved)] }, with_mark("f", :saved))
     == with_mark("F", :saved)
 }
+
+table Past | id: Str | day: Int {
+  a1       | "A1"    | 1
+  a2       | "A2"    | 2
+  a3       | "A3"    | 3
+  p1       | "P1"    | 9
+}
+
+type PastDay = Int where 1 <= it <= 9
+
+// The claims on `apply` would all hold if it refused everything.
+test "a fair request is accepted, and each match gets the mark that it should" (
+  had: Map<Past, Mark>,
+  named: Map<Past, Mark>,
+  last_day: PastDay?,
+) {
+  before = Fan {
+    marks: Map.of_pairs(had.map((past, mark) => (Text(past.id), mark))),
+    following: ["Brill"],
+  }
+
+  request = Request {
+    marks: named.map((past, mark) => (Text(past.name), mark)),
+    give_up_through: last_day.map(day => january(day)),
+    follow: ["ely"],
+    unfollow: ["brill"],
+  }
+
+  var expected = Fan { following: ["Ely"] }
+  for past in Past.all {
+    if past.day <= (last_day else 0) { expected.marks[past.id] = :given_up }
+    if (named.get(past) else had.get(past)) is some(mark) { expected.marks[past.id] = mark }
+  }
+
+  expect after(request, before) == expected
+}
