@@ -130,9 +130,8 @@ fn set_marks(edit fan: Fan, marks: [(Text, Mark)], competition: Competition, tod
     }
 
     // Giving up is how a fan lets go of a saved match that has left the competition.
-    is_gone = not ids.has(typed) and fan.marks.get(typed) == :saved
-    if is_gone and mark == :given_up {
-      _ = fan.marks.swap_remove(typed)
+    if mark == :given_up and find_gone(fan, typed, ids, positions) is some(gone) {
+      _ = fan.marks.swap_remove(gone)
       continue
     }
 
@@ -150,6 +149,20 @@ fn set_marks(edit fan: Fan, marks: [(Text, Mark)], competition: Competition, tod
 
     fan.marks[id] = mark
   }
+}
+
+// Returns the saved id that the fan means, if the competition no longer has it. Where the file has
+// only changed an id's case, the old one has to be typed exactly, to tell it from the new one.
+fn find_gone(fan: Fan, typed: Str, ids: Set<Text>, positions: Map<Text, Size>) -> Text? {
+  if not ids.has(typed) and fan.marks.get(typed) == :saved { return typed }
+
+  key = typed.lower_ascii()
+  if positions.has(key) { return none }
+  for id, mark in fan.marks {
+    if mark == :saved and id.lower_ascii() == key { return id }
+  }
+
+  none
 }
 
 // This leaves alone the matches that have a mark, so one that's saved stays saved.

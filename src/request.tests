@@ -89,3 +89,7 @@ test "a fair request is accepted, and each match gets the mark that it should" (
 
   expect after(request, before) == expected
 }
+
+test "a saved match that has left the competition can be let go in either case" {
+  expect after(Request { marks: [("OLD", :given_up)] }, with_mark("Old", :saved)) == Fan {}
+}
