@@ -1,7 +1,7 @@
 // A competition's structure: its stages, who is in each, and when its matches are. There are no
 // results here, so all of it is safe to show.
 import time
-import ./knockout { Tie }
+import ./knockout { Tie, has_right_size }
 
 pub type Format = league(League) | tie(Tie)
 
@@ -33,16 +33,23 @@ pub data Match { id: Text, stage: Size, kickoff: Kickoff, home: Size, away: Size
 pub data Competition { title: Text, stages: List<Stage>, matches: List<Match> }
   where is_well_formed(stages, matches)
 
-// The stages share out the matches, and each only draws on stages that come before it.
+// The stages share out the matches, and each only draws on stages that come before it. No side
+// plays itself, and a tie has two sides and all the matches that it might need.
 fn is_well_formed(stages: [Stage], matches: [Match]) -> Bool {
   (every at, fixture in matches {
     fixture.stage < stages.size
       and stages[fixture.stage].first <= at < stages[fixture.stage].end
       and fixture.home < stages[fixture.stage].sides.size
       and fixture.away < stages[fixture.stage].sides.size
+      and fixture.home != fixture.away
   })
     and every index, stage in stages {
       stage.first <= stage.end <= matches.size
+        and (if stage.format is :tie(tie) {
+          stage.sides.size == 2 and has_right_size(tie, stage.end - stage.first)
+        } else {
+          true
+        })
         and (every at in stage.first..stage.end { matches[at].stage == index })
         and every _, side in stage.sides {
           if side is :placed(source, _) { source < index and stages[source].end <= stage.first }

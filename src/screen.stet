@@ -3,7 +3,7 @@ import ./competition { Competition, Side }
 import ./fan { Fan }
 import ./reveals { revealed_by, reveals }
 import ./score { Score }
-import ./view { Status, View }
+import ./view { Status, View, is_won_before }
 
 pub type Results = Map<Text, Score>
 
@@ -60,6 +60,13 @@ pub fn screen(competition: Competition, fan: Fan, results: Results) -> List<Stat
   // What the fan wants to watch is protected, unless they've seen that it won't be played.
   claim every at in 0..result.size {
     if is_wanted(competition, fan, at) { result[at] is :protected | :not_needed }
+  }
+
+  // A match is only dropped as not needed if the fan has seen a side win its tie.
+  claim every at in 0..result.size {
+    if result[at] is :not_needed {
+      is_won_before(View { competition, statuses: result[..at] }, at)
+    }
   }
 
   // Nothing is let out that would reveal a match that the fan hasn't seen.

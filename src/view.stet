@@ -1,7 +1,7 @@
 // The competition as the fan may know it. A view holds no hidden result, so nothing that's worked
 // out from one can leak.
 import ./competition { Competition, League, Side }
-import ./knockout
+import ./knockout { has_won }
 import ./score { Game, Score }
 import ./standings { Table, adds_up }
 
@@ -30,6 +30,10 @@ spec fn shown_game(view: View, at: Int) -> Game? {
 
 spec fn shown_games(view: View, first: Int, end: Int) -> [Game] {
   decreases end - first
+  claim result.size <= max(end - first, 0)
+  claim every game in result {
+    any at in first..end { shown_game(view, at) == game }
+  }
 
   if end <= first { return [] }
   before = shown_games(view, first, end - 1)
@@ -101,8 +105,19 @@ pub fn View.team(self, side: Side) -> Text? {
 
 pub fn View.name(self, side: Side) -> Text { @team(side) else @competition.describe(side) }
 
+// A side has won this match's tie, by the results that are shown of its earlier matches.
+pub spec fn is_won_before(view: View, at: Size) -> Bool {
+  fixture = view.competition.matches.get(at) else return false
+  stage = view.competition.stages[fixture.stage]
+  :tie(tie) = stage.format else return false
+  games = shown_games(view, stage.first, at)
+  has_won(0, tie, stage.end - stage.first, games) or has_won(1, tie, stage.end - stage.first, games)
+}
+
 // Says whether a match's tie was settled before it.
 pub fn View.is_unneeded(self, at: Size) -> Bool {
+  claim result == is_won_before(self, at)
+
   stage = @competition.stage_of(at)
   :tie(tie) = stage.format else return false
   knockout.winner(tie, stage.end - stage.first, @games(stage.first, at)) is not none
