@@ -1,5 +1,10 @@
 // League tables.
+part proofs/standings
+
 import ./competition { Points }
+import ./ranking {
+  Contest, count_above, is_above, is_level, points_of, takes_place, tiebreak_covers, turn_in,
+}
 import ./score { Game }
 
 pub data Row {
@@ -52,6 +57,13 @@ pub spec fn adds_up(row: Row, games: [Game], points: Points) -> Bool {
     and row.points == row.won * points.win + row.drawn * points.draw + row.lost * points.loss
 }
 
+// No side is listed below one that it's above.
+pub spec fn is_in_order(contest: Contest, rows: [Row]) -> Bool {
+  every low in 0..rows.size {
+    every high in 0..low { not is_above(contest, rows[low].side, rows[high].side) }
+  }
+}
+
 fn Row.add(edit self, scored: u32, conceded: u32, points: Points) {
   @scored += scored
   @conceded += conceded
@@ -87,11 +99,26 @@ fn tally(side_count: Size, games: [Game], points: Points) -> List<Row> {
 
 pub fn table_of(side_count: Size, games: [Game], points: Points, tiebreak: [Size]) -> Table {
   require games.all(game => game.home != game.away)
+  require tiebreak.all(side => side < side_count)
   claim result.rows.size == side_count
   claim every side in 0..side_count { result.rows.any(row => row.side == side) }
   claim every row in result.rows { adds_up(row, games, points) }
   claim result.rows.sum(row => row.scored) == result.rows.sum(row => row.conceded)
   claim result.rows.sum(row => row.won) == result.rows.sum(row => row.lost)
+
+  spec contest = Contest { side_count, games, points, tiebreak }
+  claim is_in_order(contest, result.rows)
+  claim every row in result.rows {
+    if result.position(row) returns position { position == 1 + count_above(contest, row.side) }
+  }
+
+  claim every place in 0..side_count {
+    every side in 0..side_count {
+      if result.side_in(place) returns found {
+        (found == side) == takes_place(contest, side, place)
+      }
+    }
+  }
 
   var rows = tally(side_count, games, points)
 
@@ -100,25 +127,55 @@ pub fn table_of(side_count: Size, games: [Game], points: Points, tiebreak: [Size
     rows.all(row => row.points != rows[side].points or tiebreak.has(row.side))
   })
 
+  prove every side, row in rows { row.points == points_of(contest, side) }
+  prove every side in tiebreak {
+    rows.all(row => row.points != rows[side].points or tiebreak.has(row.side))
+      == tiebreak_covers(contest, points_of(contest, side))
+  }
+
+  prove deciding == covered(contest)
+  prove rows.map(row => Int(row.side)) == range_list(0, side_count)
+  spec unsorted = rows
   rows.sort_by(row => rank(row, deciding))
+  proof permutation_map(rows, unsorted, row => Int(row.side))
+  proof ranks_agree(contest, rows, deciding)
+  prove every low in 0..rows.size {
+    every high in 0..low {
+      not (exact_rank(rows[low], deciding) < exact_rank(rows[high], deciding))
+    }
+  }
+
+  proof positions_agree(contest, Table { rows, tiebreak: deciding })
+  proof places_agree(contest, Table { rows, tiebreak: deciding })
   Table { rows, tiebreak: deciding }
 }
 
 // A lower rank is better.
 fn rank(row: Row, tiebreak: [Size]) -> (Int, Int, Int, Int) {
+  claim result == exact_rank(row, tiebreak)
+
   (-row.points, tiebreak.find(row.side) else tiebreak.size, -row.difference(), -row.scored)
 }
 
 // Returns the position of a row, from 1. Sides that nothing separates share one.
 pub fn Table.position(self, row: Row) -> Int {
+  claim result
+    == 1 + @rows.count(other => exact_rank(other, @tiebreak) < exact_rank(row, @tiebreak))
+
   1 + @rows.count(other => rank(other, @tiebreak) < rank(row, @tiebreak))
 }
 
 pub fn Table.is_shared(self, row: Row) -> Bool {
+  claim result
+    == (@rows.count(other => exact_rank(other, @tiebreak) == exact_rank(row, @tiebreak)) > 1)
+
   @rows.count(other => rank(other, @tiebreak) == rank(row, @tiebreak)) > 1
 }
 
 // Returns the side in a place, counting from 0, or none if several share it.
 pub fn Table.side_in(self, place: Size) -> Size? {
+  require place < @rows.size
+  claim result == if level_with(self, @rows[place]) <= 1 { some(@rows[place].side) } else { none }
+
   if @is_shared(@rows[place]) { none } else { @rows[place].side }
 }

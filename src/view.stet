@@ -1,9 +1,10 @@
 // The competition as the fan may know it. A view holds no hidden result, so nothing that's worked
 // out from one can leak.
-import ./competition { Competition, League, Side }
+import ./competition { Competition, League, Side, Stage }
 import ./knockout { has_won }
+import ./ranking { Contest, count_above, takes_place }
 import ./score { Game, Score }
-import ./standings { Table, adds_up }
+import ./standings { Table, adds_up, is_in_order }
 
 pub type Status =
   | shown(Score)
@@ -57,7 +58,24 @@ pub fn View.games(self, first: Size, end: Size) -> List<Game> {
   games
 }
 
+spec fn is_all_seen(view: View, stage: Stage) -> Bool {
+  stage.end <= view.statuses.size
+    and every at in stage.first..stage.end { view.statuses[at] is :shown(_) | :not_needed }
+}
+
+// A league as the fan may know it.
+pub spec fn shown_contest(view: View, stage: Stage, league: League) -> Contest {
+  Contest {
+    side_count: stage.sides.size,
+    games: shown_games(view, stage.first, stage.end),
+    points: league.points,
+    tiebreak: if is_all_seen(view, stage) { league.tiebreak } else { [] },
+  }
+}
+
 pub fn View.is_complete(self, stage_index: Size) -> Bool {
+  claim result == is_all_seen(self, @competition.stages[stage_index])
+
   stage = @competition.stages[stage_index]
   stage.end <= @statuses.size
     and @statuses[stage.first..stage.end].all(status => status.is_settled())
@@ -70,6 +88,21 @@ pub fn View.table(self, stage_index: Size, league: League) -> Table {
   claim every side in 0..own.sides.size { result.rows.any(row => row.side == side) }
   claim every row in result.rows {
     adds_up(row, shown_games(self, own.first, own.end), league.points)
+  }
+
+  // The order, the positions and the places come from those results too.
+  spec contest = shown_contest(self, own, league)
+  claim is_in_order(contest, result.rows)
+  claim every row in result.rows {
+    if result.position(row) returns position { position == 1 + count_above(contest, row.side) }
+  }
+
+  claim every place in 0..own.sides.size {
+    every side in 0..own.sides.size {
+      if result.side_in(place) returns found {
+        (found == side) == takes_place(contest, side, place)
+      }
+    }
   }
 
   stage = @competition.stages[stage_index]
