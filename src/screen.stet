@@ -3,7 +3,7 @@ import ./competition { Competition, Side }
 import ./fan { Fan }
 import ./reveals { revealed_by, reveals }
 import ./score { Score }
-import ./view { Status, View, is_won_before }
+import ./view { Status, View, is_won_before, known_team }
 
 pub type Results = Map<Text, Score>
 
@@ -57,9 +57,11 @@ pub fn screen(competition: Competition, fan: Fan, results: Results) -> List<Stat
     if result[at] is :shown(score) { results.get(fixture.id) == score }
   }
 
-  // What the fan wants to watch is protected, unless they've seen that it won't be played.
+  // What the fan wants to watch is protected, unless they've seen that it won't be played, and
+  // nothing else is.
   claim every at in 0..result.size {
-    if is_wanted(competition, fan, at) { result[at] is :protected | :not_needed }
+    result[at] is :not_needed
+      or (result[at] is :protected) == is_wanted(competition, fan, result, at)
   }
 
   // A match is only dropped as not needed if the fan has seen a side win its tie.
@@ -72,9 +74,10 @@ pub fn screen(competition: Competition, fan: Fan, results: Results) -> List<Stat
   // Nothing is let out that would reveal a match that the fan hasn't seen.
   claim keeps_secrets(competition, result)
 
-  // A match that the fan is done with is open, once there's nothing left for it to reveal.
+  // Any other match is open, once there's nothing left for it to reveal. That's one that the fan is
+  // done with, or one between teams that they don't follow.
   claim every at, fixture in competition.matches {
-    if fan.marks.get(fixture.id) is some(:watched | :given_up) and every earlier in 0..at {
+    if not is_wanted(competition, fan, result, at) and every earlier in 0..at {
       if reveals(competition, at, earlier) { result[earlier].is_settled() }
     } {
       result[at] is :not_needed
@@ -95,19 +98,23 @@ pub fn screen(competition: Competition, fan: Fan, results: Results) -> List<Stat
   statuses
 }
 
-spec fn is_wanted(competition: Competition, fan: Fan, at: Int) -> Bool {
+// A mark decides. Without one, the fan wants every match but those that they know to be between
+// teams that they don't follow.
+spec fn is_wanted(competition: Competition, fan: Fan, statuses: [Status], at: Int) -> Bool {
   fixture = competition.matches[at]
   sides = competition.stages[fixture.stage].sides
+  seen = View { competition, statuses: statuses[..at] }
   match fan.marks.get(fixture.id) {
     some(mark) => mark == :saved
     none => fan.following.size == 0
-      or is_followed(fan, sides[fixture.home])
-      or is_followed(fan, sides[fixture.away])
+      or may_be_followed(fan, seen, sides[fixture.home])
+      or may_be_followed(fan, seen, sides[fixture.away])
   }
 }
 
-spec fn is_followed(fan: Fan, side: Side) -> Bool {
-  side is :team(name) and fan.following.has(name)
+spec fn may_be_followed(fan: Fan, seen: View, side: Side) -> Bool {
+  team = known_team(seen, side) else return true
+  fan.following.has(team)
 }
 
 spec fn keeps_secrets(competition: Competition, statuses: [Status]) -> Bool {

@@ -113,8 +113,53 @@ pub fn View.table(self, stage_index: Size, league: League) -> Table {
   standings.table_of(stage.sides.size, @games(stage.first, stage.end), league.points, tiebreak)
 }
 
+// The results that are shown put this one of a stage's sides in this place.
+spec fn has_taken(view: View, stage: Stage, side: Int, place: Int) -> Bool {
+  match stage.format {
+    :league(league) =>
+      is_all_seen(view, stage) and takes_place(shown_contest(view, stage, league), side, place)
+    :tie(tie) => {
+      winner = if place == 0 { side } else { 1 - side }
+      has_won(winner, tie, stage.end - stage.first, shown_games(view, stage.first, stage.end))
+    }
+  }
+}
+
+spec fn taker_of(view: View, stage: Stage, place: Int) -> Int? {
+  claim if result is some(side) {
+    0 <= side < stage.sides.size and has_taken(view, stage, side, place)
+  }
+
+  claim if result is none {
+    every side in 0..stage.sides.size { not has_taken(view, stage, side, place) }
+  }
+
+  range_list(0, stage.sides.size).find_where(side => has_taken(view, stage, side, place))
+}
+
+// The team in a stage's place, traced back through the results that are shown.
+spec fn team_in(view: View, stage_index: Size, place: Size) -> Text? {
+  decreases stage_index
+
+  stage = try view.competition.stages.get(stage_index)
+  match stage.sides[try taker_of(view, stage, place)] {
+    :team(name) => name
+    :placed(source, earlier_place) => team_in(view, source, earlier_place)
+  }
+}
+
+// The team that the fan knows a side to be.
+pub spec fn known_team(view: View, side: Side) -> Text? {
+  match side {
+    :team(name) => name
+    :placed(source, place) => team_in(view, source, place)
+  }
+}
+
 // Returns which of a stage's sides took a place, if the results that are shown say so.
 pub fn View.side_in(self, stage_index: Size, place: Size) -> Size? {
+  claim result == taker_of(self, @competition.stages[stage_index], place)
+
   stage = @competition.stages[stage_index]
   match stage.format {
     :league(league) => {
@@ -130,6 +175,8 @@ pub fn View.side_in(self, stage_index: Size, place: Size) -> Size? {
 
 // Returns the team that a side turned out to be, if the fan may know.
 pub fn View.team(self, side: Side) -> Text? {
+  claim result == known_team(self, side)
+
   match side {
     :team(name) => name
     :placed(source, place) => @team(@competition.stages[source].sides[try @side_in(source, place)])
