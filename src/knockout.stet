@@ -32,7 +32,7 @@ spec fn wins_shootout(side: Int, game: Game) -> Bool {
 
 spec fn margin(side: Int, game: Game) -> Int { goals_for(side, game) - goals_against(side, game) }
 
-spec fn wins_game(side: Int, game: Game) -> Bool {
+pub spec fn wins_game(side: Int, game: Game) -> Bool {
   margin(side, game) > 0 or (margin(side, game) == 0 and wins_shootout(side, game))
 }
 

@@ -3,7 +3,7 @@ import ./competition { Competition, Side }
 import ./fan { Fan }
 import ./reveals { revealed_by, reveals }
 import ./score { Score }
-import ./view { Status, View, is_won_before, known_team }
+import ./view { Status, View, fills_in, is_won_before, known_team, shows_ties_in_turn }
 
 pub type Results = Map<Text, Score>
 
@@ -115,6 +115,45 @@ spec fn is_wanted(competition: Competition, fan: Fan, statuses: [Status], at: In
 spec fn may_be_followed(fan: Fan, seen: View, side: Side) -> Bool {
   team = known_team(seen, side) else return true
   fan.following.has(team)
+}
+
+// Say that `truth` is how the matches really ended, including those that the fan hasn't seen. Every
+// unmarked match that this puts a followed team in is protected, in whichever round it is.
+pub proof fn a_followed_team_is_protected(
+  competition: Competition,
+  fan: Fan,
+  results: Results,
+  truth: [Status],
+  at: Size,
+  side: Side,
+) {
+  require at < competition.matches.size, not fan.marks.has(competition.matches[at].id)
+
+  spec fixture = competition.matches[at]
+  spec sides = competition.stages[fixture.stage].sides
+
+  require side == sides[fixture.home] or side == sides[fixture.away]
+  require known_team(View { competition, statuses: truth }, side) is some(team)
+    and fan.following.has(team)
+
+  claim if screen(competition, fan, results) returns statuses and fills_in(truth, statuses) {
+    statuses[at] is :protected | :not_needed
+  }
+
+  if screen(competition, fan, results) returns statuses and fills_in(truth, statuses) {
+    seen = View { competition, statuses: statuses[..at] }
+    prove every stage in competition.stages {
+      every later in stage.first..stage.end {
+        every earlier in stage.first..later {
+          if stage.format is :tie(_) { reveals(competition, later, earlier) }
+        }
+      }
+    }
+
+    prove shows_ties_in_turn(seen)
+    view.a_known_team_is_right(seen, truth, side)
+    prove is_wanted(competition, fan, statuses, at)
+  }
 }
 
 spec fn keeps_secrets(competition: Competition, statuses: [Status]) -> Bool {

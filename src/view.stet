@@ -1,7 +1,9 @@
 // The competition as the fan may know it. A view holds no hidden result, so nothing that's worked
 // out from one can leak.
+part proofs/view
+
 import ./competition { Competition, League, Side, Stage }
-import ./knockout { has_won }
+import ./knockout { fits_tie, has_won, wins_game }
 import ./ranking { Contest, count_above, takes_place }
 import ./score { Game, Score }
 import ./standings { Table, adds_up, is_in_order }
