@@ -1,13 +1,13 @@
 // Puts the roundup together.
 import time
-import unicode
+import unicode { Align }
 import ./backlog
 import ./competition { Competition }
 import ./fan { Fan }
 import ./reveals { between, revealed_by }
 import ./screen { Results, agree_where_open }
 import ./view { Status, View }
-import ./wording
+import ./wording { are_match_cells }
 
 // `reported` is the results that the last roundup could show, so the rest are new. With `is_full`,
 // the roundup has what's old too, and every fixture.
@@ -16,7 +16,38 @@ pub data Occasion { today: time.Date, reported: Results = Map(), is_full: Bool =
 // `reported` is for the next roundup's Occasion.
 pub data Roundup { text: Text, reported: Results }
 
+// The text has this heading on a line of its own, and then each line of the body, indented.
+spec fn has_section(text: [u8], heading: Str, body: Str) -> Bool {
+  body.size == 0
+    or (body.lines() returns _
+      and text.contains("\n{heading}\n".bytes + body.lines().flat_map(line => "  {line}\n".bytes)))
+}
+
+// The rows are numbered from 1, and each has the match that's next in the order.
+spec fn are_backlog_rows(rows: [List<Text>], view: View, order: [Size]) -> Bool {
+  rows.size == order.size and every turn, row in rows {
+    row.size > 0 and row[0] == "{turn + 1}." and are_match_cells(row[1..], view, order[turn])
+  }
+}
+
+spec fn prints_backlog(text: [u8], view: View, order: [Size]) -> Bool {
+  order.size == 0 or any rows: List<List<Text>> {
+    are_backlog_rows(rows, view, order)
+      and unicode.format_table(rows, [:right]) returns _
+      and has_section(text, "Watch in this order", unicode.format_table(rows, [:right]))
+  }
+}
+
 pub fn make(competition: Competition, fan: Fan, results: Results, occasion: Occasion) -> Roundup {
+  spec view = View { competition, statuses: screen.screen(competition, fan, results) }
+
+  // The text has the viewing order, with a row for each of its matches in turn.
+  claim prints_backlog(
+    result.text,
+    view,
+    backlog.viewing_order(competition, view.statuses, occasion.today),
+  )
+
   from_statuses(competition, screen.screen(competition, fan, results), occasion)
 }
 
@@ -39,6 +70,13 @@ pub proof fn gives_nothing_away(
 }
 
 fn from_statuses(competition: Competition, statuses: [Status], occasion: Occasion) -> Roundup {
+  spec seen = View { competition, statuses }
+  claim prints_backlog(
+    result.text,
+    seen,
+    backlog.viewing_order(competition, statuses, occasion.today),
+  )
+
   view = View { competition, statuses }
   order = backlog.viewing_order(competition, statuses, occasion.today)
   sections = [
@@ -61,8 +99,25 @@ fn from_statuses(competition: Competition, statuses: [Status], occasion: Occasio
 
 // A section with nothing in it is left out.
 fn section(heading: Str, body: Str) -> Text {
+  claim has_section(result, heading, body)
+
   if body.is_empty() { return "" }
-  "\n{heading}\n" + body.lines().map(line => "  {line}\n").join("")
+
+  lines = body.lines()
+  indented = lines.map(line => "  {line}\n")
+  proof joining_indents(lines, indented)
+  text = "\n{heading}\n" + indented.join("")
+  prove appears_at(text, text, 0)
+  text
+}
+
+proof fn joining_indents(lines: [Str], indented: [Text]) {
+  require indented.size == lines.size, every at, line in lines { indented[at] == "  {line}\n" }
+  claim indented.join("") == lines.flat_map(line => "  {line}\n".bytes)
+
+  if lines.size > 0 {
+    joining_indents(lines[..lines.size - 1], indented[..lines.size - 1])
+  }
 }
 
 fn listing(heading: Str, rows: [List<Text>]) -> Text {
@@ -138,10 +193,17 @@ fn table_sections(view: View, occasion: Occasion) -> Text {
 }
 
 fn backlog_section(view: View, order: [Size]) -> Text {
+  claim prints_backlog(result, view, order)
+
   if order.is_empty() { return "\nNothing to catch up on.\n" }
 
   var rows = List<List<Text>>()
-  for turn, at in order { rows.push(["{turn + 1}."] + wording.match_cells(view, at)) }
+  for turn, at in order {
+    invariant are_backlog_rows(rows, view, order[..turn])
+
+    rows.push(["{turn + 1}."] + wording.match_cells(view, at))
+  }
+
   section("Watch in this order", unicode.format_table(rows, [:right]))
 }
 

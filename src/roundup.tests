@@ -68,3 +68,24 @@ test "a match that would reveal many others names the first few" {
   expect text_for("F", Occasion { today: january(31) })
     .contains("would reveal S1, S2, P1 and 2 more")
 }
+
+type Word = a | longer | accented | wide
+
+table spelling(word: Word) -> Text {
+  :a        => "a"
+  :longer   => "1860"
+  :accented => "München"
+  :wide     => "東京"
+}
+
+type Cells = List<Word> where it.size > 0
+
+// The claims take it on trust that the library's `format_table` only adds padding.
+test "each row of a listing is one line, which has its cells in order" (
+  first: Cells,
+  rest: List<Cells>,
+) {
+  rows = ([first] + rest).map(cells => cells.map(word => spelling(word)))
+  lines = listing("Heading", rows).lines().map(line => line.words().map(word => Text(word)))
+  expect lines[2..] == rows
+}

@@ -185,7 +185,17 @@ pub fn View.team(self, side: Side) -> Text? {
   }
 }
 
-pub fn View.name(self, side: Side) -> Text { @team(side) else @competition.describe(side) }
+// A side goes by its team's name only once the fan knows that.
+pub spec fn is_called(view: View, side: Side, name: Str) -> Bool {
+  if known_team(view, side) is some(team) { return name == team }
+  view.competition.describe(side) returns _ and name == view.competition.describe(side)
+}
+
+pub fn View.name(self, side: Side) -> Text {
+  claim is_called(self, side, result)
+
+  @team(side) else @competition.describe(side)
+}
 
 // A side has won this match's tie, by the results that are shown of its earlier matches.
 pub spec fn is_won_before(view: View, at: Size) -> Bool {

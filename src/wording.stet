@@ -4,7 +4,7 @@ import unicode { Align }
 import ./competition { Kickoff, League }
 import ./knockout { Tie }
 import ./score { Score }
-import ./view { View }
+import ./view { Status, View, is_called }
 
 pub fn date(day: time.Date) -> Text {
   "{["Mon", "Tue", "Wed", "Thu", "Fri", "Sat", "Sun"][day.weekday() - 1]} {day}"
@@ -24,9 +24,34 @@ table round(tie: Tie, index: Size) -> Text {
   :series                  | _ => ", game {index + 1}"
 }
 
+// These cells have the match's id and its sides, with its score between them only if that's shown.
+pub spec fn are_match_cells(cells: [Text], view: View, at: Int) -> Bool {
+  if cells.size != 4 or not 0 <= at < view.competition.matches.size { return false }
+
+  fixture = view.competition.matches[at]
+  sides = view.competition.stages[fixture.stage].sides
+  cells[0] == fixture.id and any home: Text {
+    any away: Text {
+      is_called(view, sides[fixture.home], home)
+        and is_called(view, sides[fixture.away], away)
+        and is_pairing(cells[3], home, away, view.statuses.get(at))
+    }
+  }
+}
+
+spec fn is_pairing(cell: Str, home: Str, away: Str, status: Status?) -> Bool {
+  if status is some(:shown(score)) {
+    "{home} {score.goals.home}-{score.goals.away} {away}".bytes.is_prefix_of(cell.bytes)
+  } else {
+    cell == "{home} v {away}" or cell == "{home} v {away} (if needed)"
+  }
+}
+
 // Returns a match's cells: its id, when it is, its stage and its sides, with the score if it's
 // shown.
 pub fn match_cells(view: View, at: Size) -> List<Text> {
+  claim are_match_cells(result, view, at)
+
   fixture = view.competition.matches[at]
   stage = view.competition.stage_of(at)
   var label = copy stage.name
