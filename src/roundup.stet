@@ -1,13 +1,13 @@
 // Puts the roundup together.
 import time
-import unicode { Align }
+import unicode
 import ./backlog
-import ./competition { Competition }
+import ./competition { Competition, League, Stage }
 import ./fan { Fan }
 import ./reveals { between, revealed_by }
 import ./screen { Results, agree_where_open }
 import ./view { Status, View }
-import ./wording { are_match_cells }
+import ./wording { are_match_cells, starts_with_table }
 
 // `reported` is the results that the last roundup could show, so the rest are new. With `is_full`,
 // the roundup has what's old too, and every fixture.
@@ -38,6 +38,34 @@ spec fn prints_backlog(text: [u8], view: View, order: [Size]) -> Bool {
   }
 }
 
+// The match has a result to show that the last roundup didn't, or has lost one that it did.
+spec fn is_news(view: View, at: Int, occasion: Occasion) -> Bool {
+  fixture = view.competition.matches.get(at) else return false
+  if view.statuses.get(at) is some(:shown(score)) {
+    occasion.reported.get(fixture.id) != score
+  } else {
+    occasion.reported.has(fixture.id)
+  }
+}
+
+spec fn prints_table(text: [u8], view: View, stage: Stage, league: League) -> Bool {
+  any body: Text {
+    starts_with_table(body, view, stage, league) and has_section(text, stage.name, body)
+  }
+}
+
+spec fn is_worth_printing(view: View, stage: Stage, occasion: Occasion) -> Bool {
+  occasion.is_full or any at in stage.first..stage.end { is_news(view, at, occasion) }
+}
+
+spec fn prints_tables(text: [u8], view: View, stages: [Stage], occasion: Occasion) -> Bool {
+  every stage in stages {
+    if stage.format is :league(league) and is_worth_printing(view, stage, occasion) {
+      prints_table(text, view, stage, league)
+    }
+  }
+}
+
 pub fn make(competition: Competition, fan: Fan, results: Results, occasion: Occasion) -> Roundup {
   spec view = View { competition, statuses: screen.screen(competition, fan, results) }
 
@@ -47,6 +75,9 @@ pub fn make(competition: Competition, fan: Fan, results: Results, occasion: Occa
     view,
     backlog.viewing_order(competition, view.statuses, occasion.today),
   )
+
+  // It has the table of each league that has news, and the printed figures add up.
+  claim prints_tables(result.text, view, competition.stages, occasion)
 
   from_statuses(competition, screen.screen(competition, fan, results), occasion)
 }
@@ -76,6 +107,7 @@ fn from_statuses(competition: Competition, statuses: [Status], occasion: Occasio
     seen,
     backlog.viewing_order(competition, statuses, occasion.today),
   )
+  claim prints_tables(result.text, seen, competition.stages, occasion)
 
   view = View { competition, statuses }
   order = backlog.viewing_order(competition, statuses, occasion.today)
@@ -136,6 +168,8 @@ fn has_changed(view: View, at: Size, occasion: Occasion) -> Bool {
 }
 
 fn has_news(view: View, stage_index: Size, occasion: Occasion) -> Bool {
+  claim result == is_worth_printing(view, view.competition.stages[stage_index], occasion)
+
   stage = view.competition.stages[stage_index]
   occasion.is_full or between(stage.first, stage.end).any(at => has_changed(view, at, occasion))
 }
@@ -172,8 +206,12 @@ fn ties_section(view: View, occasion: Occasion) -> Text {
 }
 
 fn table_sections(view: View, occasion: Occasion) -> Text {
+  claim prints_tables(result, view, view.competition.stages, occasion)
+
   var text = ""
   for index, stage in view.competition.stages {
+    invariant prints_tables(text, view, view.competition.stages[..index], occasion)
+
     :league(league) = stage.format else continue
     if not has_news(view, index, occasion) { continue }
 

@@ -1,10 +1,12 @@
 // The lines that describe a match, a tie or a table. They're made from a view, so they're all safe.
 import time
 import unicode { Align }
-import ./competition { Kickoff, League }
+import ./competition { Kickoff, League, Stage }
 import ./knockout { Tie }
+import ./ranking { count_above }
 import ./score { Score }
-import ./view { Status, View, is_called }
+import ./standings { Row, adds_up, is_in_order }
+import ./view { Status, View, is_called, shown_contest }
 
 pub fn date(day: time.Date) -> Text {
   "{["Mon", "Tue", "Wed", "Thu", "Fri", "Sat", "Sun"][day.weekday() - 1]} {day}"
@@ -100,28 +102,84 @@ pub fn tie_line(view: View, stage_index: Size, tie: Tie) -> Text {
   "{stage.name}: {sentences.join(" ")}\n"
 }
 
+// Each of a row's totals is under its own heading.
+spec fn are_row_cells(cells: [Text], row: Row, position: Int) -> Bool {
+  difference = signed_decimal(row.scored - row.conceded)
+  cells.size == 10
+    and cells[0] == signed_decimal(position)
+    and cells[2] == signed_decimal(row.won + row.drawn + row.lost)
+    and cells[3] == signed_decimal(row.won)
+    and cells[4] == signed_decimal(row.drawn)
+    and cells[5] == signed_decimal(row.lost)
+    and cells[6] == signed_decimal(row.scored)
+    and cells[7] == signed_decimal(row.conceded)
+    and cells[8] == (if row.scored > row.conceded { ['+'] + difference } else { difference })
+    and cells[9] == signed_decimal(row.points)
+}
+
+// Below the headings there's a line for each side, in order, that adds up from the shown results.
+spec fn are_table_cells(
+  lines: [List<Text>],
+  rows: [Row],
+  view: View,
+  stage: Stage,
+  league: League,
+) -> Bool {
+  contest = shown_contest(view, stage, league)
+  rows.size == stage.sides.size
+    and (every side in 0..stage.sides.size { rows.any(row => row.side == side) })
+    and is_in_order(contest, rows)
+    and lines.size == rows.size + 1
+    and lines[0] == ["#", "Team", "P", "W", "D", "L", "F", "A", "GD", "Pts"]
+    and every at, row in rows {
+      row.side < stage.sides.size
+        and adds_up(row, contest.games, league.points)
+        and are_row_cells(lines[at + 1], row, 1 + count_above(contest, row.side))
+        and is_called(view, stage.sides[row.side], lines[at + 1][1])
+    }
+}
+
+pub spec fn starts_with_table(text: Str, view: View, stage: Stage, league: League) -> Bool {
+  any lines: List<List<Text>> {
+    (any rows: List<Row> { are_table_cells(lines, rows, view, stage, league) })
+      and unicode.format_table(lines, table_alignments) returns _
+      and unicode.format_table(lines, table_alignments).bytes.is_prefix_of(text.bytes)
+  }
+}
+
+const table_alignments: List<Align> =
+  List.filled_by(10, column => if column == 1 { Align.left } else { :right })
+
+fn row_cells(row: Row, position: Int, name: Text) -> List<Text> {
+  claim are_row_cells(result, row, position) and result[1] == name
+
+  [
+    "{position}",
+    name,
+    "{row.played()}",
+    "{row.won}",
+    "{row.drawn}",
+    "{row.lost}",
+    "{row.scored}",
+    "{row.conceded}",
+    "{if row.difference() > 0 { "+" } else { "" }}{row.difference()}",
+    "{row.points}",
+  ]
+}
+
 pub fn table_lines(view: View, stage_index: Size, league: League) -> Text {
+  claim starts_with_table(result, view, view.competition.stages[stage_index], league)
+
   stage = view.competition.stages[stage_index]
   standing = view.table(stage_index, league)
 
-  var rows: List<List<Text>> = [["#", "Team", "P", "W", "D", "L", "F", "A", "GD", "Pts"]]
+  var lines: List<List<Text>> = [["#", "Team", "P", "W", "D", "L", "F", "A", "GD", "Pts"]]
   for row in standing.rows {
-    rows.push([
-      "{standing.position(row)}",
-      view.name(stage.sides[row.side]),
-      "{row.played()}",
-      "{row.won}",
-      "{row.drawn}",
-      "{row.lost}",
-      "{row.scored}",
-      "{row.conceded}",
-      "{if row.difference() > 0 { "+" } else { "" }}{row.difference()}",
-      "{row.points}",
-    ])
+    lines.push(row_cells(row, standing.position(row), view.name(stage.sides[row.side])))
   }
 
-  alignments = List.filled_by(rows[0].size, column => if column == 1 { Align.left } else { :right })
-  var text = unicode.format_table(rows, alignments)
+  prove are_table_cells(lines, standing.rows, view, stage, league)
+  var text = unicode.format_table(lines, table_alignments)
   if view.is_complete(stage_index) and standing.rows.any(row => standing.is_shared(row)) {
     text.add(
       "Some teams are level. A `tiebreak:` line in the competition file would separate them.\n"
