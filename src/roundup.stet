@@ -48,6 +48,40 @@ spec fn is_news(view: View, at: Int, occasion: Occasion) -> Bool {
   }
 }
 
+spec fn is_to_report(view: View, at: Int, occasion: Occasion) -> Bool {
+  view.statuses.get(at) is some(:shown(_)) and (occasion.is_full or is_news(view, at, occasion))
+}
+
+// There's a row for each result that's to be reported, and no other. A row may end with a note.
+spec fn are_result_rows(
+  rows: [List<Text>],
+  listed: [Size],
+  view: View,
+  occasion: Occasion,
+) -> Bool {
+  rows.size == listed.size
+    and (every at in 0..view.statuses.size {
+      if is_to_report(view, at, occasion) { listed.has(at) }
+    })
+    and every turn, at in listed {
+      is_to_report(view, at, occasion) and starts_with_match(rows[turn], view, at)
+    }
+}
+
+spec fn starts_with_match(row: [Text], view: View, at: Int) -> Bool {
+  row.size >= 4 and are_match_cells(row[..4], view, at)
+}
+
+spec fn prints_results(text: [u8], view: View, occasion: Occasion) -> Bool {
+  heading = if occasion.is_full { "Results" } else { "New results" }
+  (every at in 0..view.statuses.size { not is_to_report(view, at, occasion) })
+    or any rows: List<List<Text>> {
+      (any listed: List<Size> { are_result_rows(rows, listed, view, occasion) })
+        and unicode.format_table(rows, []) returns _
+        and has_section(text, heading, unicode.format_table(rows, []))
+    }
+}
+
 spec fn prints_table(text: [u8], view: View, stage: Stage, league: League) -> Bool {
   any body: Text {
     starts_with_table(body, view, stage, league) and has_section(text, stage.name, body)
@@ -66,10 +100,21 @@ spec fn prints_tables(text: [u8], view: View, stages: [Stage], occasion: Occasio
   }
 }
 
+spec fn are_all_shown(results: Results, view: View) -> Bool {
+  every id, score in results {
+    any at, fixture in view.competition.matches {
+      fixture.id == id and view.statuses.get(at) is some(:shown(seen)) and seen == score
+    }
+  }
+}
+
 pub fn make(competition: Competition, fan: Fan, results: Results, occasion: Occasion) -> Roundup {
   spec view = View { competition, statuses: screen.screen(competition, fan, results) }
 
-  // The text has the viewing order, with a row for each of its matches in turn.
+  // The text has each new result that's let out, with its teams and its score.
+  claim prints_results(result.text, view, occasion)
+
+  // It has the viewing order, with a row for each of its matches in turn.
   claim prints_backlog(
     result.text,
     view,
@@ -78,6 +123,9 @@ pub fn make(competition: Competition, fan: Fan, results: Results, occasion: Occa
 
   // It has the table of each league that has news, and the printed figures add up.
   claim prints_tables(result.text, view, competition.stages, occasion)
+
+  // Only a result that's let out is noted as reported, so one that's hidden will still be new.
+  claim are_all_shown(result.reported, view)
 
   from_statuses(competition, screen.screen(competition, fan, results), occasion)
 }
@@ -102,12 +150,14 @@ pub proof fn gives_nothing_away(
 
 fn from_statuses(competition: Competition, statuses: [Status], occasion: Occasion) -> Roundup {
   spec seen = View { competition, statuses }
+  claim prints_results(result.text, seen, occasion)
   claim prints_backlog(
     result.text,
     seen,
     backlog.viewing_order(competition, statuses, occasion.today),
   )
   claim prints_tables(result.text, seen, competition.stages, occasion)
+  claim are_all_shown(result.reported, seen)
 
   view = View { competition, statuses }
   order = backlog.viewing_order(competition, statuses, occasion.today)
@@ -175,22 +225,28 @@ fn has_news(view: View, stage_index: Size, occasion: Occasion) -> Bool {
 }
 
 fn results_section(view: View, occasion: Occasion) -> Text {
+  claim prints_results(result, view, occasion)
+
   shown = matches_where(view, at => {
     view.score(at) is not none and (occasion.is_full or has_changed(view, at, occasion))
   })
 
   if shown.is_empty() { return "\nNo new results to show.\n" }
 
-  rows = shown.map(at => {
-    var cells = wording.match_cells(view, at)
-    if has_changed(view, at, occasion) and occasion.reported.has(view.competition.matches[at].id) {
-      cells.push("(corrected)")
-    }
-
-    cells
-  })
-
+  rows = shown.map(at => result_cells(view, at, occasion))
+  prove are_result_rows(rows, shown, view, occasion)
   listing(if occasion.is_full { "Results" } else { "New results" }, rows)
+}
+
+fn result_cells(view: View, at: Size, occasion: Occasion) -> List<Text> {
+  claim starts_with_match(result, view, at)
+
+  var cells = wording.match_cells(view, at)
+  if has_changed(view, at, occasion) and occasion.reported.has(view.competition.matches[at].id) {
+    cells.push("(corrected)")
+  }
+
+  cells
 }
 
 fn ties_section(view: View, occasion: Occasion) -> Text {
