@@ -4,14 +4,14 @@ import io
 import system
 import time
 import zone
+import ./command { Command }
 import ./competition { Competition }
 import ./competition_file
 import ./fan { Mark }
 import ./lines { BadLine }
-import ./memory { NotAMemory, Season }
+import ./memory { Memory, NotAMemory }
 import ./request { Refusal, Request }
 import ./results_file { Entry }
-import ./roundup { Occasion }
 
 // Prints the results, tables and fixtures that give away nothing about the matches that you have
 // yet to watch, and an order in which to watch those. IDS is one or more match ids, as in A1,A2.
@@ -47,6 +47,19 @@ Options is cli.Cli {
 data Failure { message: Text }
 
 fn Options.request(self) -> Request {
+  claim result.give_up_through == @give_up_through
+    and result.follow == @follow
+    and result.unfollow == @unfollow
+
+  // Each id gets the mark of the option that it was listed under.
+  claim every given in result.marks {
+    match given.1 {
+      :watched => lists_id(@watched, given.0)
+      :given_up => lists_id(@give_up, given.0)
+      :saved => lists_id(@save, given.0)
+    }
+  }
+
   Request {
     marks: marked(@watched, :watched) + marked(@give_up, :given_up) + marked(@save, :saved),
     give_up_through: @give_up_through,
@@ -55,7 +68,15 @@ fn Options.request(self) -> Request {
   }
 }
 
+spec fn lists_id(lists: [Text], id: Str) -> Bool {
+  any list in lists {
+    any part in list.parts(',') { part.trim() == id }
+  }
+}
+
 fn marked(lists: [Text], mark: Mark) -> List<(Text, Mark)> {
+  claim every given in result { given.1 == mark and lists_id(lists, given.0) }
+
   lists.flat_map(list => list.split(',').map(id => (Text(id.trim()), mark)))
 }
 
@@ -83,19 +104,22 @@ fn catch_up(options: Options) -> Text {
   competition = read_competition(options.competition.path())
   entries = if options.results is some(file) { read_results(file.path(), competition) } else { [] }
   today = options.today else local_date()
+  command = Command { competition, request: options.request(), today, is_full: options.all }
 
   var text = ""
   io.update(options.memory?.path() else "scores.memory", saved => {
-    var remembered = memory.decode(saved)
-    edit season = remembered.seasons.get_or_insert(competition.title, Season {})
-    season.fan = request.apply(options.request(), season.fan, competition, today)
-    season.add_results(entries)
+    // The command runs on what the file holds, and the file gets the memory that comes of that.
+    claim before memory.decode(contents) { contents == saved }
+    claim if succeeds {
+      last Command.run returned outcome
+        and any Memory.encode(kept) returned contents {
+          identical(kept, outcome.memory) and contents == result
+        }
+    }
 
-    occasion = Occasion { today, reported: season.reported, is_full: options.all }
-    made = roundup.make(competition, season.fan, season.results, occasion)
-    season.reported = made.reported
-    text = made.text
-    remembered.encode()
+    outcome = command.run(memory.decode(saved), entries)
+    text = outcome.text
+    outcome.memory.encode()
   })
 
   text
@@ -105,11 +129,46 @@ fn report(exit_code: u8, message: Str) -> u8 {
   io.report(exit_code, "scores: {system.unquoted_line(message)}")
 }
 
-fn main() -> u8 {
-  // All that's printed is a roundup, so what's proved of one holds of the output.
-  claim before io.write_stdout(printed) {
-    any roundup.make(_, _, _, _) returned made { printed == made.text.bytes }
+// This is the command that the fan gave, with the competition and the results that were read for
+// it.
+spec fn is_as_asked(command: Command, entries: [Entry]) -> Bool {
+  any cli.read<Options>(_, _, _, _, _) returned options {
+    command.request == options.request()
+      and command.is_full == options.all
+      and (if options.today is some(day) {
+        command.today == day
+      } else {
+        any local_date() returned day { command.today == day }
+      })
+      and (any read_competition(path) returned found {
+        path == options.competition.path() and identical(found, command.competition)
+      })
+      and if options.results is some(file) {
+        any read_results(path, _) returned found { path == file.path() and found == entries }
+      } else {
+        entries.size == 0
+      }
   }
+}
+
+fn main() -> u8 {
+  // The fan's own command is run, on the memory that has just been read.
+  claim before Command.run(command, remembered, entries) {
+    is_as_asked(command, entries)
+      and last memory.decode returned found
+      and identical(found, remembered)
+  }
+
+  // All that's printed is its roundup, and only once its memory has been saved.
+  claim before io.write_stdout(printed) {
+    io.update returned _ and last Command.run returned outcome and printed == outcome.text.bytes
+  }
+
+  // Nothing else is run, saved or printed.
+  claim before Command.run(_, _, _) { io.update never returned _ }
+  claim io.update.calls.size <= 1
+  claim never uses Stdout except [io.write_stdout, cli.read, cli.report]
+  claim never uses files except [files.read, io.update]
 
   options = cli.read<Options>("scores") catch e { return cli.report(e) }
   text = catch_up(options) catch e {

@@ -97,3 +97,36 @@ test "whatever fails, the memory is the old one or the new one" with scenarios {
     check_all_or_nothing("{cup} -r results -w A2", reads: ["{cup} --all"])
   })
 }
+
+test "a saved match stays hidden through later commands that don't name it" with scenarios {
+  with_tool(() => {
+    _ = run_command("{cup} -r results --save a2")
+    for options in [
+      "--follow Deal",
+      "--give-up-through 2027-01-31",
+      "--unfollow Deal",
+      "-w A1 -g A3",
+    ] {
+      roundup = run_command("{cup} --all {options}").stdout
+      expect roundup.contains("1.  A2  Sat 2027-01-02  Group")
+        and not roundup.contains("Brill 1-0 Cowes")
+    }
+
+    expect run_command("{cup} --give-up A2").stdout.contains("Brill 1-0 Cowes")
+  })
+}
+
+test "a followed team is remembered, and protected all the way to the final" with scenarios {
+  with_tool(() => {
+    _ = run_command("{cup} --follow Ashford")
+
+    first = run_command("{cup} -r results").stdout
+    expect first.contains("Brill 1-0 Cowes") and not first.contains("Ashford 1-0 Brill")
+    expect run_command("{cup} -w A1,A3,S1,S2").stdout
+      .ends_with("Watch in this order\n  1.  F  Wed 2027-01-20  Final  Ashford v Ely\n")
+
+    // Brill's match is protected now, and so the final has to wait for it.
+    expect run_command("{cup} --unfollow Ashford --follow Brill").stdout.contains("1.  A2")
+    expect run_command("{cup} --give-up A2").stdout.contains("Ashford 3-2 Ely")
+  })
+}

@@ -2,6 +2,7 @@
 import bytes { Bytes }
 import ./fan { Fan }
 import ./results_file { Entry }
+import ./score { Score }
 import ./screen { Results }
 
 // `results` has the hidden ones too. `reported` is those that the last roundup could show.
@@ -23,10 +24,22 @@ pub fn decode(saved: [u8]?) -> Memory {
   bytes.try_decode<Memory>(body) else fail NotAMemory {}
 }
 
-pub fn Memory.encode(self) -> List<u8> { concat([signature, bytes.encode(self)]) }
+pub fn Memory.encode(self) -> List<u8> {
+  // The next run reads back what this one saves.
+  claim decode(result) == self
+
+  concat([signature, bytes.encode(self)])
+}
 
 // A later entry for a match replaces an earlier one.
+pub spec fn latest_score(results: Results, entries: [Entry], id: Str) -> Score? {
+  entry = entries.last() else return results.get(id)
+  if entry.id == id { entry.score } else { latest_score(results, entries[..entries.size - 1], id) }
+}
+
 pub fn Season.add_results(edit self, entries: [Entry]) {
+  claim every id: Text { @results.get(id) == latest_score(old @results, entries, id) }
+
   for entry in entries {
     match entry.score {
       some(score) => @results[entry.id] = score
