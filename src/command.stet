@@ -5,6 +5,7 @@ import ./memory { Memory, Season, latest_score }
 import ./request { Request }
 import ./results_file { Entry }
 import ./roundup { Occasion }
+import ./screen { agree_where_open }
 
 // All that a run is given, except for results.
 pub data Command { competition: Competition, request: Request, today: time.Date, is_full: Bool }
@@ -54,4 +55,67 @@ pub fn Command.run(self, take memory: Memory, entries: [Entry]) -> Outcome {
   made = roundup.make(@competition, season.fan, season.results, occasion)
   season.reported = made.reported
   Outcome { memory, text: made.text }
+}
+
+// The two memories differ at most in their results for this competition.
+spec fn Command.are_alike(self, one: Memory, other: Memory) -> Bool {
+  identical(@season_in(one).fan, @season_in(other).fan)
+    and identical(@season_in(one).reported, @season_in(other).reported)
+}
+
+// No result, whether it's remembered or fresh, has a say in whether a command is refused, or why.
+pub proof fn refusals_give_nothing_away(
+  command: Command,
+  one: Memory,
+  entries: [Entry],
+  other: Memory,
+  other_entries: [Entry],
+) {
+  require command.are_alike(one, other)
+  claim if command.run(one, entries) fails refusal {
+    (if command.run(other, other_entries) returns _ { false })
+      and if command.run(other, other_entries) fails other_refusal { other_refusal == refusal }
+  }
+}
+
+// Two runs whose results differ only for closed matches have the same text. They leave memories
+// that are alike again, so the same goes for the next run, and for all that follow.
+pub proof fn runs_give_nothing_away(
+  command: Command,
+  one: Memory,
+  entries: [Entry],
+  other: Memory,
+  other_entries: [Entry],
+) {
+  require command.are_alike(one, other)
+  claim if command.run(one, entries) returns first
+      and command.run(other, other_entries) returns second {
+    season = command.season_in(first.memory)
+    statuses = screen.screen(command.competition, season.fan, season.results)
+    if agree_where_open(
+      command.competition,
+      statuses,
+      season.results,
+      command.season_in(second.memory).results,
+    ) {
+      first.text == second.text and command.are_alike(first.memory, second.memory)
+    }
+  }
+
+  if command.run(one, entries) returns first and command.run(other, other_entries) returns second {
+    season = command.season_in(first.memory)
+    occasion = Occasion {
+      today: command.today,
+      reported: command.season_in(one).reported,
+      is_full: command.is_full,
+    }
+
+    roundup.gives_nothing_away(
+      command.competition,
+      season.fan,
+      season.results,
+      command.season_in(second.memory).results,
+      occasion,
+    )
+  }
 }

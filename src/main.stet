@@ -117,12 +117,20 @@ fn catch_up(options: Options) -> Text {
         }
     }
 
+    claim if fails { memory.decode failed _ or Command.run failed _ }
+
     outcome = command.run(memory.decode(saved), entries)
     text = outcome.text
     outcome.memory.encode()
   })
 
   text
+}
+
+const damaged_memory = "the memory file is damaged, or isn't one. It hasn't been changed"
+
+fn lost_roundup(error: io.Error) -> Text {
+  "the roundup was lost ({error.unquoted()}). Your changes are saved, and --all shows it again"
 }
 
 fn report(exit_code: u8, message: Str) -> u8 {
@@ -151,6 +159,19 @@ spec fn is_as_asked(command: Command, entries: [Entry]) -> Bool {
   }
 }
 
+// A run only stops for something that it can't read or save, or for the request's own refusal. It
+// says just that, and none of these but `read_results` is given a result.
+spec fn is_reason_to_stop(message: Str) -> Bool {
+  (any read_competition failed Failure(failure) { message == failure.message })
+    or (any read_results failed Failure(failure) { message == failure.message })
+    or (any local_date failed failure { message == failure.message })
+    or (any request.apply failed refusal { message == refusal.reason })
+    or (memory.decode failed _ and message == damaged_memory)
+    or (any read_competition failed io.Error(error) { message == error.unquoted() })
+    or (any read_results failed io.Error(error) { message == error.unquoted() })
+    or (any catch_up failed io.Error(error) { io.update failed _ and message == error.unquoted() })
+}
+
 fn main() -> u8 {
   // The fan's own command is run, on the memory that has just been read.
   claim before Command.run(command, remembered, entries) {
@@ -170,22 +191,47 @@ fn main() -> u8 {
   claim never uses Stdout except [io.write_stdout, cli.read, cli.report]
   claim never uses files except [files.read, io.update]
 
+  // Standard error only says why a run stopped.
+  claim before report(_, message) {
+    is_reason_to_stop(message)
+      or any io.write_stdout failed error { message == lost_roundup(error) }
+  }
+
+  claim report.calls.size == if result is 1 | 3 { 1 } else { 0 }
+  claim before cli.report(error) {
+    any cli.read<Options> failed found { identical(found, error) }
+  }
+
+  claim never uses Log except [report, cli.report, io.update]
+
+  // The exit code only says which step failed, if any did.
+  claim if cli.read<Options> returned _ {
+    result
+      == if read_competition failed _
+          or read_results failed _
+          or local_date failed _
+          or io.update failed _ {
+            1
+          } else if io.write_stdout failed _ {
+            3
+          } else {
+            0
+          }
+  }
+
+  claim if cli.read<Options> returned _ and result != 1 { io.write_stdout.calls.size == 1 }
+
   options = cli.read<Options>("scores") catch e { return cli.report(e) }
   text = catch_up(options) catch e {
     return match e {
       Failure(failure) => report(1, failure.message)
       Refusal(refusal) => report(1, refusal.reason)
-      NotAMemory(_) => report(1, "the memory file is damaged, or isn't one. It hasn't been changed")
-      io.Error(error) => report(1, "{error.unquoted()}")
+      NotAMemory(_) => report(1, damaged_memory)
+      io.Error(error) => report(1, error.unquoted())
     }
   }
 
-  io.write_stdout(text) catch e {
-    return report(
-      3,
-      "the roundup was lost ({e.unquoted()}). Your changes are saved, and --all shows it again",
-    )
-  }
+  io.write_stdout(text) catch e { return report(3, lost_roundup(e)) }
 
   0
 }

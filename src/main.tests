@@ -130,3 +130,31 @@ test "a followed team is remembered, and protected all the way to the final" wit
     expect run_command("{cup} --give-up A2").stdout.contains("Ashford 3-2 Ely")
   })
 }
+
+// The group is level, the series goes the distance and the final has no winner.
+const other_results = "A1 0-0\nA2 0-0\nA3 0-0\nS1 0-4294967295\nS2 4294967295-0 aet\nP1 1-0\nP2 1-1 pens 9-8\nP3 0-1\nF 2-2"
+
+test "standard error and the exit code are the same however the protected matches ended"
+    with scenarios {
+  (options, exit_code) = each(
+    ("-w P3,F", 0),
+    ("-g S2 --save P3", 0),
+    ("-w P3,Z", 1),
+    ("-w P3 -g P3", 1),
+    ("-w P3 --today 2027-01-12", 1),
+    ("--unfollow Ely", 1),
+    ("--follow", 2),
+  )
+
+  with_tool(() => {
+    outcomes = [samples.all_results, other_results, ""].map(results => {
+      own = "{cup} --memory memory-{results.size}"
+      fresh = run_command("{own} -r - {options}", input: results)
+      _ = run_command("{own} -r -", input: results)
+      [fresh, run_command("{own} {options}")]
+    })
+
+    expect outcomes[0].all(outcome => outcome.exit_code == exit_code)
+    expect outcomes[1] == outcomes[0] and outcomes[2] == outcomes[0]
+  })
+}
