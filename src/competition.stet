@@ -69,10 +69,23 @@ pub fn Competition.ids(self) -> Set<Text> {
   Set.of(@matches.map(fixture => fixture.id))
 }
 
+// Marks and results are kept by id, so two matches that shared one would give each other away.
+pub spec fn has_distinct_ids(matches: [Match]) -> Bool {
+  every later in 0..matches.size {
+    every earlier in 0..later {
+      matches[earlier].id.lower_ascii() != matches[later].id.lower_ascii()
+    }
+  }
+}
+
+pub spec fn Competition.is_indexed_by(self, positions: Map<Text, Size>) -> Bool {
+  (every key, at in positions { at < @matches.size and @matches[at].id.lower_ascii() == key })
+    and every fixture in @matches { positions.has(fixture.id.lower_ascii()) }
+}
+
 // Ids may be typed in either case, so each match is found here by its id in lower case.
 pub fn Competition.positions_by_key(self) -> Map<Text, Size> {
-  claim every key, at in result { at < @matches.size and @matches[at].id.lower_ascii() == key }
-  claim every fixture in @matches { result.has(fixture.id.lower_ascii()) }
+  claim @is_indexed_by(result)
 
   var positions = Map<Text, Size>()
   for at, fixture in @matches { positions[fixture.id.lower_ascii()] = at }

@@ -1,21 +1,27 @@
 // Reads a competition file. README.md describes the format.
 import time
 import unicode
-import ./competition { Competition, Format, Kickoff, League, Match, Points, Side, Stage }
+import ./competition {
+  Competition, Format, Kickoff, League, Match, Points, Side, Stage, has_distinct_ids,
+}
 import ./knockout { Tie, has_right_size }
 import ./lines { BadLine, Line }
 
 // The line that opens a stage, and the lines below it.
 data Section { heading: Line, name: Text, format: Format, body: List<Line> }
 
-data Reader {
+type Reader {
   stages: List<Stage> = [],
   matches: List<Match> = [],
   id_keys: Set<Text> = Set(),
   entered: Set<Side> = Set(),
 }
+  claim has_distinct_ids(@matches)
+  claim every fixture in @matches { @id_keys.has(fixture.id.lower_ascii()) }
 
 pub fn read(file: Str) -> Competition {
+  claim if succeeds { has_distinct_ids(result.matches) }
+
   all = lines.meaningful(file)
   opening = all.first() else fail BadLine { number: 1, problem: "the file is empty" }
   title = setting(opening, "competition") else fail opening.bad("expected `competition: NAME`")

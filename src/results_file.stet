@@ -2,23 +2,63 @@
 //
 // Whether a file is accepted mustn't depend on how its matches ended, since the fan would see the
 // refusal. So nothing here asks whether a score settles a tie, or whether its match was needed.
-import ./competition { Competition }
-import ./lines
-import ./score { Score }
+import ./competition { Competition, has_distinct_ids }
+import ./lines { Line }
+import ./score { Score, score_text }
 
 // A score of none takes back a result that was given by mistake.
 pub data Entry { id: Text, score: Score? }
 
-pub fn read(file: Str, competition: Competition) -> List<Entry> {
-  positions = competition.positions_by_key()
-  lines.meaningful(file).map(line => {
-    (word, some(text)) = line.text.cut(' ') else fail line.bad(expected_result)
-    at = positions.get(word.lower_ascii())
-      else fail line.bad("the competition has no match with this id")
-    id = competition.matches[at].id
-    if text == "none" { return Entry { id, score: none } }
-    Entry { id, score: score.parse(text) else fail line.bad(expected_result) }
-  })
+// The line is one of the competition's ids, in either case, and then this entry's score.
+spec fn gives_entry(line: Line, competition: Competition, entry: Entry) -> Bool {
+  (word, some(rest)) = line.text.cut(' ') else return false
+  competition.matches.any(fixture => fixture.id == entry.id)
+    and word.lower_ascii() == entry.id.lower_ascii()
+    and if entry.score is some(given) { rest == score_text(given) } else { rest == "none" }
 }
 
+pub fn read(file: Str, competition: Competition) -> List<Entry> {
+  // A file whose lines each give a result is read as just those results, in order.
+  claim if has_distinct_ids(competition.matches) and lines.meaningful(file) returns found {
+    every entries: List<Entry> {
+      if entries.size == found.size
+          and every at, line in found { gives_entry(line, competition, entries[at]) } {
+        succeeds and result == entries
+      }
+    }
+  }
+
+  positions = competition.positions_by_key()
+  lines.meaningful(file).map(line => read_entry(line, competition, positions))
+}
+
+fn read_entry(line: Line, competition: Competition, positions: Map<Text, Size>) -> Entry {
+  proved require competition.is_indexed_by(positions)
+
+  // A line that gives a result is accepted, and read as that result, whatever the score is.
+  claim every entry: Entry {
+    if has_distinct_ids(competition.matches) and gives_entry(line, competition, entry) {
+      succeeds and result == entry
+    }
+  }
+
+  // A refusal has nothing of the line but its number.
+  claim if fails bad {
+    bad.number == line.number and (bad.problem == expected_result or bad.problem == unknown_id)
+  }
+
+  (word, some(text)) = line.text.cut(' ') else fail line.bad(expected_result)
+  at = positions.get(word.lower_ascii()) else fail line.bad(unknown_id)
+  id = competition.matches[at].id
+  prove every given: Score {
+    if text == score_text(given) { score.parse(text) == given }
+  } by {
+    score.every_score_is_read(text, given)
+  }
+
+  if text == "none" { return Entry { id, score: none } }
+  Entry { id, score: score.parse(text) else fail line.bad(expected_result) }
+}
+
+const unknown_id = "the competition has no match with this id"
 const expected_result = "expected a result, such as `ID 2-1`, `ID 2-1 aet` or `ID 1-1 pens 4-3`"

@@ -2,7 +2,7 @@
 import time
 import unicode
 import ./backlog
-import ./competition { Competition, League, Stage }
+import ./competition { Competition, League, Stage, has_distinct_ids }
 import ./fan { Fan }
 import ./reveals { between, revealed_by }
 import ./screen { Results, agree_where_open }
@@ -146,6 +146,34 @@ pub proof fn gives_nothing_away(
   }
 
   screen.closed_results_change_nothing(competition, fan, one, other)
+}
+
+// The same, in the spec's own words: only protected matches differ between the two sets of results.
+pub proof fn protected_results_change_nothing(
+  competition: Competition,
+  fan: Fan,
+  one: Results,
+  other: Results,
+  occasion: Occasion,
+) {
+  require has_distinct_ids(competition.matches)
+  claim if screen.screen(competition, fan, one) returns statuses
+      and make(competition, fan, one, occasion) returns first
+      and make(competition, fan, other, occasion) returns second {
+    if every id: Text {
+      one.get(id) == other.get(id) or is_protected(competition, statuses, id)
+    } {
+      first.text == second.text
+    }
+  }
+
+  gives_nothing_away(competition, fan, one, other, occasion)
+}
+
+spec fn is_protected(competition: Competition, statuses: [Status], id: Str) -> Bool {
+  any at, fixture in competition.matches {
+    fixture.id == id and statuses.get(at) is some(:protected)
+  }
 }
 
 fn from_statuses(competition: Competition, statuses: [Status], occasion: Occasion) -> Roundup {

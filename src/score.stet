@@ -26,3 +26,52 @@ fn parse_goals(text: Str) -> Goals? {
   (home, some(away)) = text.cut('-') else return none
   Goals { home: try u32.of(try home.to_u64()), away: try u32.of(try away.to_u64()) }
 }
+
+spec fn goals_text(goals: Goals) -> [u8] {
+  signed_decimal(goals.home) + ['-'] + signed_decimal(goals.away)
+}
+
+spec fn play_text(score: Score) -> [u8] {
+  if score.had_extra_time { goals_text(score.goals) + " aet" } else { goals_text(score.goals) }
+}
+
+// How a results file gives a score.
+pub spec fn score_text(score: Score) -> [u8] {
+  kicks = score.shootout else return play_text(score)
+  play_text(score) + " pens " + goals_text(kicks)
+}
+
+// However a match ended, its score can be read, so no ending gets a file refused.
+pub proof fn every_score_is_read(text: Str, score: Score) {
+  require text == score_text(score)
+  claim parse(text) == score
+
+  play = play_text(score)
+  goals_are_plain(score.goals)
+  prove every c in play { c != 'p' }
+  if score.shootout is some(kicks) {
+    prove appears_at(text, " pens ", play.size)
+    prove every at in 0..play.size { text[at + 1] != 'p' }
+    prove every at in 0..play.size { not appears_at(text, " pens ", at) }
+    goals_are_plain(kicks)
+    prove text.cut_text(" pens ").0 == play
+    prove text.cut_text(" pens ").1 is some(rest) and rest == goals_text(kicks)
+    if text.cut_text(" pens ").1 is some(rest) { goals_are_read(rest, kicks) }
+  } else {
+    prove text.cut_text(" pens ").1 is none
+  }
+
+  prove text.cut_text(" pens ").0.ends_with(" aet") == score.had_extra_time
+  goals_are_read(text.cut_text(" pens ").0.trim_suffix(" aet"), score.goals)
+}
+
+proof fn goals_are_plain(goals: Goals) {
+  claim goals_text(goals).size > 0 and every c in goals_text(goals) { c is '0'..='9' | '-' }
+}
+
+proof fn goals_are_read(text: Str, goals: Goals) {
+  require text == goals_text(goals)
+  claim parse_goals(text) == goals
+
+  cut_join(signed_decimal(goals.home), '-', signed_decimal(goals.away))
+}
