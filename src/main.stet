@@ -60,6 +60,11 @@ fn Options.request(self) -> Request {
     }
   }
 
+  // None that the fan asks to save is lost on the way.
+  claim every id: Text {
+    if lists_id(@save, id) { result.marks.has((id, :saved)) }
+  }
+
   Request {
     marks: marked(@watched, :watched) + marked(@give_up, :given_up) + marked(@save, :saved),
     give_up_through: @give_up_through,
@@ -76,6 +81,9 @@ spec fn lists_id(lists: [Text], id: Str) -> Bool {
 
 fn marked(lists: [Text], mark: Mark) -> List<(Text, Mark)> {
   claim every given in result { given.1 == mark and lists_id(lists, given.0) }
+  claim every id: Text {
+    if lists_id(lists, id) { result.has((id, mark)) }
+  }
 
   lists.flat_map(list => list.split(',').map(id => (Text(id.trim()), mark)))
 }
@@ -90,6 +98,9 @@ fn read_competition(path: Path) -> Competition {
 }
 
 fn read_results(path: Path?, competition: Competition) -> List<Entry> {
+  // This adds no test of its own on what the results are.
+  claim every results_file.read returned entries { succeeds and result == entries }
+
   contents = io.reader_or_stdin(path).read_all()
   text = contents.utf8() else fail Failure { message: "the results file isn't UTF-8" }
   results_file.read(text, competition) catch bad { fail bad_line("results", bad) }
@@ -117,6 +128,7 @@ fn catch_up(options: Options) -> Text {
         }
     }
 
+    // Nothing else stops it.
     claim if fails { memory.decode failed _ or Command.run failed _ }
 
     outcome = command.run(memory.decode(saved), entries)
@@ -137,8 +149,7 @@ fn report(exit_code: u8, message: Str) -> u8 {
   io.report(exit_code, "scores: {system.unquoted_line(message)}")
 }
 
-// This is the command that the fan gave, with the competition and the results that were read for
-// it.
+// This is the command that the fan gave, with what was read from the files that it names.
 spec fn is_as_asked(command: Command, entries: [Entry]) -> Bool {
   any cli.read<Options>(_, _, _, _, _) returned options {
     command.request == options.request()
@@ -159,8 +170,7 @@ spec fn is_as_asked(command: Command, entries: [Entry]) -> Bool {
   }
 }
 
-// A run only stops for something that it can't read or save, or for the request's own refusal. It
-// says just that, and none of these but `read_results` is given a result.
+// The message is the request's own refusal, or says what couldn't be read or saved.
 spec fn is_reason_to_stop(message: Str) -> Bool {
   (any read_competition failed Failure(failure) { message == failure.message })
     or (any read_results failed Failure(failure) { message == failure.message })
@@ -170,6 +180,10 @@ spec fn is_reason_to_stop(message: Str) -> Bool {
     or (any read_competition failed io.Error(error) { message == error.unquoted() })
     or (any read_results failed io.Error(error) { message == error.unquoted() })
     or (any catch_up failed io.Error(error) { io.update failed _ and message == error.unquoted() })
+}
+
+spec fn has_stopped() -> Bool {
+  read_competition failed _ or read_results failed _ or local_date failed _ or io.update failed _
 }
 
 fn main() -> u8 {
@@ -206,19 +220,10 @@ fn main() -> u8 {
 
   // The exit code only says which step failed, if any did.
   claim if cli.read<Options> returned _ {
-    result
-      == if read_competition failed _
-          or read_results failed _
-          or local_date failed _
-          or io.update failed _ {
-            1
-          } else if io.write_stdout failed _ {
-            3
-          } else {
-            0
-          }
+    result == if has_stopped() { 1 } else if io.write_stdout failed _ { 3 } else { 0 }
   }
 
+  // A run that isn't stopped prints its roundup, once.
   claim if cli.read<Options> returned _ and result != 1 { io.write_stdout.calls.size == 1 }
 
   options = cli.read<Options>("scores") catch e { return cli.report(e) }
