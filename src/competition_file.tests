@@ -56,6 +56,8 @@ test "a mistake in a league is refused by its line" {
 
 test "a mistake in a match is refused by its line" {
   expect problem(group + "A1 2027-01-02 Ashford - Brill") == "5: {expected_match}"
+  expect problem(group + each("A1", "A1 2027-01-02", "A1 2027-01-02 Ashford"))
+    == "5: {expected_match}"
   expect problem(group + "A,1 2027-01-02 Ashford v Brill").starts_with("5: a match's id")
   expect problem(group + "A1 2027-02-30 Ashford v Brill").starts_with("5: expected a date")
   expect problem(group + "A1 2027-01-02 24:00 Ashford v Brill").starts_with("5: expected a time")

@@ -55,6 +55,8 @@ test "a refused command says why, and changes nothing" with scenarios {
       == refused("line 2 of the results file: the competition has no match with this id")
     expect run_command("results")
       == refused("line 1 of the competition file: expected `competition: NAME`")
+    write_file("latin", concat(["A1 7-0 ", [0xff]]))
+    expect run_command("{cup} -r latin") == refused("the results file isn't UTF-8")
     expect run_command("missing") == refused("missing: no such file or folder")
     expect run_command("{cup} --today").exit_code == 2
     expect read_file_bytes("scores.memory") == before
@@ -156,5 +158,12 @@ test "standard error and the exit code are the same however the protected matche
 
     expect outcomes[0].all(outcome => outcome.exit_code == exit_code)
     expect outcomes[1] == outcomes[0] and outcomes[2] == outcomes[0]
+  })
+}
+
+test "without --today, the backlog goes by the clock" with scenarios {
+  with_tool(() => {
+    roundup = run_command("cup").stdout
+    expect roundup.starts_with("Cup, as of Mon 2027-03-01\n") and roundup.contains("9.  F ")
   })
 }

@@ -17,7 +17,7 @@ test "a mark replaces the one before it, in whichever case the id is typed" {
 }
 
 test "a mark that looks like a slip is refused" {
-  expect refusal(Request { marks: [("A9", :watched)] }) == "the competition has no match `A9`"
+  expect refusal(Request { marks: [("A9", each(Mark.all))] }) == "the competition has no match `A9`"
   expect refusal(Request { marks: [("A1", :watched), ("a1", :saved)] })
     == "A1 is marked in two ways"
   expect refusal(Request { marks: [("S1", :watched)] }).contains("hasn't been played yet")
