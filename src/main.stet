@@ -110,6 +110,11 @@ fn bad_line(file: Str, bad: BadLine) -> Failure {
   Failure { message: "line {bad.number} of the {file} file: {bad.problem}" }
 }
 
+// This is a function of its own because a claim can't name what `io.update` failed with.
+fn update_memory(file: cli.File?, change: fn([u8]?) -> List<u8> fails Refusal | NotAMemory) {
+  io.update(file?.path() else "scores.memory", saved => change(saved))
+}
+
 // Brings the memory up to date in one save, and returns the roundup's text.
 fn catch_up(options: Options) -> Text {
   competition = read_competition(options.competition.path())
@@ -118,7 +123,7 @@ fn catch_up(options: Options) -> Text {
   command = Command { competition, request: options.request(), today, is_full: options.all }
 
   var text = ""
-  io.update(options.memory?.path() else "scores.memory", saved => {
+  update_memory(options.memory, saved => {
     // The command runs on what the file holds, and the file gets the memory that comes of that.
     claim before memory.decode(contents) { contents == saved }
     claim if succeeds {
@@ -179,7 +184,7 @@ spec fn is_reason_to_stop(message: Str) -> Bool {
     or (memory.decode failed _ and message == damaged_memory)
     or (any read_competition failed io.Error(error) { message == error.unquoted() })
     or (any read_results failed io.Error(error) { message == error.unquoted() })
-    or (any catch_up failed io.Error(error) { io.update failed _ and message == error.unquoted() })
+    or (any update_memory failed io.Error(error) { message == error.unquoted() })
 }
 
 spec fn has_stopped() -> Bool {
