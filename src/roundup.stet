@@ -216,9 +216,7 @@ fn section(heading: Str, body: Str) -> Text {
   lines = body.lines()
   indented = lines.map(line => "  {line}\n")
   proof joining_indents(lines, indented)
-  text = "\n{heading}\n" + indented.join("")
-  prove appears_at(text, text, 0)
-  text
+  "\n{heading}\n" + indented.join("")
 }
 
 proof fn joining_indents(lines: [Str], indented: [Text]) {

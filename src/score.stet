@@ -47,12 +47,9 @@ pub proof fn every_score_is_read(text: Str, score: Score) {
   claim parse(text) == score
 
   play = play_text(score)
-  goals_are_plain(score.goals)
   prove every c in play { c != 'p' }
   if score.shootout is some(kicks) {
     prove appears_at(text, " pens ", play.size)
-    prove every at in 0..play.size { text[at + 1] != 'p' }
-    prove every at in 0..play.size { not appears_at(text, " pens ", at) }
     goals_are_plain(kicks)
     prove text.cut_text(" pens ").0 == play
     prove text.cut_text(" pens ").1 is some(rest) and rest == goals_text(kicks)
@@ -72,6 +69,4 @@ proof fn goals_are_plain(goals: Goals) {
 proof fn goals_are_read(text: Str, goals: Goals) {
   require text == goals_text(goals)
   claim parse_goals(text) == goals
-
-  cut_join(signed_decimal(goals.home), '-', signed_decimal(goals.away))
 }

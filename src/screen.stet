@@ -142,16 +142,10 @@ pub proof fn a_followed_team_is_protected(
 
   if screen(competition, fan, results) returns statuses and fills_in(truth, statuses) {
     seen = View { competition, statuses: statuses[..at] }
-    prove every stage in competition.stages {
-      every later in stage.first..stage.end {
-        every earlier in stage.first..later {
-          if stage.format is :tie(_) { reveals(competition, later, earlier) }
-        }
-      }
-    }
 
-    prove shows_ties_in_turn(seen)
     view.a_known_team_is_right(seen, truth, side)
+
+    // Either the fan doesn't know this side yet, or they know that it's their team.
     prove is_wanted(competition, fan, statuses, at)
   }
 }

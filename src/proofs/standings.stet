@@ -54,9 +54,6 @@ proof fn rank_agrees(contest: Contest, row: Row, other: Row) {
         row.side,
         other.side,
       )
-      prove covered(contest).has(row.side) and covered(contest).has(other.side)
-    } else {
-      prove not covered(contest).has(row.side) and not covered(contest).has(other.side)
     }
   }
 }
@@ -147,7 +144,6 @@ proof fn places_agree(contest: Contest, standing: Table) {
         == takes_place(contest, side, place)
     }
   } by {
-    place_agrees(contest, standing, place, place)
     if standing.rows.find_where(row => row.side == side) is some(at) {
       place_agrees(contest, standing, at, place)
     }

@@ -52,19 +52,11 @@ proof fn a_place_stays_taken(seen: View, fuller: View, stage_index: Size, place:
 
   if taker_of(seen, stage, place) is some(side) {
     match stage.format {
-      :league(league) => {
-        settled_games_stay(seen, fuller, stage.first, stage.end)
-        prove is_all_seen(fuller, stage)
-        prove shown_contest(fuller, stage, league) == shown_contest(seen, stage, league)
-        prove every other in 0..stage.sides.size {
-          has_taken(fuller, stage, other, place) == has_taken(seen, stage, other, place)
-        }
-      }
+      :league(league) => settled_games_stay(seen, fuller, stage.first, stage.end)
       :tie(tie) => {
         games_are_only_added(seen, fuller, stage, stage.end)
         games = shown_games(seen, stage.first, stage.end)
         all = shown_games(fuller, stage.first, stage.end)
-        prove games + all[games.size..] == all
         prove fits_tie(tie, stage.end - stage.first, all)
         winner = if place == 0 { side } else { 1 - side }
         knockout.a_win_is_final(winner, tie, stage.end - stage.first, games, all[games.size..])
