@@ -1,6 +1,9 @@
 # Notes
 
 ## Open questions
+- **Should an error in the results file give its line's number?** The number can hint at how many
+  results come before it, and so at whether a replay was played. It's given for now, since without it
+  the fan would have to read the whole file, with all of its scores, to find the mistake.
 - **Which matches are protected?** The spec speaks both of "the others", meaning all that aren't
   watched, and of "saved" results. The safe reading is the default: every match is protected until
   it's watched or given up on. A fan can narrow that by following teams.
@@ -19,6 +22,10 @@
    protected match that's due.
 5. Tables add up exactly from the results that I'm allowed to see.
 6. What I've told the program is remembered, all of it or none of it.
+7. A match that I've saved stays saved until I name it.
+8. A match is only dropped as not needed once I've seen a side win its tie.
+9. If my files can be read and written, standard error and the exit code are the same whichever way a
+   protected match ended.
 
 ## Other rules
 - A match that's watched or given up on out of turn is listed under "Waiting", without its score,
@@ -29,13 +36,15 @@
 - A replay or a late game of a series is listed "if needed" until the fan has seen whether it is. A
   result for one that wasn't needed is ignored.
 - For a fan who follows teams, a match whose teams aren't known yet is protected until they are.
+- Following another team protects its unmarked matches, even ones whose results were already shown.
 - The backlog includes today's matches, whatever the time. It's in kickoff order, except that a
   match is moved up if one that reveals it is dated earlier. With no time, a match starts its day.
 - A table or a tie is printed when one of its results is new, corrected or withdrawn, though a tie
   with no result to show is left out. "Coming up" is seven days from the next fixture.
 - `--watched` is refused for a match that isn't due yet, and `--give-up-through` for a future day.
 - If a followed team or a saved match is no longer in the competition file, each run is refused
-  until the fan lets it go, since a renamed one would lose its protection.
+  until the fan lets it go, since a renamed one would lose its protection. If only an id's case has
+  changed, the old one has to be typed exactly.
 - An error in a file gives the line's number, and never its text.
 - Each competition is remembered under its exact title, so a new title starts afresh.
 - Ids and team names can be typed in either case. An id has ASCII letters, digits, `-` and `_`.

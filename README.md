@@ -78,25 +78,54 @@ Each line is like `A1 2-1`, `S2 2-1 aet` or `F 1-1 aet pens 4-3`. The file may h
 results, or all so far. A later line corrects an earlier one, and `A1 none` takes a result back.
 
 ## What's proved
-These hold for every competition that's been read, in every run that prints a roundup. A match
+These hold for every competition that's been read, in every run that doesn't crash. A match
 *reveals* the earlier ones in its tie, and all those of a stage that one of its sides came from.
+
+**Nothing is given away.**
 - The roundup is exactly the same whichever way the protected matches ended, and whether or not
   their results have come in. The same goes for the matches that are held back for revealing them.
+- So are standard error and the exit code, as long as the files can be read and written. No result
+  has a say in whether your options are refused, and a result's line is accepted whatever its score.
+  But a malformed line is reported by its number, which can hint at how many matches were played.
+- A result isn't let out while a match that it reveals is still unseen.
+
+**The right matches are protected.**
 - A match that you've saved is protected. So is one that you haven't watched or given up on, if you
-  follow nobody, or if the competition file names a team of yours in it. The exception is a game
-  that the results you can see have made unnecessary.
-- A result isn't let out while a match that it reveals is still unseen. Once those are seen, a match
-  that you've watched or given up on is let out, with its own score.
+  follow nobody, if you don't know its teams yet, or if a team of yours is in it, in any round.
+- The one exception is a game whose tie you've seen a side win, so that the games that are left
+  couldn't change the winner.
+- No other match is protected. Each is let out with its own score, once that has come in and you've
+  seen the matches that it reveals. So if you follow a team, you're shown the other teams' results.
+- `--save` saves a match, and it stays saved until you name it in `--watched` or `--give-up`. You're
+  only done with a match once you name it, or give up through its date. A team is followed from when
+  you name it in `--follow` until you name it in `--unfollow`.
+
+**What's printed is right.**
 - The viewing order has each protected match up to today just once, and never puts a match ahead of
-  a protected one that it reveals, even by way of others.
-- Each team in a league has one row, whose wins, draws, losses, goals and points add up exactly from
-  that league's results that are let out.
+  a protected one that it reveals, even by way of others. "Watch in this order" has a numbered row
+  for each in turn, with its id and its sides.
+- A league's table is printed when it has news. Each team has one row, and each figure there adds up
+  exactly from that league's results that are let out. The order and the positions follow the rules
+  above.
+- "New results" lists the results that are let out, and that the last roundup couldn't show.
+- In all three, a side that comes from an earlier stage has its team's name just when the results
+  that you can see say which team that is.
+- The roundup is made from what the memory file held, with this run's options and results added. It's
+  only printed once that has been saved, in a form that reads back the same. Other competitions in
+  the file are left alone.
 
 ## What's only tested
-- Reading the files and options, applying your marks, and saving the memory, which is tried with
-  crashes and with two runs at once.
-- Who wins a tie, which games aren't needed, and the order of a table.
-- That a followed team's matches stay protected in later rounds.
-- Which results count as new, and laying all of the above out as text.
+- Reading the competition file, except that its ids are proved to differ. Splitting a file into
+  lines, and refusing malformed ones.
+- Reading the options and the clock, choosing the memory file, and the wording of errors.
+- That fair options are accepted, and that `--watched`, `--give-up`, `--give-up-through` and
+  `--unfollow` then take effect.
+- That a save is all or nothing, which is tried with crashes and with two runs at once.
+- Lining up columns. The proofs follow each row's cells into the library's `format_table`, and its
+  lines from there to the output, but don't look inside it.
+- The rest of the roundup: the title, "Ties", "Waiting", "Coming up", dates, labels such as
+  "winner of Semi-final", notes such as "if needed" and "aet", and the order of the results. These
+  are only proved not to depend on a hidden result.
+- That the program doesn't crash.
 
 The tests also play whole tournaments through the command, and compare it with a plain model.
