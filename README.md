@@ -108,8 +108,8 @@ These hold for every competition that's been read, in every run that doesn't cra
   exactly from that league's results that are let out. The order and the positions follow the rules
   above.
 - "New results" lists the results that are let out, and that the last roundup couldn't show.
-- In all three, a side that comes from an earlier stage has its team's name just when the results
-  that you can see say which team that is.
+- In all three, a side that comes from an earlier stage has its team's name only once the results
+  that you can see say which team that is, and it's the right team.
 - The roundup is made from what the memory file held, with this run's options and results added. It's
   only printed once that has been saved, in a form that reads back the same. Other competitions in
   the file are left alone.
