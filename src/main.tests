@@ -167,3 +167,24 @@ test "without --today, the backlog goes by the clock" with scenarios {
     expect roundup.starts_with("Cup, as of Mon 2027-03-01\n") and roundup.contains("9.  F ")
   })
 }
+
+test "a match that's postponed past the day that was given up through is protected" with scenarios {
+  with_tool(() => {
+    _ = run_command("cup --today 2027-01-05 --give-up-through 2027-01-05")
+    write_file("cup", samples.cup_file.replace("A3 2027-01-03", "A3 2027-01-08"))
+
+    roundup = run_command("cup --today 2027-01-08 -r results").stdout
+    expect not roundup.contains("Cowes 0-1 Ashford")
+    expect roundup.contains("1.  A3") and roundup.contains("Brill 1-0 Cowes")
+  })
+}
+
+test "last season's marks don't let out this season's results" with scenarios {
+  with_tool(() => {
+    _ = run_command("{cup} -r results -w A1 -g A2")
+    write_file("cup", samples.cup_file.replace("2027", "2028"))
+
+    roundup = run_command("cup --today 2028-01-31 -r -", input: "A1 0-5\nA2 0-5").stdout
+    expect not roundup.contains("0-5")
+  })
+}
