@@ -93,3 +93,39 @@ test "a fair request is accepted, and each match gets the mark that it should" (
 test "a saved match that has left the competition can be let go in either case" {
   expect after(Request { marks: [("OLD", :given_up)] }, with_mark("Old", :saved)) == Fan {}
 }
+
+type Pair = home | away
+
+// The organizer may move a match, and then the fan runs the command.
+data Run { moved: (Pair, PastDay)?, today: PastDay, named: (Pair, Mark)?, last_day: PastDay? }
+
+// A fan can only have meant a match as it stood when they spoke. So what they say covers the days
+// up to the one that they gave up through, or for a match that they name, up to today or its own
+// date.
+test "however the fixtures move, a match is let go only while it's on a day that the fan meant" (
+  runs: List<Run>,
+) {
+  var fan = Fan {}, dates = [3, 5], meant_up_to = [0, 0], is_saved = [false, false]
+  for run in runs {
+    if run.moved is some((game, day)) { dates[Int(game)] = day }
+    league = samples.read(
+      "competition: C\nleague: L\nteams: A, B\nhome {january(dates[0])} A v B\naway {january(dates[1])} B v A"
+    )
+
+    today = max(run.today, run.last_day else 1)
+    var request = Request { give_up_through: run.last_day.map(day => january(day)) }
+    if run.named is some((game, mark)) and (mark != :watched or dates[Int(game)] <= today) {
+      request.marks.push((game.name, mark))
+      is_saved[Int(game)] = mark == :saved
+      meant_up_to[Int(game)] = max(today, dates[Int(game)])
+    }
+
+    fan = apply(request, fan, league, january(today))
+    for at, game in Pair.all {
+      meant_up_to[at] = max(meant_up_to[at], run.last_day else 0)
+      if dates[at] > meant_up_to[at] { meant_up_to[at] = 0 }
+
+      expect fan.protects(game.name, "A", "B") == (is_saved[at] or meant_up_to[at] == 0)
+    }
+  }
+}
