@@ -41,6 +41,8 @@
   match is moved up if one that reveals it is dated earlier. With no time, a match starts its day.
 - A table or a tie is printed when one of its results is new, corrected or withdrawn, though a tie
   with no result to show is left out. "Coming up" is seven days from the next fixture.
+- A match stops being watched or given up on if its date moves past the day that was given up
+  through. For one that the fan named, that's the day that they named it, or its date then if later.
 - `--watched` is refused for a match that isn't due yet, and `--give-up-through` for a future day.
 - If a followed team or a saved match is no longer in the competition file, each run is refused
   until the fan lets it go, since a renamed one would lose its protection. If only an id's case has

@@ -72,6 +72,8 @@ organizer separates teams on equal points in another way, such as head-to-head, 
 teams in order as `tiebreak: B, A`. That only counts once you can see the whole league.
 
 The file's dates and pairings are printed as they're written, so keep spoilers out of them.
+If a match is postponed, change its date before you add its result, and it's protected again even if
+you gave up on the old date. Give each season its own title, since results are remembered under that.
 
 ## The results file
 Each line is like `A1 2-1`, `S2 2-1 aet` or `F 1-1 aet pens 4-3`. The file may have just the fresh
@@ -99,6 +101,8 @@ These hold for every competition that's been read, in every run that doesn't cra
 - `--save` saves a match, and it stays saved until you name it in `--watched` or `--give-up`. You're
   only done with a match once you name it, or give up through its date. A team is followed from when
   you name it in `--follow` until you name it in `--unfollow`.
+- If you gave up on a match by its date, and the file then moves it past the days that you've given
+  up through, you're no longer done with it.
 
 **What's printed is right.**
 - The viewing order has each protected match up to today just once, and never puts a match ahead of
@@ -119,7 +123,7 @@ These hold for every competition that's been read, in every run that doesn't cra
   lines, and refusing malformed ones.
 - Reading the options and the clock, choosing the memory file, and the wording of errors.
 - That fair options are accepted, and that `--watched`, `--give-up`, `--give-up-through` and
-  `--unfollow` then take effect.
+  `--unfollow` then take effect. Which changes of date undo a mark that you gave by name.
 - That a save is all or nothing, which is tried with crashes and with two runs at once.
 - Lining up columns. The proofs follow each row's cells into the library's `format_table`, and its
   lines from there to the output, but don't look inside it.

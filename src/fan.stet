@@ -1,8 +1,15 @@
 // What the fan has told us, and which matches that protects.
+import time
 
 pub type Mark = watched | given_up | saved
 
-pub data Fan { marks: Map<Text, Mark> = Map(), following: List<Text> = [] }
+// For each match that the fan is done with, `last_days` has the latest day that they could have
+// meant it to be on.
+pub data Fan {
+  marks: Map<Text, Mark> = Map(),
+  following: List<Text> = [],
+  last_days: Map<Text, time.Date> = Map(),
+}
 
 // A team is none if the fan may not know who it is yet. It could be one that they follow, and
 // saying whether it is would give that away, so its match is protected either way.

@@ -3,7 +3,7 @@
 import time
 import unicode
 import ./backlog
-import ./competition { Competition }
+import ./competition { Competition, Match }
 import ./fan { Fan, Mark }
 
 pub data Request {
@@ -27,6 +27,14 @@ spec fn lets_go(marks: [(Text, Mark)], id: Str) -> Bool {
 }
 
 spec fn is_done_with(fan: Fan, id: Str) -> Bool { fan.marks.get(id) is some(:watched | :given_up) }
+
+spec fn is_done_in_time(fan: Fan, matches: [Match]) -> Bool {
+  every fixture in matches {
+    if is_done_with(fan, fixture.id) {
+      fan.last_days.get(fixture.id) is some(day) and fixture.kickoff.date <= day
+    }
+  }
+}
 
 spec fn has_saved(fan: Fan, competition: Competition, typed: Str) -> Bool {
   any fixture in competition.matches {
@@ -70,6 +78,21 @@ pub fn apply(request: Request, before: Fan, competition: Competition, today: tim
     }
   }
 
+  // No match that they're done with is dated after the last day that they could have meant.
+  claim if succeeds { is_done_in_time(result, competition.matches) }
+
+  // Unless they name the match, that day is the one that it was, or the one they give up through.
+  claim if succeeds {
+    every id: Text {
+      if is_done_with(result, id)
+          and not lets_go(request.marks, id)
+          and (before.last_days.has(id) or not before.marks.has(id)) {
+        result.last_days.get(id) is some(day)
+          and (before.last_days.get(id) == day or request.give_up_through == day)
+      }
+    }
+  }
+
   // A team stays followed until the fan names it.
   claim if succeeds {
     every team in before.following {
@@ -100,6 +123,7 @@ pub fn apply(request: Request, before: Fan, competition: Competition, today: tim
     give_up_through(edit fan, last_day, competition)
   }
 
+  drop_postponed_marks(edit fan, competition, today)
   set_following(edit fan, request, competition)
   check_nothing_is_renamed(fan, competition)
   fan
@@ -109,6 +133,12 @@ fn set_marks(edit fan: Fan, marks: [(Text, Mark)], competition: Competition, tod
   claim if succeeds {
     every each in marks {
       if each.1 == :saved { has_saved(fan, competition, each.0) }
+    }
+  }
+
+  claim every id: Text {
+    if is_done_with(fan, id) and not lets_go(marks, id) {
+      is_done_with(old fan, id) and fan.last_days.get(id) == (old fan).last_days.get(id)
     }
   }
 
@@ -148,6 +178,7 @@ fn set_marks(edit fan: Fan, marks: [(Text, Mark)], competition: Competition, tod
     }
 
     fan.marks[id] = mark
+    _ = fan.last_days.swap_remove(id)
   }
 }
 
@@ -172,9 +203,46 @@ fn give_up_through(edit fan: Fan, last_day: time.Date, competition: Competition)
       or (not (old fan).marks.has(id) and is_dated_by(competition, id, last_day))
   }
 
+  claim every id: Text {
+    fan.last_days.get(id) == last_day
+      or (fan.last_days.get(id) == (old fan).last_days.get(id)
+        and fan.marks.get(id) == (old fan).marks.get(id))
+  }
+
   for fixture in competition.matches {
-    if fixture.kickoff.date <= last_day and not fan.marks.has(fixture.id) {
+    if fixture.kickoff.date > last_day { continue }
+    if not fan.marks.has(fixture.id) {
       fan.marks[fixture.id] = :given_up
+      fan.last_days[fixture.id] = last_day
+    } else if fan.last_days.get(fixture.id) is some(day) and day < last_day {
+      fan.last_days[fixture.id] = last_day
+    }
+  }
+}
+
+// A match keeps its mark and any last day, or else the fan was done with it and now it has no mark.
+spec fn keeps_or_drops(fan: Fan, before: Fan, id: Str) -> Bool {
+  if is_done_with(before, id) and not fan.marks.has(id) { return true }
+  fan.marks.get(id) == before.marks.get(id)
+    and if before.last_days.has(id) { fan.last_days.get(id) == before.last_days.get(id) }
+}
+
+// A match that has moved past its last day isn't the one that the fan was done with. A mark has no
+// last day yet if the match has just been named, or if the memory is from before those were kept.
+fn drop_postponed_marks(edit fan: Fan, competition: Competition, today: time.Date) {
+  claim is_done_in_time(fan, competition.matches)
+  claim every id: Text { keeps_or_drops(fan, old fan, id) }
+
+  for done, fixture in competition.matches {
+    invariant is_done_in_time(fan, competition.matches[..done])
+    invariant every id: Text { keeps_or_drops(fan, old fan, id) }
+
+    if fan.marks.get(fixture.id) is not some(:watched | :given_up) { continue }
+
+    date = fixture.kickoff.date
+    if date > fan.last_days.get_or_insert(fixture.id, max(date, today)) {
+      _ = fan.marks.swap_remove(fixture.id)
+      _ = fan.last_days.swap_remove(fixture.id)
     }
   }
 }

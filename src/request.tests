@@ -87,7 +87,8 @@ test "a fair request is accepted, and each match gets the mark that it should" (
     if (named.get(past) else had.get(past)) is some(mark) { expected.marks[past.id] = mark }
   }
 
-  expect after(request, before) == expected
+  fan = after(request, before)
+  expect fan.marks == expected.marks and fan.following == expected.following
 }
 
 test "a saved match that has left the competition can be let go in either case" {
@@ -128,4 +129,9 @@ test "however the fixtures move, a match is let go only while it's on a day that
       expect fan.protects(game.name, "A", "B") == (is_saved[at] or meant_up_to[at] == 0)
     }
   }
+}
+
+test "a mark from a memory that has no last days is kept, and covers the days so far" {
+  fan = after(Request {}, with_mark("A1", :watched))
+  expect fan.marks.get("A1") == :watched and fan.last_days.get("A1") == january(9)
 }
