@@ -188,3 +188,13 @@ test "last season's marks don't let out this season's results" with scenarios {
     expect not roundup.contains("0-5")
   })
 }
+
+test "a slip in the final's line doesn't show a followed team's result" with scenarios {
+  slip = each("17.30 winner of Semi", "Winner Semi")
+  with_tool(() => {
+    write_file("cup", samples.cup_file.replace("winner of Semi", slip))
+    outcome = run_command("{cup} -r results --follow Ashford")
+    expect not outcome.stdout.contains("3-2")
+    expect outcome.exit_code == 1 and outcome.stderr.contains("line 15 of the competition file")
+  })
+}
