@@ -111,3 +111,71 @@ test "a tie has the right number of matches, in order, between the same two side
   expect problem("competition: C\ntwo legs with away goals: T\n{first}G2 2027-01-10 Cowes v Deal")
     == "4: away goals need each side to be at home once"
 }
+
+table Place  | wording: Str {
+  winner     | "Winner"
+  winners    | "winners"
+  loser      | "LOSER"
+  losing     | "losing side"
+  runner_up  | "runner-up"
+  runners_up | "Runners up"
+  champions  | "champions"
+  first      | "first"
+  third      | "Third place"
+  numbered   | "2nd"
+}
+
+table Source | wording: Str {
+  league     | "Group A"
+  tie        | "semi-final"
+  unhyphened | "Semi Final"
+  id         | "S1"
+}
+
+type Joint = of | within | from | space | dash
+
+table joint_text(joint: Joint) -> Str {
+  :of     => " of "
+  :within => " in "
+  :from   => " from "
+  :space  => " "
+  :dash   => " - "
+}
+
+const played_semi = played_group + "knockout: Semi-final\nS1 2027-01-05 Cowes v Deal\n"
+
+// A side that's taken for a new team would no longer reveal the stage that it came from.
+test "however a place in an earlier stage is worded, it's never taken for a team" (
+  place: Place,
+  joint: Joint,
+  source: Source,
+  is_place_first: Bool,
+) {
+  (left, right) = if is_place_first {
+    (place.wording, source.wording)
+  } else {
+    (source.wording, place.wording)
+  }
+
+  side = each("", "17.30 ", "3pm ", "the ") + left + joint_text(joint) + right
+  stage = each(
+    "knockout: Final\nF 2027-01-09 {side} v Ely",
+    "league: Final\nteams: {side}, Ely\nF 2027-01-09 Ely v {side}",
+  )
+
+  cup = read(played_semi + stage) catch e {
+    expect e.number == 9
+    return
+  }
+
+  expect cup.stages[2].sides[0] is :placed(_, _)
+}
+
+test "a team may have a stage's name, or a word for a place, in its own" {
+  name = each("Born Winners", "First Vienna", "Ely 2nd XI", "Group A Rovers", "Winners of Group AB")
+  expect problem(played_semi + "knockout: Final\nF 2027-01-09 {name} v Ely") == ""
+
+  // The word for a place is part of the stage's name here.
+  reserves = played_group.replace("Group A", "2nd XI")
+  expect problem(reserves + "knockout: Final\nF 2027-01-09 Ely 2nd XI v Deal") == ""
+}
