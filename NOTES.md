@@ -47,6 +47,8 @@
 - If a followed team or a saved match is no longer in the competition file, each run is refused
   until the fan lets it go, since a renamed one would lose its protection. If only an id's case has
   changed, the old one has to be typed exactly.
+- A team's name is refused if it has both an earlier stage's name or match's id and an English word
+  for a place, as `Winner Group A` does. Any other side that isn't a reference is a new team.
 - An error in a file gives the line's number, and never its text.
 - Each competition is remembered under its exact title, so a new title starts afresh.
 - Ids and team names can be typed in either case. An id has ASCII letters, digits, `-` and `_`.

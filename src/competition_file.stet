@@ -154,11 +154,42 @@ fn read_reference(text: Str) -> Reference? {
     ("winner", "of") => Reference { stage_name, position: 1, is_to_league: false }
     ("loser", "of") => Reference { stage_name, position: 2, is_to_league: false }
     (_, "in") => {
-      digits = try ["st", "nd", "rd", "th"].filter_map(suffix => word.strip_suffix(suffix)).first()
-      Reference { stage_name, position: try digits.to_int(), is_to_league: true }
+      Reference { stage_name, position: try read_ordinal(word), is_to_league: true }
     }
     else => none
   }
+}
+
+fn read_ordinal(word: Str) -> Int? {
+  digits = try ["st", "nd", "rd", "th"].filter_map(suffix => word.strip_suffix(suffix)).first()
+  digits.to_int()
+}
+
+// Says whether a name is like `Group A winner`, with a place and an earlier stage or match. Taken
+// for a team, it would no longer reveal that stage, and a followed team would be lost track of.
+fn Reader.is_mistyped_reference(self, name: Str) -> Bool {
+  words = spaced_words(name)
+  if not has_place_word(words) { return false }
+
+  sources = @stages.map(stage => stage.name) + @matches.map(fixture => fixture.id)
+  sources.any(source => {
+    (before, some(after)) = words.cut_text(spaced_words(source)) else return false
+    has_place_word(before) or has_place_word(after)
+  })
+}
+
+const place_words =
+  "winner winners champion champions loser losers losing runner runners first second third fourth"
+
+fn has_place_word(words: Str) -> Bool {
+  words.words().any(word => place_words.words().has(word) or read_ordinal(word) is not none)
+}
+
+const punctuation = ascii_set_where(c => not (c.is_letter() or c.is_digit()))
+
+// Turns `Semi-final (1)` into ` semi final 1 `, so that a search for it finds only whole words.
+fn spaced_words(name: Str) -> Text {
+  " {unicode.name_key(name).split_in(punctuation).filter(word => not word.is_empty()).join(" ")} "
 }
 
 // Sides are the same if their keys are, however they're capitalized.
@@ -168,6 +199,12 @@ fn side_key(side: Side) -> Side {
 
 // A team is named in one stage only. Its name in a later one would show that it got through.
 fn Reader.enter(edit self, edit stage: Stage, side: Side, line: Line) {
+  if side is :team(name) and @is_mistyped_reference(name) {
+    fail line.bad(
+      "a side here looks like a place in an earlier stage. Write just `winner of STAGE`, `loser of STAGE` or `1st in STAGE`, and any time as 19:45"
+    )
+  }
+
   if not @entered.add(side_key(side)) {
     fail line.bad(
       "a side here is already entered. For a later stage, write `winner of STAGE` or `1st in STAGE`"
