@@ -23,3 +23,17 @@ test "that holds when the matches between the two aren't in the backlog" {
   early_final = samples.cup_file.replace("F 2027-01-20", "F 2027-01-01")
   expect order_on(1, early_final, done: "S1 S2 P1 P2 P3") == "A1 A2 A3 F"
 }
+
+test "a league stays in kickoff order when the final is on the same day, with no time" {
+  one_day = """
+    competition: Fives
+    league: Group
+      teams: Ashford, Brill, Cowes
+      AB 2027-01-02 14:00 Ashford v Brill
+      AC 2027-01-02 10:00 Ashford v Cowes
+      BC 2027-01-02 12:00 Brill v Cowes
+    knockout: Final
+      F 2027-01-02 1st in Group v 2nd in Group
+    """
+  expect order_on(2, one_day) == "AC BC AB F"
+}
