@@ -15,6 +15,14 @@ spec fn respects_reveals(competition: Competition, due: [Int], from: Int) -> Boo
   }
 }
 
+spec fn is_earlier_in_league(competition: Competition, one: Int, other: Int) -> Bool {
+  first = competition.matches.get(one) else return false
+  second = competition.matches.get(other) else return false
+  first.stage == second.stage
+    and competition.stages[first.stage].format is :league(_)
+    and first.kickoff.instant() < second.kickoff.instant()
+}
+
 // Returns when each match is due. That's its kickoff, unless a match that reveals it is dated
 // earlier, as when a series ends early and the next round is brought forward.
 pub fn due_times(competition: Competition) -> List<Int> {
@@ -66,6 +74,13 @@ pub fn viewing_order(competition: Competition, statuses: [Status], today: time.D
         and is_chain(competition, chain)
         and statuses[chain[chain.size - 1]] is :protected {
       is_ahead_of(result, chain[chain.size - 1], chain[0])
+    }
+  }
+
+  // A league's match shows how the table stood, so it never comes ahead of one played before it.
+  claim every turn in 0..result.size {
+    every before in 0..turn {
+      not is_earlier_in_league(competition, result[turn], result[before])
     }
   }
 
