@@ -106,8 +106,8 @@ These hold for every competition that's been read, in every run that doesn't cra
 
 **What's printed is right.**
 - The viewing order has each protected match up to today just once, and never puts a match ahead of
-  a protected one that it reveals, even by way of others. "Watch in this order" has a numbered row
-  for each in turn, with its id and its sides.
+  a protected one that it reveals, even by way of others. Each league's matches are in kickoff order.
+  "Watch in this order" has a numbered row for each in turn, with its id and its sides.
 - A league's table is printed when it has news. Each team has one row, and each figure there adds up
   exactly from that league's results that are let out. The order and the positions follow the rules
   above.

@@ -23,17 +23,27 @@ spec fn is_earlier_in_league(competition: Competition, one: Int, other: Int) -> 
     and first.kickoff.instant() < second.kickoff.instant()
 }
 
+spec fn keeps_leagues_in_order(competition: Competition, due: [Int]) -> Bool {
+  every one in 0..due.size {
+    every other in 0..due.size {
+      if is_earlier_in_league(competition, one, other) { due[one] <= due[other] }
+    }
+  }
+}
+
 // Returns when each match is due. That's its kickoff, unless a match that reveals it is dated
 // earlier, as when a series ends early and the next round is brought forward.
 pub fn due_times(competition: Competition) -> List<Int> {
   claim result.size == competition.matches.size
   claim every at, fixture in competition.matches { result[at] <= fixture.kickoff.instant() }
   claim respects_reveals(competition, result, 0)
+  claim keeps_leagues_in_order(competition, result)
 
   var due = competition.matches.map(fixture => fixture.kickoff.instant())
   for later in reverse 0..competition.matches.size {
     // A match only reveals ones before it, so going backward never disturbs those that are done.
     invariant respects_reveals(competition, due, later)
+    invariant keeps_leagues_in_order(competition, due)
 
     bring_forward(edit due, revealed_by(competition, later), due[later])
   }
@@ -88,7 +98,7 @@ pub fn viewing_order(competition: Competition, statuses: [Status], today: time.D
   tomorrow = end_of(today)
   var order =
     between(0, statuses.size).filter(at => statuses[at] is :protected and due[at] < tomorrow)
-  order.sort_by(at => (due[at], at))
+  order.sort_by(at => (due[at], competition.matches[at].stage, turn_in_stage(competition, at)))
   prove every chain: List<Size> {
     if chain.size >= 2
         and is_chain(competition, chain)
@@ -107,6 +117,12 @@ pub fn viewing_order(competition: Competition, statuses: [Status], today: time.D
   order
 }
 
+// Orders a stage's matches that are due at once. A league's can be listed in any order.
+fn turn_in_stage(competition: Competition, at: Size) -> Int {
+  is_league = competition.stage_of(at).format is :league(_)
+  if is_league { competition.matches[at].kickoff.instant() } else { at }
+}
+
 // Wherever `later` is in the order, `earlier` has already been.
 spec fn is_ahead_of(order: [Size], earlier: Size, later: Size) -> Bool {
   every turn in 0..order.size {
@@ -118,6 +134,10 @@ proof fn chain_goes_back(competition: Competition, due: [Int], chain: [Size], li
   require due.size == competition.matches.size, respects_reveals(competition, due, 0)
   require is_chain(competition, chain), 1 <= link < chain.size
   claim chain[link] < chain[0] < due.size and due[chain[link]] <= due[chain[0]]
+
+  spec first = competition.matches[chain[0]].stage
+  spec reached = competition.matches[chain[link]].stage
+  claim reached < first or (reached == first and competition.stages[first].format is :tie(_))
 
   if link > 1 { chain_goes_back(competition, due, chain, link - 1) }
 }
