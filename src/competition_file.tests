@@ -179,3 +179,17 @@ test "a team may have a stage's name, or a word for a place, in its own" {
   reserves = played_group.replace("Group A", "2nd XI")
   expect problem(reserves + "knockout: Final\nF 2027-01-09 Ely 2nd XI v Deal") == ""
 }
+
+// The final would show who won the semi-final, by way of the league, with no match to link the two.
+test "a side from an earlier stage has to have a match in its league" {
+  league = played_semi + """
+    league: Plate
+      teams: winner of Semi-final, Ely, Frome
+      P1 2027-01-02 Ely v Frome
+
+    """
+  final = "knockout: Final\nF 2027-01-04 2nd in Plate v Goole"
+  expect problem(league + final)
+    == "8: a side that comes from an earlier stage has no match in this one"
+  expect problem(league + "P2 2027-01-06 Ely v winner of Semi-final\n" + final) == ""
+}
