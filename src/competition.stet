@@ -31,7 +31,7 @@ pub fn Kickoff.instant(self) -> Int {
 pub data Match { id: Text, stage: Size, kickoff: Kickoff, home: Size, away: Size }
 
 pub data Competition { title: Text, stages: List<Stage>, matches: List<Match> }
-  where is_well_formed(stages, matches)
+  where is_well_formed(stages, matches) and stages.all(stage => stage.is_linked(matches))
 
 // The stages share out the matches, and each only draws on stages that come before it. No side
 // plays itself, and a tie has two sides and all the matches that it might need.
@@ -55,6 +55,15 @@ fn is_well_formed(stages: [Stage], matches: [Match]) -> Bool {
           if side is :placed(source, _) { source < index and stages[source].end <= stage.first }
         }
     }
+}
+
+// Each side that comes from an earlier stage has a match in this one. So a match that reveals all
+// of this stage also reveals, by way of it, every stage that its sides came from.
+pub fn Stage.is_linked(self, matches: [Match]) -> Bool {
+  own = matches[@first..@end]
+  every at, side in @sides {
+    side is :team(_) or own.any(fixture => fixture.home == at or fixture.away == at)
+  }
 }
 
 pub fn Competition.stage_of(self, at: Size) -> read Stage { @stages[@matches[at].stage] }
