@@ -47,6 +47,7 @@
 - If a followed team or a saved match is no longer in the competition file, each run is refused
   until the fan lets it go, since a renamed one would lose its protection. If only an id's case has
   changed, the old one has to be typed exactly.
+- A league is refused if a side that comes from an earlier stage has no match in it.
 - A team's name is refused if it has both an earlier stage's name or match's id and an English word
   for a place, as `Winner Group A` does. Any other side that isn't a reference is a new team.
 - An error in a file gives the line's number, and never its text.

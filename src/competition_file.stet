@@ -76,6 +76,10 @@ fn Reader.add_stage(edit self, section: Section) {
 
   stage.end = @matches.size
   if stage.end == first { fail heading.bad("this stage has no matches") }
+  if not stage.is_linked(@matches) {
+    fail heading.bad("a side that comes from an earlier stage has no match in this one")
+  }
+
   @stages.push(stage)
 }
 
