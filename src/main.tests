@@ -198,3 +198,13 @@ test "a slip in the final's line doesn't show a followed team's result" with sce
     expect outcome.exit_code == 1 and outcome.stderr.contains("line 15 of the competition file")
   })
 }
+
+test "results that are given in two files aren't half forgotten" with scenarios {
+  with_tool(() => {
+    write_file("saturday", "A1 1-0")
+    write_file("sunday", "A2 2-0")
+
+    roundup = run_command("{cup} -r saturday -r sunday -w A1,A2").stdout
+    expect roundup.contains("Ashford 1-0 Brill") and roundup.contains("Brill 2-0 Cowes")
+  })
+}
