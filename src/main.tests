@@ -208,3 +208,29 @@ test "results that are given in two files aren't half forgotten" with scenarios 
     expect roundup.contains("Ashford 1-0 Brill") and roundup.contains("Brill 2-0 Cowes")
   })
 }
+
+type Sheet = first | second | third
+
+// Each line corrects the ones before it, so the order matters too.
+test "results that are split among files count as those files would, one after another" (
+  lines: [(Sheet, Bool); 4],
+) with scenarios {
+  with_tool(() => {
+    var options = "", joined = ""
+    for sheet in Sheet.all {
+      var text = ""
+      for goals, (place, is_opener) in lines {
+        if place == sheet {
+          text.add("{if is_opener { "A1" } else { "A2" }} {goals}-0\n")
+        }
+      }
+
+      write_file(sheet.name, text)
+      options.add(" -r {sheet.name}")
+      joined.add(text)
+    }
+
+    expect run_command("{cup} -w A1,A2 --memory split{options}")
+      == run_command("{cup} -w A1,A2 --memory whole -r -", input: joined)
+  })
+}
