@@ -52,4 +52,6 @@
   for a place, as `Winner Group A` does. Any other side that isn't a reference is a new team.
 - An error in a file gives the line's number, and never its text.
 - Each competition is remembered under its exact title, so a new title starts afresh.
+- Several results files are read in the order given. If `--give-up-through`, `--today` or `--memory`
+  is repeated, the last one counts.
 - Ids and team names can be typed in either case. An id has ASCII letters, digits, `-` and `_`.

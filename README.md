@@ -39,7 +39,7 @@ run only needs what's new. This one completes the table, and names the teams tha
 
 | Option | What it does |
 |-|-|
-| `--results FILE` | Remembers these results. `-` reads standard input. |
+| `--results FILE` | Remembers these results. `-` reads standard input. Repeat it for several files. |
 | `--watched IDS`, `--give-up IDS` | Stops protecting these matches. IDS is like `A1,A2`. |
 | `--give-up-through DATE` | Gives up on all matches up to that day, except saved ones. |
 | `--save IDS` | Protects these matches, whoever is playing. It also undoes the options above. |

@@ -16,17 +16,17 @@ import ./results_file { Entry }
 // Prints the results, tables and fixtures that give away nothing about the matches that you have
 // yet to watch, and an order in which to watch those. IDS is one or more match ids, as in A1,A2.
 data Options {
-  competition: cli.File,        // the competition's stages and fixtures
-  results: cli.FileOrDash?,     // fresh results to remember
-  watched: List<Text>,          // you have watched these matches
-  give_up: List<Text>,          // you won't watch these matches
-  give_up_through: time.Date?,  // give up on the matches up to this day, except saved ones
-  save: List<Text>,             // protect these matches, whoever is playing
-  follow: List<Text>,           // protect only the matches of the teams that you follow
-  unfollow: List<Text>,         // stop following a team
-  all: Bool,                    // print old results too, and every table and fixture
-  today: time.Date?,            // use this date in place of today's
-  memory: cli.File?,            // where to remember things (default: scores.memory)
+  competition: cli.File,          // the competition's stages and fixtures
+  results: List<cli.FileOrDash>,  // fresh results to remember
+  watched: List<Text>,            // you have watched these matches
+  give_up: List<Text>,            // you won't watch these matches
+  give_up_through: time.Date?,    // give up on the matches up to this day, except saved ones
+  save: List<Text>,               // protect these matches, whoever is playing
+  follow: List<Text>,             // protect only the matches of the teams that you follow
+  unfollow: List<Text>,           // stop following a team
+  all: Bool,                      // print old results too, and every table and fixture
+  today: time.Date?,              // use this date in place of today's
+  memory: cli.File?,              // where to remember things (default: scores.memory)
 }
 
 Options is cli.Cli {
@@ -106,6 +106,22 @@ fn read_results(path: Path?, competition: Competition) -> List<Entry> {
   results_file.read(text, competition) catch bad { fail bad_line("results", bad) }
 }
 
+fn read_all_results(files: [cli.FileOrDash], competition: Competition) -> List<Entry> {
+  // Each file is read in turn, and nothing that it gives is left out.
+  claim before read_results(path, _) {
+    files.get(read_results.calls.size) is some(file) and path == file.path()
+  }
+
+  claim if succeeds {
+    read_results.calls.size == files.size
+      and result == read_results.calls.flat_map(call => call.result else List<Entry>())
+  }
+
+  var entries = List<Entry>()
+  for file in files { entries += read_results(file.path(), competition) }
+  entries
+}
+
 fn bad_line(file: Str, bad: BadLine) -> Failure {
   Failure { message: "line {bad.number} of the {file} file: {bad.problem}" }
 }
@@ -118,7 +134,7 @@ fn update_memory(file: cli.File?, change: fn([u8]?) -> List<u8> fails Refusal | 
 // Brings the memory up to date in one save, and returns the roundup's text.
 fn catch_up(options: Options) -> Text {
   competition = read_competition(options.competition.path())
-  entries = if options.results is some(file) { read_results(file.path(), competition) } else { [] }
+  entries = read_all_results(options.results, competition)
   today = options.today else local_date()
   command = Command { competition, request: options.request(), today, is_full: options.all }
 
@@ -167,10 +183,8 @@ spec fn is_as_asked(command: Command, entries: [Entry]) -> Bool {
       and (any read_competition(path) returned found {
         path == options.competition.path() and identical(found, command.competition)
       })
-      and if options.results is some(file) {
-        any read_results(path, _) returned found { path == file.path() and found == entries }
-      } else {
-        entries.size == 0
+      and any read_all_results(files, _) returned found {
+        identical(files, options.results) and found == entries
       }
   }
 }
