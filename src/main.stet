@@ -100,6 +100,12 @@ fn read_competition(path: Path) -> Competition {
 fn read_results(path: Path?, competition: Competition) -> List<Entry> {
   // This adds no test of its own on what the results are.
   claim every results_file.read returned entries { succeeds and result == entries }
+  claim if succeeds { results_file.read returned _ }
+
+  // It's given all that was read.
+  claim before results_file.read(given, _) {
+    last io.Reader.read_all returned all and all == given.bytes
+  }
 
   contents = io.reader_or_stdin(path).read_all()
   text = contents.utf8() else fail Failure { message: "the results file isn't UTF-8" }

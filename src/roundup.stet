@@ -4,7 +4,7 @@ part roundup_spec
 import time
 import unicode
 import ./backlog
-import ./competition { Competition, League, Stage, has_distinct_ids }
+import ./competition { Competition, League, Match, Stage, has_distinct_ids }
 import ./fan { Fan }
 import ./reveals { between, revealed_by }
 import ./screen { Results, agree_where_open }
@@ -36,6 +36,9 @@ pub fn make(competition: Competition, fan: Fan, results: Results, occasion: Occa
 
   // Only a result that's let out is noted as reported, so one that's hidden will still be new.
   claim are_all_shown(result.reported, view)
+
+  // Each one that's let out is noted, so it won't be new again.
+  claim has_all_shown(result.reported, view, competition.matches)
 
   from_statuses(competition, screen.screen(competition, fan, results), occasion)
 }
@@ -96,6 +99,7 @@ fn from_statuses(competition: Competition, statuses: [Status], occasion: Occasio
   )
   claim prints_tables(result.text, seen, competition.stages, occasion)
   claim are_all_shown(result.reported, seen)
+  claim has_all_shown(result.reported, seen, competition.matches)
 
   view = View { competition, statuses }
   order = backlog.viewing_order(competition, statuses, occasion.today)

@@ -92,3 +92,9 @@ spec fn are_all_shown(results: Results, view: View) -> Bool {
     }
   }
 }
+
+spec fn has_all_shown(results: Results, view: View, matches: [Match]) -> Bool {
+  every at, fixture in matches {
+    if view.statuses.get(at) is some(:shown(_)) { results.has(fixture.id) }
+  }
+}
