@@ -3,7 +3,7 @@
 // This goes by the calendar, and not by which results have come in, since a result for a replay or
 // a seventh game says how the matches before it went.
 import time
-import ./competition { Competition, ms_in_day }
+import ./competition { Competition, Kickoff, ms_in_day }
 import ./reveals { between, is_chain, revealed_by, reveals }
 import ./view { Status }
 
@@ -20,7 +20,12 @@ spec fn is_earlier_in_league(competition: Competition, one: Int, other: Int) -> 
   second = competition.matches.get(other) else return false
   first.stage == second.stage
     and competition.stages[first.stage].format is :league(_)
-    and first.kickoff.instant() < second.kickoff.instant()
+    and is_earlier(first.kickoff, second.kickoff)
+}
+
+spec fn is_earlier(one: Kickoff, other: Kickoff) -> Bool {
+  (one.date.day_number(), one.time?.ms_since_midnight() else 0)
+    < (other.date.day_number(), other.time?.ms_since_midnight() else 0)
 }
 
 spec fn keeps_leagues_in_order(competition: Competition, due: [Int]) -> Bool {
