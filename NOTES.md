@@ -4,6 +4,15 @@
 - **Should an error in the results file give its line's number?** The number can hint at how many
   results come before it, and so at whether a replay was played. It's given for now, since without it
   the fan would have to read the whole file, with all of its scores, to find the mistake.
+- **Should teams that are level on points go through on goal difference, if there's no `tiebreak:`?**
+  They do for now. Where the organizer goes by head-to-head and the line is missing, the wrong team is
+  named, and a followed team's next result is shown under that name. The alternatives are to wait for
+  a tiebreak whenever points are level, or to let a league say that it goes by head-to-head.
+- **Should a result stay shown when the fan follows another team?** For now that team's unmarked
+  matches are hidden again, which takes them out of the table and puts them in the backlog. That's
+  safe, and helps if the fan never read them. The alternative is to count them as given up on.
+- **Should a new season under an old title be refused?** Its later dates undo the old marks, but the
+  old results stay under their ids until they're replaced, and can be shown as the new season's.
 - **Which matches are protected?** The spec speaks both of "the others", meaning all that aren't
   watched, and of "saved" results. The safe reading is the default: every match is protected until
   it's watched or given up on. A fan can narrow that by following teams.
@@ -24,8 +33,8 @@
 6. What I've told the program is remembered, all of it or none of it.
 7. A match that I've saved stays saved until I name it.
 8. A match is only dropped as not needed once I've seen a side win its tie.
-9. If my files can be read and written, standard error and the exit code are the same whichever way a
-   protected match ended.
+9. If my files are well formed, and can be read and written, standard error and the exit code are the
+   same whichever way a protected match ended.
 
 ## Other rules
 - A match that's watched or given up on out of turn is listed under "Waiting", without its score,
@@ -43,6 +52,7 @@
   with no result to show is left out. "Coming up" is seven days from the next fixture.
 - A match stops being watched or given up on if its date moves past the day that was given up
   through. For one that the fan named, that's the day that they named it, or its date then if later.
+  A mark from a memory that kept no such days counts as named on the next run.
 - `--watched` is refused for a match that isn't due yet, and `--give-up-through` for a future day.
 - If a followed team or a saved match is no longer in the competition file, each run is refused
   until the fan lets it go, since a renamed one would lose its protection. If only an id's case has

@@ -70,6 +70,8 @@ A team is named only in the stage where it enters. After that, write `winner of 
 `loser of NAME` or `2nd in NAME`. Teams go by points, goal difference and goals scored. If the
 organizer separates teams on equal points in another way, such as head-to-head, list all of those
 teams in order as `tiebreak: B, A`. That only counts once you can see the whole league.
+Add it before you mark the league's last match, or the wrong team may be taken to have gone through,
+and a later result of a team that you follow may be shown.
 
 The file's dates and pairings are printed as they're written, so keep spoilers out of them.
 If a match is postponed, change its date before you add its result, and it's protected again even if
@@ -102,7 +104,7 @@ These hold for every competition that's been read, in every run that doesn't cra
   only done with a match once you name it, or give up through its date. A team is followed from when
   you name it in `--follow` until you name it in `--unfollow`.
 - If you gave up on a match by its date, and the file then moves it past the days that you've given
-  up through, you're no longer done with it.
+  up through, you're no longer done with it, unless you name it.
 
 **What's printed is right.**
 - The viewing order has each protected match up to today just once, and never puts a match ahead of
@@ -114,9 +116,9 @@ These hold for every competition that's been read, in every run that doesn't cra
 - "New results" lists the results that are let out, and that the last roundup couldn't show.
 - In all three, a side that comes from an earlier stage has its team's name only once the results
   that you can see say which team that is, and it's the right team.
-- The roundup is made from what the memory file held, with this run's options and results added. It's
-  only printed once that has been saved, in a form that reads back the same. Other competitions in
-  the file are left alone.
+- The roundup is made from the memory that was read, with this run's options and results added. It's
+  only printed once the file's update has succeeded, and the new memory is in a form that reads back
+  the same. Other competitions in it are left alone.
 
 ## What's only tested
 - Reading the competition file, except that its ids are proved to differ. Splitting a file into
@@ -124,7 +126,11 @@ These hold for every competition that's been read, in every run that doesn't cra
 - Reading the options and the clock, choosing the memory file, and the wording of errors.
 - That fair options are accepted, and that `--watched`, `--give-up`, `--give-up-through` and
   `--unfollow` then take effect. Which changes of date undo a mark that you gave by name.
+- That a run is refused if a saved match has left the competition file.
+- Passing the memory to and from its file, and refusing a file that isn't a memory. There's no
+  checksum, so damage can go unnoticed.
 - That a save is all or nothing, which is tried with crashes and with two runs at once.
+- That the backlog is in kickoff order from one stage to another, and has no match before it's due.
 - Lining up columns. The proofs follow each row's cells into the library's `format_table`, and its
   lines from there to the output, but don't look inside it.
 - The rest of the roundup: the title, "Ties", "Waiting", "Coming up", dates, labels such as
