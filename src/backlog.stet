@@ -48,6 +48,8 @@ pub fn due_times(competition: Competition) -> List<Int> {
   for later in reverse 0..competition.matches.size {
     // A match only reveals ones before it, so going backward never disturbs those that are done.
     invariant respects_reveals(competition, due, later)
+
+    // A match reveals all of a league or none of it, so all of its matches get the same deadline.
     invariant keeps_leagues_in_order(competition, due)
 
     bring_forward(edit due, revealed_by(competition, later), due[later])

@@ -50,20 +50,10 @@ pub proof fn every_score_is_read(text: Str, score: Score) {
   prove every c in play { c != 'p' }
   if score.shootout is some(kicks) {
     prove appears_at(text, " pens ", play.size)
-    goals_are_plain(kicks)
-    prove text.cut_text(" pens ").0 == play
-    prove text.cut_text(" pens ").1 is some(rest) and rest == goals_text(kicks)
     if text.cut_text(" pens ").1 is some(rest) { goals_are_read(rest, kicks) }
-  } else {
-    prove text.cut_text(" pens ").1 is none
   }
 
-  prove text.cut_text(" pens ").0.ends_with(" aet") == score.had_extra_time
   goals_are_read(text.cut_text(" pens ").0.trim_suffix(" aet"), score.goals)
-}
-
-proof fn goals_are_plain(goals: Goals) {
-  claim goals_text(goals).size > 0 and every c in goals_text(goals) { c is '0'..='9' | '-' }
 }
 
 proof fn goals_are_read(text: Str, goals: Goals) {

@@ -133,7 +133,6 @@ proof fn only_one(count: Int, side: Int, passes: fn(Int) -> Bool) {
     == every other in 0..count { other == side or not passes(other) }
 
   count_differs_at(range_list(0, count), side, passes, other => other != side and passes(other))
-  count_range(range_list(0, count), other => other != side and passes(other))
 }
 
 proof fn places_agree(contest: Contest, standing: Table) {

@@ -57,7 +57,6 @@ proof fn a_place_stays_taken(seen: View, fuller: View, stage_index: Size, place:
         games_are_only_added(seen, fuller, stage, stage.end)
         games = shown_games(seen, stage.first, stage.end)
         all = shown_games(fuller, stage.first, stage.end)
-        prove fits_tie(tie, stage.end - stage.first, all)
         winner = if place == 0 { side } else { 1 - side }
         knockout.a_win_is_final(winner, tie, stage.end - stage.first, games, all[games.size..])
       }
