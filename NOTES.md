@@ -1,27 +1,5 @@
 # Notes
 
-## Open questions
-- **Should an error in the results file give its line's number?** The number can hint at how many
-  results come before it, and so at whether a replay was played. It's given for now, since without it
-  the fan would have to read the whole file, with all of its scores, to find the mistake.
-- **Should teams that are level on points go through on goal difference, if there's no `tiebreak:`?**
-  They do for now. Where the organizer goes by head-to-head and the line is missing, the wrong team is
-  named, and a followed team's next result is shown under that name. The alternatives are to wait for
-  a tiebreak whenever points are level, or to let a league say that it goes by head-to-head.
-- **Should a result stay shown when the fan follows another team?** For now that team's unmarked
-  matches are hidden again, which takes them out of the table and puts them in the backlog. That's
-  safe, and helps if the fan never read them. The alternative is to count them as given up on.
-- **Should a new season under an old title be refused?** Its later dates undo the old marks, but the
-  old results stay under their ids until they're replaced, and can be shown as the new season's.
-- **Which matches are protected?** The spec speaks both of "the others", meaning all that aren't
-  watched, and of "saved" results. The safe reading is the default: every match is protected until
-  it's watched or given up on. A fan can narrow that by following teams.
-- **Is it a spoiler that a match has been played?** It can be, as with a replay or a seventh game.
-  So the backlog goes by the calendar, and never by which results have come in. A postponed match
-  stays in it until the competition file has its new date.
-- **Which formats are needed?** The spec names none. There are no point deductions, bonus points,
-  points carried between stages, or places for the best third-placed teams.
-
 ## Rules that must always hold
 1. My roundup is exactly the same whichever way a protected match ended.
 2. A match that I've saved, or haven't yet watched or given up on, stays protected. If I follow
@@ -35,6 +13,9 @@
 8. A match is only dropped as not needed once I've seen a side win its tie.
 9. If my files are well formed, and can be read and written, standard error and the exit code are the
    same whichever way a protected match ended.
+10. No result that's hidden from me has a say in a table's order, or in who is named as going through.
+11. I'm never shown a remembered result for a match that has moved past the days that it could have
+    been meant for.
 
 ## Other rules
 - A match that's watched or given up on out of turn is listed under "Waiting", without its score,
@@ -46,6 +27,8 @@
   result for one that wasn't needed is ignored.
 - For a fan who follows teams, a match whose teams aren't known yet is protected until they are.
 - Following another team protects its unmarked matches, even ones whose results were already shown.
+- The backlog goes by the calendar, and never by which results have come in. A postponed match stays
+  in it until the competition file has its new date.
 - The backlog includes today's matches, whatever the time. It's in kickoff order, except that a
   match is moved up if one that reveals it is dated earlier. With no time, a match starts its day.
 - A table or a tie is printed when one of its results is new, corrected or withdrawn, though a tie
@@ -57,6 +40,8 @@
 - If a followed team or a saved match is no longer in the competition file, each run is refused
   until the fan lets it go, since a renamed one would lose its protection. If only an id's case has
   changed, the old one has to be typed exactly.
+- There are no point deductions, bonus points, points carried between stages, or places for the best
+  third-placed teams.
 - A league is refused if a side that comes from an earlier stage has no match in it.
 - A team's name is refused if it has both an earlier stage's name or match's id and an English word
   for a place, as `Winner Group A` does. Any other side that isn't a reference is a new team.
