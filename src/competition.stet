@@ -8,8 +8,18 @@ pub type Format = league(League) | tie(Tie)
 // What a league awards for a win, a draw and a loss.
 pub data Points { win: u16 = 3, draw: u16 = 1, loss: u16 = 0 }
 
+// How a league orders sides that are level on points.
+pub table Ranking | wording: Str {
+  goal_difference | "goal difference"
+  head_to_head    | "head-to-head"
+}
+
 // `tiebreak` is the organizer's order for sides that finish level on points.
-pub data League { points: Points = Points {}, tiebreak: List<Size> = [] }
+pub data League {
+  points: Points = Points {},
+  ranking: Ranking = :goal_difference,
+  tiebreak: List<Size> = [],
+}
 
 // A side is a team, or whoever takes a place in an earlier stage. Places count from 0, so a tie's
 // winner is 0 and its loser is 1.

@@ -2,7 +2,7 @@
 import time
 import unicode
 import ./competition {
-  Competition, Format, Kickoff, League, Match, Points, Side, Stage, has_distinct_ids,
+  Competition, Format, Kickoff, League, Match, Points, Ranking, Side, Stage, has_distinct_ids,
 }
 import ./knockout { Tie, has_right_size }
 import ./lines { BadLine, Line }
@@ -95,6 +95,9 @@ fn Reader.read_league(edit self, edit stage: Stage, body: [Line]) {
       for name in names.split(',') { @enter(edit stage, @read_side(line, name), line) }
     } else if setting(line, "points") is some(numbers) {
       league.points = read_points(numbers) else fail line.bad("expected `points: WIN DRAW LOSS`")
+    } else if setting(line, "ranking") is some(wording) {
+      league.ranking = Ranking.all.first_where(ranking => ranking.wording == wording)
+        else fail line.bad("expected `ranking: head-to-head` or `ranking: goal difference`")
     } else if setting(line, "tiebreak") is some(names) {
       for name in names.split(',') { league.tiebreak.push(@find_side(stage, name, line)) }
     } else {

@@ -37,6 +37,33 @@ test "a tiebreak lists some of the league's own teams" {
   expect problem(group + "tiebreak: Cowes") == "5: a side here isn't in this stage"
 }
 
+fn ranking_after(settings: Str) -> Ranking {
+  cup = read(group + settings + "A1 2027-01-02 Brill v Ashford")
+  :league(league) = cup.stages[0].format else panic("that's a league")
+  league.ranking
+}
+
+test "a league goes by goal difference, unless its last ranking is head-to-head" {
+  expect ranking_after("") == :goal_difference
+  expect ranking_after("ranking: goal difference\nranking: head-to-head\n") == :head_to_head
+  expect ranking_after("ranking: head-to-head\nranking: goal difference\n") == :goal_difference
+}
+
+test "an unknown ranking is refused by its line, even if a later one would replace it" {
+  expect problem(group + "ranking: {each("away goals", "head to head")}\nranking: head-to-head")
+    == "5: expected `ranking: head-to-head` or `ranking: goal difference`"
+  expect problem(group + "ranking:").starts_with("5: ")
+}
+
+test "a ranking outside a league is refused by its line" {
+  opening = "competition: C\n{each(Tie.all).heading}: T\n"
+  game = "G1 2027-01-09 Cowes v Deal\n"
+  ranking = "ranking: {each(Ranking.all).wording}\n"
+  expect problem(opening + ranking + game) == "3: this stage has no such setting"
+  expect problem(opening + game + ranking) == "4: this stage has no such setting"
+  expect problem("competition: C\n" + ranking).starts_with("2: expected a stage")
+}
+
 test "a mistake in the outline is refused by its line" {
   expect problem("") == "1: the file is empty"
   expect problem("league: A") == "1: expected `competition: NAME`"
