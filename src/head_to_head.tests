@@ -1,4 +1,4 @@
-// Runs the real command on a group that goes by head-to-head.
+// Runs the real command on groups that go by head-to-head.
 import server/scenarios { run_command }
 import ./main
 
@@ -19,9 +19,9 @@ const shield = """
     F 2027-01-06 1st in Group v Ely
   """
 
-fn roundup(results: Str, options: Str) -> Text {
+fn roundup(results: Str, options: Str, file: Str = shield) -> Text {
   var text = ""
-  scenarios.run(main.main, autostart: false, files: [("shield", shield.bytes)], () => {
+  scenarios.run(main.main, autostart: false, files: [("shield", file.bytes)], () => {
     outcome = run_command("shield --today 2027-01-08 -r - {options}", input: results)
     expect outcome.exit_code == 0 and outcome.stderr == ""
     text = outcome.stdout
@@ -107,4 +107,109 @@ test "a hidden match between two level teams has no say in their order" with sce
       2.  F   Wed 2027-01-06  Final  1st in Group v Ely
 
     """
+}
+
+// The rest is a plain model of the rules, which calls none of the program's code.
+type Team = ash | bay | cot | dee | ely
+type Few = Int where 0 <= it <= 2
+
+data Meeting { home: Team, away: Team, home_goals: Few, away_goals: Few } where home != away
+data Awards { win: Few, draw: Few, loss: Few }
+
+// Returns a team's points, goal difference and goals.
+fn record(team: Team, games: [Meeting], awards: Awards) -> (Int, Int, Int) {
+  var points = 0, difference = 0, scored = 0
+  for game in games {
+    if game.home != team and game.away != team { continue }
+    own = if game.home == team { game.home_goals } else { game.away_goals }
+    other = game.home_goals + game.away_goals - own
+    points += if own > other {
+      awards.win
+    } else if own == other {
+      awards.draw
+    } else {
+      awards.loss
+    }
+
+    difference += own - other
+    scored += own
+  }
+
+  (points, difference, scored)
+}
+
+// Returns the groups of teams that have the same figures, best first.
+fn split(teams: [Team], figures: fn(Team) -> (Int, Int, Int)) -> List<List<Team>> {
+  Set.of(teams.map(figures))
+    .keys()
+    .sorted()
+    .reversed()
+    .map(best => teams.filter(team => figures(team) == best))
+}
+
+fn separate(level: [Team], games: [Meeting], awards: Awards) -> List<List<Team>> {
+  among = games.filter(game => level.has(game.home) and level.has(game.away))
+  groups = split(level, team => record(team, among, awards))
+  if groups.size > 1 {
+    return groups.flat_map(group => separate(group, games, awards))
+  }
+
+  split(level, team => record(team, games, awards))
+}
+
+// Returns the teams that share each position, from the top.
+fn standings(games: [Meeting], awards: Awards, tiebreak: [Team]) -> List<List<Team>> {
+  var found = List<List<Team>>()
+  for level in split(Team.all, team => (record(team, games, awards).0, 0, 0)) {
+    if level.all(team => tiebreak.has(team)) {
+      for team in tiebreak {
+        if level.has(team) { found.push([team]) }
+      }
+    } else {
+      found += separate(level, games, awards)
+    }
+  }
+
+  found
+}
+
+test "the order, the positions and the qualifiers match the model" (
+  first_games: [Meeting; 6],
+  more_games: List<Meeting>,
+  awards: Awards,
+  tiebreak: Set<Team>,
+  is_opener_saved: Bool,
+) with scenarios {
+  games = more_games + first_games[..]
+  var file =
+    "competition: C\nleague: Group\nteams: ash, bay, cot, dee, ely\nranking: head-to-head\n"
+  file.add("points: {awards.win} {awards.draw} {awards.loss}\n")
+  for team in tiebreak { file.add("tiebreak: {team.name}\n") }
+
+  var results = ""
+  for at, game in games {
+    file.add("G{at} 2027-01-01 {game.home.name} v {game.away.name}\n")
+    results.add("G{at} {game.home_goals}-{game.away_goals}\n")
+  }
+
+  file.add("knockout: Final\nF 2027-01-06 1st in Group v 2nd in Group\n")
+
+  var rows = List<Text>(), finalists: List<Text> = ["1st in Group", "2nd in Group"]
+  expected = if is_opener_saved {
+    standings(games[1..], awards, [])
+  } else {
+    standings(games, awards, tiebreak.keys())
+  }
+
+  for level in expected {
+    above = rows.size
+    for team in level { rows.push("{above + 1} {team.name}") }
+    if above < 2 and level.size == 1 and not is_opener_saved { finalists[above] = level[0].name }
+  }
+
+  options = "--give-up-through 2027-01-01{if is_opener_saved { " --save G0" } else { "" }}"
+  text = roundup(results, options, file)
+  printed = text.cut_text("Pts\n").1 else panic("the group has news")
+  expect printed.lines()[..5].map(line => line.words().list()[..2].join(" ")) == rows
+  expect text.ends_with("Final  {finalists[0]} v {finalists[1]}\n")
 }

@@ -106,7 +106,7 @@ pub fn table_of(side_count: Size, games: [Game], points: Points, tiebreak: [Size
   claim result.rows.sum(row => row.scored) == result.rows.sum(row => row.conceded)
   claim result.rows.sum(row => row.won) == result.rows.sum(row => row.lost)
 
-  spec contest = Contest { side_count, games, points, tiebreak }
+  spec contest = Contest { side_count, games, points, ranking: :goal_difference, tiebreak }
   claim is_in_order(contest, result.rows)
   claim every row in result.rows {
     if result.position(row) returns position { position == 1 + count_above(contest, row.side) }

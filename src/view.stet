@@ -71,6 +71,7 @@ pub spec fn shown_contest(view: View, stage: Stage, league: League) -> Contest {
     side_count: stage.sides.size,
     games: shown_games(view, stage.first, stage.end),
     points: league.points,
+    ranking: league.ranking,
     tiebreak: if is_all_seen(view, stage) { league.tiebreak } else { [] },
   }
 }
