@@ -22,6 +22,10 @@
   until the matches that it reveals are shown. So is one whose result hasn't come in.
 - A league's qualifiers aren't named until all of its matches are shown, even if a place is certain.
 - Teams that nothing separates share a position, and neither goes through until there's a tiebreak.
+- Head-to-head uses the league's own `points:`. A team that hasn't met those it's level with has zero
+  points, goal difference and goals among them.
+- If `ranking:` is repeated, the last one counts. An unknown ranking is refused, and so is that line
+  in a stage that isn't a league.
 - A shoot-out doesn't count in a league. A level tie with no shoot-out has no winner.
 - A replay or a late game of a series is listed "if needed" until the fan has seen whether it is. A
   result for one that wasn't needed is ignored.

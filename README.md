@@ -60,18 +60,26 @@ stages. Lines that start with `#` are comments. A match is `ID DATE [TIME] HOME 
 
 | A stage starts with | And has |
 |-|-|
-| `league: NAME` | `teams: A, B, C`, and then its matches. `points: 3 1 0` is the default for a win, a draw and a loss. |
+| `league: NAME` | `teams: A, B, C`, and then its matches. `points: 3 1 0` is the default for a win, a draw and a loss, and `ranking: goal difference` for teams that are level. |
 | `knockout: NAME` | One match. |
 | `knockout with replay: NAME` | A match and its replay. |
 | `two legs: NAME`, `two legs with away goals: NAME` | Two matches. |
 | `series: NAME` | All the games that it could need, such as seven for a best of seven. |
 
 A team is named only in the stage where it enters. After that, write `winner of NAME`,
-`loser of NAME` or `2nd in NAME`. Teams go by points, goal difference and goals scored. If the
-organizer separates teams on equal points in another way, such as head-to-head, list all of those
-teams in order as `tiebreak: B, A`. That only counts once you can see the whole league.
-Add it before you mark the league's last match, or the wrong team may be taken to have gone through,
-and a later result of a team that you follow may be shown.
+`loser of NAME` or `2nd in NAME`.
+
+Teams go by points, goal difference and goals scored. If the organizer goes by head-to-head, give
+the league the line `ranking: head-to-head`. Then teams that are level on points go like this, by
+the results that you can see, even in an unfinished table:
+1. By points, goal difference and goals scored in just the matches among those teams.
+2. If that leaves a smaller group level, by step 1 again for that group alone.
+3. Where step 1 separates nobody, by goal difference and goals scored in the whole league.
+
+If the organizer separates teams on equal points in yet another way, list all of those teams in
+order as `tiebreak: B, A`. That outranks either ranking, but only counts once you can see the whole
+league. Add any such line before you mark the league's last match, or the wrong team may be taken to
+have gone through, and a later result of a team that you follow may be shown.
 
 The file's dates and pairings are printed as they're written, so keep spoilers out of them.
 If a match is postponed, change its date before you add its result, and it's protected again even if

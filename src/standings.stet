@@ -1,12 +1,14 @@
 // League tables.
 part proofs/standings
 
-import ./competition { Points }
+import ./competition { Points, Ranking }
 import ./ranking {
   Contest, count_above, is_above, is_level, points_of, takes_place, tiebreak_covers, turn_in,
 }
 import ./score { Game }
 
+// Of two sides on the same points, head-to-head favors the one with the lower `tier`. In a league
+// that goes by goal difference, every tier is 0.
 pub data Row {
   side: Size,
   won: Int = 0,
@@ -15,6 +17,7 @@ pub data Row {
   scored: Int = 0,
   conceded: Int = 0,
   points: Int = 0,
+  tier: Int = 0,
 }
 
 pub fn Row.played(self) -> Int { @won + @drawn + @lost }
@@ -97,7 +100,29 @@ fn tally(side_count: Size, games: [Game], points: Points) -> List<Row> {
   rows
 }
 
-pub fn table_of(side_count: Size, games: [Game], points: Points, tiebreak: [Size]) -> Table {
+// Returns each side's head-to-head tier, given the rows in the sides' own order. The sides start in
+// tiers by their points, and each tier is split by the games within it, until no more will split.
+fn head_to_head_tiers(rows: [Row], games: [Game], points: Points) -> List<Int> {
+  require games.all(game => game.home != game.away)
+
+  var tiers = rows.map(row => -row.points)
+  loop {
+    within = games.filter(game => tiers[game.home] == tiers[game.away])
+    keys = tally(rows.size, within, points)
+      .map(row => (tiers[row.side], -row.points, -row.difference(), -row.scored))
+    split = keys.map(key => Int(keys.count(other => other < key)))
+    if split == tiers { return tiers }
+    tiers = split
+  }
+}
+
+pub fn table_of(
+  side_count: Size,
+  games: [Game],
+  points: Points,
+  tiebreak: [Size],
+  ranking: Ranking = :goal_difference,
+) -> Table {
   require games.all(game => game.home != game.away)
   require tiebreak.all(side => side < side_count)
   claim result.rows.size == side_count
@@ -106,7 +131,7 @@ pub fn table_of(side_count: Size, games: [Game], points: Points, tiebreak: [Size
   claim result.rows.sum(row => row.scored) == result.rows.sum(row => row.conceded)
   claim result.rows.sum(row => row.won) == result.rows.sum(row => row.lost)
 
-  spec contest = Contest { side_count, games, points, ranking: :goal_difference, tiebreak }
+  spec contest = Contest { side_count, games, points, ranking, tiebreak }
   claim is_in_order(contest, result.rows)
   claim every row in result.rows {
     if result.position(row) returns position { position == 1 + count_above(contest, row.side) }
@@ -121,6 +146,10 @@ pub fn table_of(side_count: Size, games: [Game], points: Points, tiebreak: [Size
   }
 
   var rows = tally(side_count, games, points)
+  if ranking == :head_to_head {
+    tiers = head_to_head_tiers(rows, games, points)
+    for side, tier in tiers { rows[side].tier = tier }
+  }
 
   // A tiebreak can only order the sides that have the same points if it lists them all.
   deciding = tiebreak.filter(side => {
@@ -151,10 +180,16 @@ pub fn table_of(side_count: Size, games: [Game], points: Points, tiebreak: [Size
 }
 
 // A lower rank is better.
-fn rank(row: Row, tiebreak: [Size]) -> (Int, Int, Int, Int) {
+fn rank(row: Row, tiebreak: [Size]) -> (Int, Int, Int, Int, Int) {
   claim result == exact_rank(row, tiebreak)
 
-  (-row.points, tiebreak.find(row.side) else tiebreak.size, -row.difference(), -row.scored)
+  (
+    -row.points,
+    tiebreak.find(row.side) else tiebreak.size,
+    row.tier,
+    -row.difference(),
+    -row.scored,
+  )
 }
 
 // Returns the position of a row, from 1. Sides that nothing separates share one.

@@ -113,7 +113,8 @@ pub fn View.table(self, stage_index: Size, league: League) -> Table {
   // The organizer chose the tiebreak knowing every result, so it could hint at those that aren't
   // shown.
   tiebreak = if @is_complete(stage_index) { league.tiebreak[..] } else { [] }
-  standings.table_of(stage.sides.size, @games(stage.first, stage.end), league.points, tiebreak)
+  games = @games(stage.first, stage.end)
+  standings.table_of(stage.sides.size, games, league.points, tiebreak, league.ranking)
 }
 
 // The results that are shown put this one of a stage's sides in this place.

@@ -26,3 +26,9 @@ test "$(grep -cE '^ +[0-9]+\. ' out)" = 40689
 "$PROGRAM" competition --today 2027-03-01 --give-up-through 2027-03-01 > out
 grep -qE '^ +1 +T1 +398 +398 +0 +0 +398 +0 +\+398 +1194$' out
 grep -qF 'R1-1: T1 4-0 T2 in games. Won by T1.' out
+
+# With no points to be won, all 200 teams are level, and head-to-head has to order them.
+awk '{ print } /^league:/ { print "points: 0 0 0\nranking: head-to-head" }' competition > level
+"$PROGRAM" level --today 2027-03-01 --all > out
+grep -qE '^ +200 +T200 +398 +0 +0 +398 +0 +398 +-398 +0$' out
+grep -qF 'R1-1: T1 4-0 T2 in games. Won by T1.' out

@@ -15,8 +15,8 @@ spec fn ranks_rightly(contest: Contest, rows: [Row], deciding: [Size]) -> Bool {
   }
 }
 
-spec fn exact_rank(row: Row, deciding: [Size]) -> (Int, Int, Int, Int) {
-  (-row.points, turn_in(deciding, row.side), row.conceded - row.scored, -row.scored)
+spec fn exact_rank(row: Row, deciding: [Size]) -> (Int, Int, Int, Int, Int) {
+  (-row.points, turn_in(deciding, row.side), row.tier, row.conceded - row.scored, -row.scored)
 }
 
 spec fn is_ranked(contest: Contest, standing: Table) -> Bool {
