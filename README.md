@@ -120,7 +120,7 @@ These hold for every competition that's been read, in every run that doesn't cra
   "Watch in this order" has a numbered row for each in turn, with its id and its sides.
 - A league's table is printed when it has news. Each team has one row, and each figure there adds up
   exactly from that league's results that are let out. The order and the positions follow the rules
-  above.
+  above, whether it goes by goal difference or by head-to-head.
 - "New results" lists the results that are let out, and that the last roundup couldn't show.
 - In all three, a side that comes from an earlier stage has its team's name only once the results
   that you can see say which team that is, and it's the right team.
@@ -144,6 +144,6 @@ These hold for every competition that's been read, in every run that doesn't cra
 - The rest of the roundup: the title, "Ties", "Waiting", "Coming up", dates, labels such as
   "winner of Semi-final", notes such as "if needed" and "aet", and the order of the results. These
   are only proved not to depend on a hidden result.
-- That the program doesn't crash.
+- That the program doesn't crash or hang.
 
 The tests also play whole tournaments through the command, and compare it with a plain model.

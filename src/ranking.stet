@@ -54,6 +54,7 @@ pub spec fn record_among(contest: Contest, group: [Int], side: Int) -> (Int, Int
 // they go by the games among that one, and if those separate nobody, by the whole league's goals.
 pub spec fn is_above_among(contest: Contest, group: [Int], side: Int, other: Int) -> Bool {
   decreases group.size
+  claim if side == other { not result }
 
   record = record_among(contest, group, side)
   other_record = record_among(contest, group, other)

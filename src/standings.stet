@@ -1,9 +1,10 @@
 // League tables.
-part proofs/standings
+part proofs/standings, proofs/head_to_head
 
 import ./competition { Points, Ranking }
 import ./ranking {
-  Contest, count_above, is_above, is_level, points_of, takes_place, tiebreak_covers, turn_in,
+  Contest, count_above, has_better_goals, is_above, is_above_among, is_level, points_of,
+  record_among, sides_on, takes_place, tiebreak_covers, turn_in,
 }
 import ./score { Game }
 
@@ -104,16 +105,66 @@ fn tally(side_count: Size, games: [Game], points: Points) -> List<Row> {
 // tiers by their points, and each tier is split by the games within it, until no more will split.
 fn head_to_head_tiers(rows: [Row], games: [Game], points: Points) -> List<Int> {
   require games.all(game => game.home != game.away)
+  proved require every side, row in rows { row.side == side and adds_up(row, games, points) }
+
+  spec contest = Contest {
+    side_count: rows.size,
+    games,
+    points,
+    ranking: :head_to_head,
+    tiebreak: [],
+  }
+
+  claim are_final_tiers(contest, result)
 
   var tiers = rows.map(row => -row.points)
+  proof first_tiers_are_sound(contest, tiers)
   loop {
-    within = games.filter(game => tiers[game.home] == tiers[game.away])
-    keys = tally(rows.size, within, points)
-      .map(row => (tiers[row.side], -row.points, -row.difference(), -row.scored))
-    split = keys.map(key => Int(keys.count(other => other < key)))
-    if split == tiers { return tiers }
+    invariant are_sound_tiers(contest, tiers)
+
+    split = split_tiers(tiers, games, points)
+    if split == tiers {
+      proof unsplit_tiers_are_final(contest, tiers)
+      return tiers
+    }
+
+    proof split_tiers_are_sound(contest, tiers, split)
     tiers = split
   }
+}
+
+// A side's new tier is the number of sides that are ahead of it, by tier and then by the games
+// within its own.
+fn split_tiers(tiers: [Int], games: [Game], points: Points) -> List<Int> {
+  require games.all(game => game.home != game.away)
+
+  spec contest = Contest {
+    side_count: tiers.size,
+    games,
+    points,
+    ranking: :head_to_head,
+    tiebreak: [],
+  }
+
+  claim is_split(contest, tiers, result)
+
+  within = games.filter(game => tiers[game.home] == tiers[game.away])
+  rows = tally(tiers.size, within, points)
+  keys = rows.map(row => (tiers[row.side], -row.points, -row.difference(), -row.scored))
+  prove every side, row in rows {
+    record_in_tier(contest, tiers, side) == (row.points, row.scored - row.conceded, row.scored)
+  } by {
+    games_within_tiers_give_records(contest, tiers, within, row)
+  }
+
+  split = keys.map(key => Int(keys.count(other => other < key)))
+  prove every side in 0..tiers.size {
+    every other in 0..tiers.size { (split[side] < split[other]) == (keys[side] < keys[other]) }
+  } by {
+    counts_keep_order(keys, side, other)
+  }
+
+  split
 }
 
 pub fn table_of(

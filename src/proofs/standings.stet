@@ -37,9 +37,21 @@ proof fn filter_keeps_turns(sides: [Size], keep: fn(Size) -> Bool, one: Size, ot
   }
 }
 
+spec fn tiers_agree(contest: Contest, row: Row, other: Row) -> Bool {
+  match contest.ranking {
+    :goal_difference => row.tier == other.tier
+    :head_to_head => if points_of(contest, row.side) == points_of(contest, other.side) {
+      is_above_on_points(contest, row.side, other.side)
+        == (row.tier < other.tier
+          or (row.tier == other.tier and has_better_goals(contest, row.side, other.side)))
+    }
+  }
+}
+
 proof fn rank_agrees(contest: Contest, row: Row, other: Row) {
   require row.side < contest.side_count, other.side < contest.side_count
   require adds_up(row, contest.games, contest.points), adds_up(other, contest.games, contest.points)
+  require tiers_agree(contest, row, other)
   claim (exact_rank(row, covered(contest)) < exact_rank(other, covered(contest)))
     == is_above(contest, row.side, other.side)
 
@@ -48,6 +60,18 @@ proof fn rank_agrees(contest: Contest, row: Row, other: Row) {
 
   if row.points == other.points {
     if tiebreak_covers(contest, row.points) {
+      prove contest.tiebreak.has(row.side) and contest.tiebreak.has(other.side)
+      prove if turn_in(contest.tiebreak, row.side) == turn_in(contest.tiebreak, other.side) {
+        row.side == other.side
+      }
+
+      prove if row.side == other.side { row.tier >= other.tier }
+      filter_keeps_turns(
+        contest.tiebreak,
+        side => tiebreak_covers(contest, points_of(contest, side)),
+        other.side,
+        row.side,
+      )
       filter_keeps_turns(
         contest.tiebreak,
         side => tiebreak_covers(contest, points_of(contest, side)),
@@ -62,6 +86,10 @@ proof fn ranks_agree(contest: Contest, rows: [Row], deciding: [Size]) {
   require deciding == covered(contest)
   require every row in rows {
     row.side < contest.side_count and adds_up(row, contest.games, contest.points)
+  }
+
+  require every row in rows {
+    every other in rows { tiers_agree(contest, row, other) }
   }
 
   claim ranks_rightly(contest, rows, deciding)
