@@ -1,0 +1,108 @@
+// Runs the real command on a league whose dates change between runs.
+import server/scenarios { run_command, write_file }
+import ./main
+
+const last_season = """
+  competition: Town League
+
+  league: League
+    teams: Ashford, Brill, Cowes
+    L1 2026-01-03 Ashford v Brill
+    L2 2026-01-10 Brill v Cowes
+    L3 2026-01-17 Cowes v Ashford
+  """
+
+fn this_season() -> Text { last_season.replace("2026", "2027") }
+
+fn roundup(file: Str, options: Str, results: Str = "") -> Text {
+  write_file("league", file)
+  outcome = run_command("league -r - {options}", input: results)
+  expect outcome.exit_code == 0 and outcome.stderr == ""
+  outcome.stdout
+}
+
+fn play_last_season() -> Text {
+  options = "--today 2026-01-18 --follow Ashford --watched L1,L3"
+  roundup(last_season, options, "L1 1-0\nL2 2-2\nL3 0-3")
+}
+
+fn with_tool(scene: fn()) { scenarios.run(main.main, autostart: false, scene) }
+
+test "last season's results are withdrawn, and aren't shown as this season's" with scenarios {
+  with_tool(() => {
+    _ = play_last_season()
+
+    first = roundup(this_season(), "--today 2027-01-08")
+    expect first.contains("No new results")
+      and first.contains("1  Brill    0  0  0  0  0  0   0    0")
+    expect not roundup(this_season(), "--today 2027-01-08").contains("Pts")
+    expect not roundup(this_season(), "--today 2027-01-08 --all").contains("Brill 2-2 Cowes")
+    expect roundup(this_season(), "--today 2027-01-10", "L2 1-0").contains("Brill 1-0 Cowes\n")
+  })
+}
+
+test "this season's result is new though last season's was the same, and a small move keeps it"
+    with scenarios {
+  with_tool(() => {
+    expect play_last_season() == """
+      Town League, as of Sun 2026-01-18
+
+      New results
+        L1  Sat 2026-01-03  League  Ashford 1-0 Brill
+        L2  Sat 2026-01-10  League  Brill 2-2 Cowes
+        L3  Sat 2026-01-17  League  Cowes 0-3 Ashford
+
+      League
+        #  Team     P  W  D  L  F  A  GD  Pts
+        1  Ashford  2  2  0  0  4  0  +4    6
+        2  Brill    2  0  1  1  2  3  -1    1
+        3  Cowes    2  0  1  1  2  5  -3    1
+
+      Nothing to catch up on.
+
+      """
+
+    expect roundup(this_season(), "--today 2027-01-08 --watched L1", "L1 1-0") == """
+      Town League, as of Fri 2027-01-08
+
+      New results
+        L1  Sun 2027-01-03  League  Ashford 1-0 Brill
+
+      League
+        #  Team     P  W  D  L  F  A  GD  Pts
+        1  Ashford  1  1  0  0  1  0  +1    3
+        2  Cowes    0  0  0  0  0  0   0    0
+        3  Brill    1  0  0  1  0  1  -1    0
+
+      Nothing to catch up on.
+
+      Coming up
+        L2  Sun 2027-01-10  League  Brill v Cowes
+
+      """
+
+    moved = this_season().replace("2027-01-03", "2027-01-05")
+    expect roundup(moved, "--today 2027-01-11 --all") == """
+      Town League, as of Mon 2027-01-11
+
+      Results
+        L1  Tue 2027-01-05  League  Ashford 1-0 Brill
+
+      League
+        #  Team     P  W  D  L  F  A  GD  Pts
+        1  Ashford  1  1  0  0  1  0  +1    3
+        2  Cowes    0  0  0  0  0  0   0    0
+        3  Brill    1  0  0  1  0  1  -1    0
+        Leaves out 1 match so far.
+
+      Nothing to catch up on.
+
+      Waiting
+        L2  Sun 2027-01-10  League  Brill v Cowes  no result yet
+
+      Coming up
+        L3  Sun 2027-01-17  League  Cowes v Ashford
+
+      """
+  })
+}
