@@ -106,3 +106,75 @@ test "this season's result is new though last season's was the same, and a small
       """
   })
 }
+
+type Leg = home | away
+type Day = Int where 1 <= it <= 5
+
+// The organizer may move a match, and the fan may give a result, take one back or save a match.
+data Run { moved: (Leg, Day)?, today: Day, given: (Leg, Ending?)?, saved: Leg? }
+
+table Ending | score: Str {
+  win        | "1-0"
+  draw       | "0-0"
+}
+
+// What the model knows of a match. A result can only have been meant for the days up to when it was
+// given, or up to the match's date then. `seen` is what the last roundup could show of that result.
+data Known { date: Int, ending: Ending? = none, meant_up_to: Int = 0, seen: Ending? = none }
+
+// Returns each match's id and what follows its stage, from the lines that have a score.
+fn scores_in(text: Str) -> List<Text> {
+  rows = text.lines()
+    .map(line => line.words().list())
+    .filter(words => words.size >= 7 and words[5] is "1-0" | "0-0")
+  rows.map(words => "{words[0]} {words[5..].join(" ")}").sorted()
+}
+
+test "however the fixtures move, a result counts only while its match is on a day that it was meant for" (
+  runs: [Run; 6],
+) with scenarios {
+  with_tool(() => {
+    var legs = [Known { date: 1 }, Known { date: 3 }]
+    for run in runs {
+      if run.moved is some((leg, day)) { legs[Int(leg)].date = day }
+
+      var file = "competition: C\nleague: L\nteams: A, B\n"
+      var options = "--today 2027-01-0{run.today}"
+      var results = "", news = List<Text>(), shown = List<Text>(), is_withdrawn = false
+      for leg in [Leg.away, Leg.home] {
+        edit known = legs[Int(leg)]
+        file.add("{leg.name} 2027-01-0{known.date} A v B\n")
+        options.add(" {if run.saved == leg { "--save" } else { "--give-up" }} {leg.name}")
+
+        if known.date > known.meant_up_to {
+          if known.seen is not none { is_withdrawn = true }
+          known = Known { date: known.date }
+        }
+
+        if run.given is some((named, ending)) and named == leg {
+          results = "{leg.name} {ending?.score else "none"}"
+          known.ending = ending
+          known.meant_up_to = max(Int(run.today), known.date)
+        }
+
+        visible = if run.saved == leg { none } else { known.ending }
+        if visible is some(ending) {
+          row = "{leg.name} {ending.score} B"
+          shown.push(row)
+          if known.seen != visible {
+            news.push(if known.seen is none { row } else { "{row} (corrected)" })
+          }
+        } else if known.seen is not none {
+          is_withdrawn = true
+        }
+
+        known.seen = visible
+      }
+
+      text = roundup(file, options, results)
+      expect scores_in(text) == news
+      expect text.contains("Pts") == (is_withdrawn or not news.is_empty())
+      expect scores_in(roundup(file, "{options} --all")) == shown
+    }
+  })
+}
