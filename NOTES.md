@@ -40,6 +40,10 @@
 - A match stops being watched or given up on if its date moves past the day that was given up
   through. For one that the fan named, that's the day that they named it, or its date then if later.
   A mark from a memory that kept no such days counts as named on the next run.
+- A result that's forgotten because its match has moved counts as withdrawn, if it had been shown. The
+  match's next result is new and not "(corrected)", even with the same score or in the same run.
+- A result from a memory that kept no days counts as given on its own competition's next run, even if
+  its match isn't in the file then.
 - `--watched` is refused for a match that isn't due yet, and `--give-up-through` for a future day.
 - If a followed team or a saved match is no longer in the competition file, each run is refused
   until the fan lets it go, since a renamed one would lose its protection. If only an id's case has

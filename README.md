@@ -83,7 +83,14 @@ have gone through, and a later result of a team that you follow may be shown.
 
 The file's dates and pairings are printed as they're written, so keep spoilers out of them.
 If a match is postponed, change its date before you add its result, and it's protected again even if
-you gave up on the old date. Give each season its own title, since results are remembered under that.
+you gave up on the old date.
+
+Results are remembered under the competition's title, and you can keep that from season to season.
+A result is forgotten when its match's date moves past both the day on which you last gave that
+result and the date that the match had then. A smaller change of date keeps it. There are two limits:
+- If you feed in last season's results file again, nothing can tell it from this season's.
+- A memory from an earlier version has no such days, so its results count as given on the next run.
+  Run the command once before you change the dates, or else give the new season a new title.
 
 ## The results file
 Each line is like `A1 2-1`, `S2 2-1 aet` or `F 1-1 aet pens 4-3`. The file may have just the fresh

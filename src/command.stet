@@ -16,6 +16,16 @@ spec fn Command.season_in(self, memory: Memory) -> Season {
   memory.seasons.get(@competition.title) else Season {}
 }
 
+// This takes the season as it was before the run's results were updated.
+fn Command.occasion(self, before: Season) -> Occasion {
+  Occasion {
+    today: @today,
+    reported: before.reported,
+    forgotten: before.outdated_reports(@competition.matches),
+    is_full: @is_full,
+  }
+}
+
 pub fn Command.run(self, take memory: Memory, entries: [Entry]) -> Outcome {
   spec before = @season_in(old memory)
 
@@ -34,8 +44,7 @@ pub fn Command.run(self, take memory: Memory, entries: [Entry]) -> Outcome {
   // The roundup is for the fan and the results that are now remembered.
   claim if succeeds {
     after = @season_in(result.memory)
-    occasion = Occasion { today: @today, reported: before.reported, is_full: @is_full }
-    made = roundup.make(@competition, after.fan, after.results, occasion)
+    made = roundup.make(@competition, after.fan, after.results, @occasion(before))
     result.text == made.text and identical(after.reported, made.reported)
   }
 
@@ -49,9 +58,9 @@ pub fn Command.run(self, take memory: Memory, entries: [Entry]) -> Outcome {
 
   edit season = memory.seasons.get_or_insert(@competition.title, Season {})
   season.fan = request.apply(@request, season.fan, @competition, @today)
-  season.add_results(entries)
+  occasion = @occasion(season)
+  season.update_results(entries, @competition.matches, @today)
 
-  occasion = Occasion { today: @today, reported: season.reported, is_full: @is_full }
   made = roundup.make(@competition, season.fan, season.results, occasion)
   season.reported = made.reported
   Outcome { memory, text: made.text }
@@ -104,11 +113,7 @@ pub proof fn runs_give_nothing_away(
 
   if command.run(one, entries) returns first and command.run(other, other_entries) returns second {
     season = command.season_in(first.memory)
-    occasion = Occasion {
-      today: command.today,
-      reported: command.season_in(one).reported,
-      is_full: command.is_full,
-    }
+    occasion = command.occasion(command.season_in(one))
 
     roundup.gives_nothing_away(
       command.competition,

@@ -11,9 +11,15 @@ import ./screen { Results, agree_where_open }
 import ./view { Status, View }
 import ./wording { are_match_cells, starts_with_table }
 
-// `reported` is the results that the last roundup could show, so the rest are new. With `is_full`,
-// the roundup has what's old too, and every fixture.
-pub data Occasion { today: time.Date, reported: Results = Map(), is_full: Bool = false }
+// `reported` is the results that the last roundup could show, so the rest are new. `forgotten` has
+// the ids of any of those that have been forgotten since. With `is_full`, the roundup has what's
+// old too, and every fixture.
+pub data Occasion {
+  today: time.Date,
+  reported: Results = Map(),
+  forgotten: Set<Text> = Set(),
+  is_full: Bool = false,
+}
 
 // `reported` is for the next roundup's Occasion.
 pub data Roundup { text: Text, reported: Results }
@@ -154,7 +160,8 @@ fn matches_where(view: View, is_wanted: fn(Size) -> Bool) -> List<Size> {
 }
 
 fn has_changed(view: View, at: Size, occasion: Occasion) -> Bool {
-  view.score(at) != occasion.reported.get(view.competition.matches[at].id)
+  id = view.competition.matches[at].id
+  occasion.forgotten.has(id) or view.score(at) != occasion.reported.get(id)
 }
 
 fn has_news(view: View, stage_index: Size, occasion: Occasion) -> Bool {
@@ -182,7 +189,10 @@ fn result_cells(view: View, at: Size, occasion: Occasion) -> List<Text> {
   claim starts_with_match(result, view, at)
 
   var cells = wording.match_cells(view, at)
-  if has_changed(view, at, occasion) and occasion.reported.has(view.competition.matches[at].id) {
+  id = view.competition.matches[at].id
+  if has_changed(view, at, occasion)
+      and occasion.reported.has(id)
+      and not occasion.forgotten.has(id) {
     cells.push("(corrected)")
   }
 

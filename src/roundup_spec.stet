@@ -26,6 +26,7 @@ spec fn prints_backlog(text: [u8], view: View, order: [Size]) -> Bool {
 // The match has a result to show that the last roundup didn't, or has lost one that it did.
 spec fn is_news(view: View, at: Int, occasion: Occasion) -> Bool {
   fixture = view.competition.matches.get(at) else return false
+  if occasion.forgotten.has(fixture.id) { return true }
   if view.statuses.get(at) is some(:shown(score)) {
     occasion.reported.get(fixture.id) != score
   } else {

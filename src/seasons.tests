@@ -1,4 +1,5 @@
 // Runs the real command on a league whose dates change between runs.
+import codec
 import server/scenarios { run_command, write_file }
 import ./main
 
@@ -104,6 +105,41 @@ test "this season's result is new though last season's was the same, and a small
         L3  Sun 2027-01-17  League  Cowes v Ashford
 
       """
+  })
+}
+
+// A build that kept no days for results wrote this, from the run in `play_last_season`.
+const old_memory = """
+  73636f726573206d656d6f72790a81ac04624b546f776e204c656167756583ba2685525a7266424c31832013a4
+  bebfe900e0824610b1d30100424c32832013a4bebfe900e0824610b1d30202424c33832013a4bebfe900e08246
+  10b1d3000383131cb84e5fe164424c3119f74f424c3319f74f6147417368666f726464424c31c04344424c33c0
+  434466424c31832013a4bebfe900e0824610b1d30100424c32832013a4bebfe900e0824610b1d30202424c3383
+  2013a4bebfe900e0824610b1d30003
+  """
+
+fn write_old_memory() {
+  write_file("scores.memory", codec.from_hex(old_memory.replace("\n", "")) else panic("that's hex"))
+}
+
+fn is_l2_shown_on(date: Str) -> Bool {
+  roundup(last_season.replace("2026-01-10", date), "--today 2026-03-01 --all")
+    .contains("Brill 2-2 Cowes")
+}
+
+test "a result from a memory that kept no days counts as given on the next run" with scenarios {
+  with_tool(() => {
+    write_old_memory()
+    expect roundup(last_season, "--today 2026-02-01").contains("No new results")
+    expect is_l2_shown_on("2026-02-01")
+    expect not is_l2_shown_on("2026-02-02") and not is_l2_shown_on("2026-01-10")
+  })
+}
+
+test "a result is forgotten though its match was out of the file for a while" with scenarios {
+  with_tool(() => {
+    if each(false, true) { write_old_memory() } else { _ = play_last_season() }
+    _ = roundup(last_season.replace("L2", "# L2"), "--today 2026-02-01")
+    expect not is_l2_shown_on("2026-02-02")
   })
 }
 
