@@ -128,12 +128,15 @@ These hold for every competition that's been read, in every run that doesn't cra
 - A league's table is printed when it has news. Each team has one row, and each figure there adds up
   exactly from that league's results that are let out. The order and the positions follow the rules
   above, whether it goes by goal difference or by head-to-head.
-- "New results" lists the results that are let out, and that the last roundup couldn't show.
+- "New results" lists the results that are let out, and that the last roundup couldn't show. A
+  result that replaces a forgotten one is listed too, even if the score is the same.
 - In all three, a side that comes from an earlier stage has its team's name only once the results
   that you can see say which team that is, and it's the right team.
-- The roundup is made from the memory that was read, with this run's options and results added. It's
-  only printed once the file's update has succeeded, and the new memory is in a form that reads back
-  the same. Other competitions in it are left alone.
+- A result is forgotten once its match is dated after both the day on which it was last given and
+  the date that the match had then. Any other is kept until you correct it or take it back.
+- The roundup is made from the memory that was read, less what's forgotten, and with this run's
+  options and results added. It's only printed once the file's update has succeeded, and the new
+  memory is in a form that reads back the same. Other competitions in it are left alone.
 
 ## What's only tested
 - Reading the competition file, except that its ids are proved to differ. Splitting a file into
@@ -149,8 +152,9 @@ These hold for every competition that's been read, in every run that doesn't cra
 - Lining up columns. The proofs follow each row's cells into the library's `format_table`, and its
   lines from there to the output, but don't look inside it.
 - The rest of the roundup: the title, "Ties", "Waiting", "Coming up", dates, labels such as
-  "winner of Semi-final", notes such as "if needed" and "aet", and the order of the results. These
-  are only proved not to depend on a hidden result.
+  "winner of Semi-final", notes such as "if needed", "aet" and "(corrected)", and the order of the
+  results. These are only proved not to depend on a hidden result.
 - That the program doesn't crash or hang.
 
-The tests also play whole tournaments through the command, and compare it with a plain model.
+The tests also play whole tournaments through the command, and compare it with a plain model. Two more
+models check head-to-head groups, and results whose matches move.

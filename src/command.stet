@@ -1,7 +1,10 @@
 // What one run does to the memory, and what it has to say, apart from reading and writing files.
 import time
-import ./competition { Competition }
-import ./memory { Memory, Season, latest_score }
+import ./competition { Competition, has_distinct_ids }
+import ./memory {
+  Memory, Season, agree_on_shown_days, has_no_stale_result, has_right_days, has_right_results,
+  is_outdated,
+}
 import ./request { Request }
 import ./results_file { Entry }
 import ./roundup { Occasion }
@@ -18,6 +21,14 @@ spec fn Command.season_in(self, memory: Memory) -> Season {
 
 // This takes the season as it was before the run's results were updated.
 fn Command.occasion(self, before: Season) -> Occasion {
+  claim result.today == @today
+    and result.is_full == @is_full
+    and identical(result.reported, before.reported)
+  claim every id: Text {
+    result.forgotten.has(id)
+      == (before.reported.has(id) and is_outdated(before, @competition.matches, id))
+  }
+
   Occasion {
     today: @today,
     reported: before.reported,
@@ -36,9 +47,16 @@ pub fn Command.run(self, take memory: Memory, entries: [Entry]) -> Outcome {
   // The request and the results are added to what was remembered.
   claim if succeeds { identical(@season_in(result.memory).fan, asked) }
   claim if succeeds {
-    every id: Text {
-      @season_in(result.memory).results.get(id) == latest_score(before.results, entries, id)
-    }
+    has_right_results(@season_in(result.memory), before, entries, @competition.matches)
+  }
+
+  // No result is left for a match that has moved past the days that it could have been meant for.
+  claim if succeeds {
+    has_right_days(@season_in(result.memory), before, entries, @competition.matches, @today)
+  }
+
+  claim if succeeds and has_distinct_ids(@competition.matches) {
+    has_no_stale_result(@season_in(result.memory), @competition.matches)
   }
 
   // The roundup is for the fan and the results that are now remembered.
@@ -66,7 +84,7 @@ pub fn Command.run(self, take memory: Memory, entries: [Entry]) -> Outcome {
   Outcome { memory, text: made.text }
 }
 
-// The two memories differ at most in their results for this competition.
+// The two memories differ at most in their results for this competition, and when those were given.
 spec fn Command.are_alike(self, one: Memory, other: Memory) -> Bool {
   identical(@season_in(one).fan, @season_in(other).fan)
     and identical(@season_in(one).reported, @season_in(other).reported)
@@ -87,8 +105,9 @@ pub proof fn refusals_give_nothing_away(
   }
 }
 
-// Two runs whose results differ only for closed matches have the same text. They leave memories
-// that are alike again, so the same goes for the next run, and for all that follow.
+// Two runs whose results differ only for closed matches have the same text, whenever those results
+// were given. They leave memories that are alike again, so the same goes for the next run, and for
+// all that follow, as long as the results that are shown were given for the same days.
 pub proof fn runs_give_nothing_away(
   command: Command,
   one: Memory,
@@ -97,6 +116,7 @@ pub proof fn runs_give_nothing_away(
   other_entries: [Entry],
 ) {
   require command.are_alike(one, other)
+  require agree_on_shown_days(command.season_in(one), command.season_in(other))
   claim if command.run(one, entries) returns first
       and command.run(other, other_entries) returns second {
     season = command.season_in(first.memory)
@@ -107,13 +127,27 @@ pub proof fn runs_give_nothing_away(
       season.results,
       command.season_in(second.memory).results,
     ) {
-      first.text == second.text and command.are_alike(first.memory, second.memory)
+      first.text == second.text
+        and command.are_alike(first.memory, second.memory)
+        and if every at, fixture in command.competition.matches {
+          if statuses.get(at) is some(:shown(_)) {
+            season.last_days.get(fixture.id)
+              == command.season_in(second.memory).last_days.get(fixture.id)
+          }
+        } {
+          agree_on_shown_days(season, command.season_in(second.memory))
+        }
     }
   }
 
   if command.run(one, entries) returns first and command.run(other, other_entries) returns second {
     season = command.season_in(first.memory)
     occasion = command.occasion(command.season_in(one))
+    memory.only_shown_days_count(
+      command.season_in(one),
+      command.season_in(other),
+      command.competition.matches,
+    )
 
     roundup.gives_nothing_away(
       command.competition,

@@ -1,7 +1,9 @@
 // What's kept between runs. It's binary, so that opening the file doesn't give a score away.
+part memory_spec, proofs/memory
+
 import bytes { Bytes }
 import time
-import ./competition { Match }
+import ./competition { Match, has_distinct_ids }
 import ./fan { Fan }
 import ./results_file { Entry }
 import ./score { Score }
@@ -39,12 +41,6 @@ pub fn Memory.encode(self) -> List<u8> {
   concat([signature, bytes.encode(self)])
 }
 
-// A later entry for a match replaces an earlier one.
-pub spec fn latest_score(results: Results, entries: [Entry], id: Str) -> Score? {
-  entry = entries.last() else return results.get(id)
-  if entry.id == id { entry.score } else { latest_score(results, entries[..entries.size - 1], id) }
-}
-
 // A match that has moved past its result's last day isn't the one that the result was given for.
 fn Season.has_moved_on(self, fixture: Match) -> Bool {
   @last_days.get(fixture.id) is some(day) and fixture.kickoff.date > day
@@ -52,19 +48,47 @@ fn Season.has_moved_on(self, fixture: Match) -> Bool {
 
 // Returns the ids of the reported results that `update_results` is going to forget.
 pub fn Season.outdated_reports(self, matches: [Match]) -> Set<Text> {
+  claim every id: Text {
+    result.has(id) == (@reported.has(id) and is_outdated(self, matches, id))
+  }
+
   outdated = matches.filter(fixture => @reported.has(fixture.id) and @has_moved_on(fixture))
   Set.of(outdated.map(fixture => fixture.id))
 }
 
 // Forgets the results whose matches have moved on, and adds those that are given today.
 pub fn Season.update_results(edit self, entries: [Entry], matches: [Match], today: time.Date) {
+  claim has_right_results(self, old self, entries, matches)
+  claim has_right_days(self, old self, entries, matches, today)
+  claim if has_distinct_ids(matches) { has_no_stale_result(self, matches) }
+
   @forget_outdated_results(matches)
+  spec kept = @results
   @add_results(entries)
+  prove every id: Text {
+    latest_score(kept, entries, id)
+      == if is_given(entries, id) { latest_score(old @results, entries, id) } else { kept.get(id) }
+  } by {
+    only_what_is_given_changes(kept, old @results, entries, id)
+  }
+
+  prove every id: Text {
+    if not is_given(entries, id) {
+      latest_score(old @results, entries, id) == (old @results).get(id)
+    }
+  } by {
+    only_what_is_given_changes(old @results, kept, entries, id)
+  }
+
   @fill_in_last_days(matches, today)
 }
 
 fn Season.forget_outdated_results(edit self, matches: [Match]) {
-  for fixture in matches {
+  claim is_rid_of_outdated(self, old self, matches)
+
+  for done, fixture in matches {
+    invariant is_rid_of_outdated(self, old self, matches[..done])
+
     if @has_moved_on(fixture) {
       _ = @results.swap_remove(fixture.id)
       _ = @last_days.swap_remove(fixture.id)
@@ -75,7 +99,15 @@ fn Season.forget_outdated_results(edit self, matches: [Match]) {
 // A result has no last day yet if it has just been given, or if the memory is from before those
 // were kept.
 fn Season.fill_in_last_days(edit self, matches: [Match], today: time.Date) {
-  for fixture in matches {
+  claim every id, _ in @results { @last_days.has(id) }
+  claim only_adds_days(self, old self, matches, today)
+
+  for done, fixture in matches {
+    invariant only_adds_days(self, old self, matches, today)
+    invariant every earlier in matches[..done] {
+      if @results.has(earlier.id) { @last_days.has(earlier.id) }
+    }
+
     if @results.has(fixture.id) {
       _ = @last_days.get_or_insert(fixture.id, max(fixture.kickoff.date, today))
     }
@@ -87,6 +119,9 @@ fn Season.fill_in_last_days(edit self, matches: [Match], today: time.Date) {
 
 fn Season.add_results(edit self, entries: [Entry]) {
   claim every id: Text { @results.get(id) == latest_score(old @results, entries, id) }
+  claim every id: Text {
+    @last_days.get(id) == if is_given(entries, id) { none } else { (old @last_days).get(id) }
+  }
 
   for entry in entries {
     _ = @last_days.swap_remove(entry.id)

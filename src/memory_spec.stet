@@ -1,0 +1,71 @@
+// What a run has to do to a season's results. The claims on `update_results` are in these terms.
+part of memory
+
+// A later entry for a match replaces an earlier one.
+spec fn latest_score(results: Results, entries: [Entry], id: Str) -> Score? {
+  entry = entries.last() else return results.get(id)
+  if entry.id == id { entry.score } else { latest_score(results, entries[..entries.size - 1], id) }
+}
+
+spec fn is_given(entries: [Entry], id: Str) -> Bool {
+  any entry in entries { entry.id == id }
+}
+
+pub spec fn is_outdated(season: Season, matches: [Match], id: Str) -> Bool {
+  season.last_days.get(id) is some(day)
+    and any fixture in matches { fixture.id == id and fixture.kickoff.date > day }
+}
+
+// Each match has its latest result, unless that was only remembered and is now outdated.
+pub spec fn has_right_results(
+  after: Season,
+  before: Season,
+  entries: [Entry],
+  matches: [Match],
+) -> Bool {
+  every id: Text {
+    if is_outdated(before, matches, id) and not is_given(entries, id) {
+      not after.results.has(id)
+    } else {
+      after.results.get(id) == latest_score(before.results, entries, id)
+    }
+  }
+}
+
+// A result that's given today can be meant for any day up to today, or up to its match's own date.
+spec fn is_new_last_day(day: time.Date, matches: [Match], id: Str, today: time.Date) -> Bool {
+  (any fixture in matches { fixture.id == id and day == max(fixture.kickoff.date, today) })
+    or (day == today and every fixture in matches { fixture.id != id })
+}
+
+// Each result has a last day, which only changes when that result is given again.
+pub spec fn has_right_days(
+  after: Season,
+  before: Season,
+  entries: [Entry],
+  matches: [Match],
+  today: time.Date,
+) -> Bool {
+  every id, _ in after.results {
+    after.last_days.get(id) is some(day)
+      and if is_given(entries, id) or not before.last_days.has(id) {
+        is_new_last_day(day, matches, id, today)
+      } else {
+        before.last_days.get(id) == day
+      }
+  }
+}
+
+// No match that has a result is dated after the last day that the result could have been meant for.
+pub spec fn has_no_stale_result(season: Season, matches: [Match]) -> Bool {
+  every fixture in matches {
+    if season.results.has(fixture.id) {
+      season.last_days.get(fixture.id) is some(day) and fixture.kickoff.date <= day
+    }
+  }
+}
+
+// The results that the last roundup could show were given for the same days.
+pub spec fn agree_on_shown_days(one: Season, other: Season) -> Bool {
+  every id, _ in one.reported { one.last_days.get(id) == other.last_days.get(id) }
+}

@@ -1,0 +1,40 @@
+// Why forgetting results and then adding others does what memory_spec.stet describes.
+part of memory
+
+spec fn is_rid_of_outdated(after: Season, before: Season, matches: [Match]) -> Bool {
+  every id: Text {
+    if is_outdated(before, matches, id) {
+      not after.results.has(id) and not after.last_days.has(id)
+    } else {
+      after.results.get(id) == before.results.get(id)
+        and after.last_days.get(id) == before.last_days.get(id)
+    }
+  }
+}
+
+spec fn only_adds_days(after: Season, before: Season, matches: [Match], today: time.Date) -> Bool {
+  every id: Text {
+    after.last_days.get(id) == before.last_days.get(id)
+      or (not before.last_days.has(id)
+        and after.last_days.get(id) is some(day)
+        and is_new_last_day(day, matches, id, today))
+  }
+}
+
+proof fn only_what_is_given_changes(one: Results, other: Results, entries: [Entry], id: Str) {
+  claim latest_score(one, entries, id)
+    == if is_given(entries, id) { latest_score(other, entries, id) } else { one.get(id) }
+}
+
+// When a hidden result was given, or whether it was, has no say in what the fan is told is
+// withdrawn.
+pub proof fn only_shown_days_count(one: Season, other: Season, matches: [Match]) {
+  require identical(one.reported, other.reported), agree_on_shown_days(one, other)
+  claim identical(one.outdated_reports(matches), other.outdated_reports(matches))
+
+  filter_same(
+    matches,
+    fixture => one.reported.has(fixture.id) and one.has_moved_on(fixture),
+    fixture => other.reported.has(fixture.id) and other.has_moved_on(fixture),
+  )
+}
