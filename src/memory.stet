@@ -72,14 +72,6 @@ pub fn Season.update_results(edit self, entries: [Entry], matches: [Match], toda
     only_what_is_given_changes(kept, old @results, entries, id)
   }
 
-  prove every id: Text {
-    if not is_given(entries, id) {
-      latest_score(old @results, entries, id) == (old @results).get(id)
-    }
-  } by {
-    only_what_is_given_changes(old @results, kept, entries, id)
-  }
-
   @fill_in_last_days(matches, today)
 }
 
@@ -103,7 +95,6 @@ fn Season.fill_in_last_days(edit self, matches: [Match], today: time.Date) {
   claim only_adds_days(self, old self, matches, today)
 
   for done, fixture in matches {
-    invariant only_adds_days(self, old self, matches, today)
     invariant every earlier in matches[..done] {
       if @results.has(earlier.id) { @last_days.has(earlier.id) }
     }

@@ -67,10 +67,6 @@ proof fn first_tiers_are_sound(contest: Contest, tiers: [Int]) {
   require tiers.size == contest.side_count,
     every side, tier in tiers { tier == -points_of(contest, side) }
   claim are_sound_tiers(contest, tiers)
-
-  prove every side in 0..tiers.size {
-    tier_of(tiers, side) == sides_on(contest, points_of(contest, side))
-  }
 }
 
 proof fn tier_is_shared(tiers: [Int], side: Int) {

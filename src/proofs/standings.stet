@@ -60,23 +60,11 @@ proof fn rank_agrees(contest: Contest, row: Row, other: Row) {
 
   if row.points == other.points {
     if tiebreak_covers(contest, row.points) {
-      prove contest.tiebreak.has(row.side) and contest.tiebreak.has(other.side)
-      prove if turn_in(contest.tiebreak, row.side) == turn_in(contest.tiebreak, other.side) {
-        row.side == other.side
-      }
-
-      prove if row.side == other.side { row.tier >= other.tier }
       filter_keeps_turns(
         contest.tiebreak,
         side => tiebreak_covers(contest, points_of(contest, side)),
         other.side,
         row.side,
-      )
-      filter_keeps_turns(
-        contest.tiebreak,
-        side => tiebreak_covers(contest, points_of(contest, side)),
-        row.side,
-        other.side,
       )
     }
   }
