@@ -107,14 +107,7 @@ fn head_to_head_tiers(rows: [Row], games: [Game], points: Points) -> List<Int> {
   require games.all(game => game.home != game.away)
   proved require every side, row in rows { row.side == side and adds_up(row, games, points) }
 
-  spec contest = Contest {
-    side_count: rows.size,
-    games,
-    points,
-    ranking: :head_to_head,
-    tiebreak: [],
-  }
-
+  spec contest = head_to_head_contest(rows.size, games, points)
   claim are_final_tiers(contest, result)
 
   var tiers = rows.map(row => -row.points)
@@ -138,14 +131,7 @@ fn head_to_head_tiers(rows: [Row], games: [Game], points: Points) -> List<Int> {
 fn split_tiers(tiers: [Int], games: [Game], points: Points) -> List<Int> {
   require games.all(game => game.home != game.away)
 
-  spec contest = Contest {
-    side_count: tiers.size,
-    games,
-    points,
-    ranking: :head_to_head,
-    tiebreak: [],
-  }
-
+  spec contest = head_to_head_contest(tiers.size, games, points)
   claim is_split(contest, tiers, result)
 
   within = games.filter(game => tiers[game.home] == tiers[game.away])
@@ -199,7 +185,13 @@ pub fn table_of(
   var rows = tally(side_count, games, points)
   if ranking == :head_to_head {
     tiers = head_to_head_tiers(rows, games, points)
+    proof final_tiers_suit_any_tiebreak(contest, tiers)
     for side, tier in tiers { rows[side].tier = tier }
+    prove every side, row in rows { row.side == side and row.tier == tiers[side] }
+  }
+
+  prove every row in rows {
+    every other in rows { tiers_agree(contest, row, other) }
   }
 
   // A tiebreak can only order the sides that have the same points if it lists them all.

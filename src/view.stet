@@ -168,7 +168,12 @@ pub fn View.side_in(self, stage_index: Size, place: Size) -> Size? {
   match stage.format {
     :league(league) => {
       if not @is_complete(stage_index) { return none }
-      @table(stage_index, league).side_in(place)
+      found = @table(stage_index, league).side_in(place)
+      prove every side in 0..stage.sides.size {
+        (found == side) == has_taken(self, stage, side, place)
+      }
+
+      found
     }
     :tie(tie) => {
       winner = try knockout.winner(tie, stage.end - stage.first, @games(stage.first, stage.end))

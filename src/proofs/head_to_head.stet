@@ -2,7 +2,12 @@
 // describes.
 part of standings
 
-spec fn is_above_on_points(contest: Contest, side: Int, other: Int) -> Bool {
+spec fn head_to_head_contest(side_count: Size, games: [Game], points: Points) -> Contest {
+  Contest { side_count, games, points, ranking: :head_to_head, tiebreak: [] }
+}
+
+// This is how two sides that are level on points compare.
+spec fn is_above_when_level(contest: Contest, side: Int, other: Int) -> Bool {
   is_above_among(contest, sides_on(contest, points_of(contest, side)), side, other)
 }
 
@@ -18,6 +23,7 @@ spec fn record_in_tier(contest: Contest, tiers: [Int], side: Int) -> (Int, Int, 
   record_among(contest, tier_of(tiers, side), side)
 }
 
+// The new tiers keep the old ones in order, and divide each by the games within it.
 spec fn is_split(contest: Contest, tiers: [Int], split: [Int]) -> Bool {
   split.size == tiers.size and every side in 0..tiers.size {
     every other in 0..tiers.size {
@@ -37,7 +43,7 @@ spec fn are_sound_tiers(contest: Contest, tiers: [Int]) -> Bool {
   tiers.size == contest.side_count and every side in 0..tiers.size {
     every other in 0..tiers.size {
       if points_of(contest, side) == points_of(contest, other) {
-        is_above_on_points(contest, side, other)
+        is_above_when_level(contest, side, other)
           == if tiers[side] == tiers[other] {
             is_above_among(contest, tier_of(tiers, side), side, other)
           } else {
@@ -48,11 +54,12 @@ spec fn are_sound_tiers(contest: Contest, tiers: [Int]) -> Bool {
   }
 }
 
+// Only the whole league's goals are left to order the sides in a tier.
 spec fn are_final_tiers(contest: Contest, tiers: [Int]) -> Bool {
   tiers.size == contest.side_count and every side in 0..tiers.size {
     every other in 0..tiers.size {
       if points_of(contest, side) == points_of(contest, other) {
-        is_above_on_points(contest, side, other)
+        is_above_when_level(contest, side, other)
           == if tiers[side] == tiers[other] {
             has_better_goals(contest, side, other)
           } else {
@@ -175,6 +182,43 @@ proof fn unsplit_tiers_are_final(contest: Contest, tiers: [Int]) {
       group,
       member => record_among(contest, group, member) == record_among(contest, group, side),
     )
+  }
+}
+
+proof fn tiebreak_is_ignored(contest: Contest, group: [Int], side: Int, other: Int) {
+  decreases group.size
+
+  spec plain = head_to_head_contest(contest.side_count, contest.games, contest.points)
+  claim is_above_among(contest, group, side, other) == is_above_among(plain, group, side, other)
+
+  filter_same(
+    group,
+    member => record_among(contest, group, member) == record_among(contest, group, side),
+    member => record_among(plain, group, member) == record_among(plain, group, side),
+  )
+  still_level = group.filter(
+    member => record_among(contest, group, member) == record_among(contest, group, side)
+  )
+  if still_level.size < group.size { tiebreak_is_ignored(contest, still_level, side, other) }
+}
+
+proof fn final_tiers_suit_any_tiebreak(contest: Contest, tiers: [Int]) {
+  spec plain = head_to_head_contest(contest.side_count, contest.games, contest.points)
+
+  require are_final_tiers(plain, tiers)
+
+  claim are_final_tiers(contest, tiers)
+
+  prove every side in 0..tiers.size {
+    every other in 0..tiers.size {
+      is_above_when_level(contest, side, other) == is_above_when_level(plain, side, other)
+    }
+  } by {
+    prove identical(
+      sides_on(contest, points_of(contest, side)),
+      sides_on(plain, points_of(plain, side)),
+    )
+    tiebreak_is_ignored(contest, sides_on(contest, points_of(contest, side)), side, other)
   }
 }
 

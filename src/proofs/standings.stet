@@ -41,7 +41,7 @@ spec fn tiers_agree(contest: Contest, row: Row, other: Row) -> Bool {
   match contest.ranking {
     :goal_difference => row.tier == other.tier
     :head_to_head => if points_of(contest, row.side) == points_of(contest, other.side) {
-      is_above_on_points(contest, row.side, other.side)
+      is_above_when_level(contest, row.side, other.side)
         == (row.tier < other.tier
           or (row.tier == other.tier and has_better_goals(contest, row.side, other.side)))
     }
