@@ -177,7 +177,9 @@ pub fn View.side_in(self, stage_index: Size, place: Size) -> Size? {
     }
     :tie(tie) => {
       winner = try knockout.winner(tie, stage.end - stage.first, @games(stage.first, stage.end))
-      if place == 0 { winner } else { Size(1 - winner) }
+      found = if place == 0 { winner } else { Size(1 - winner) }
+      prove every side in 0..2 { (found == side) == has_taken(self, stage, side, place) }
+      found
     }
   }
 }
