@@ -90,7 +90,8 @@ A result is forgotten when its match's date moves past both the day on which you
 result and the date that the match had then. A smaller change of date keeps it. There are two limits:
 - If you feed in last season's results file again, nothing can tell it from this season's.
 - A memory from an earlier version has no such days, so its results count as given on the next run.
-  Run the command once before you change the dates, or else give the new season a new title.
+  If they're last season's, give the new season a new title. Or, before any other run, run the command
+  on the old dates with `--today` set to the day that the old season ended.
 
 ## The results file
 Each line is like `A1 2-1`, `S2 2-1 aet` or `F 1-1 aet pens 4-3`. The file may have just the fresh
