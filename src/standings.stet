@@ -163,6 +163,7 @@ pub fn table_of(
   require games.all(game => game.home != game.away)
   require tiebreak.all(side => side < side_count)
   claim result.rows.size == side_count
+  claim every row in result.rows { row.side < side_count }
   claim every side in 0..side_count { result.rows.any(row => row.side == side) }
   claim every row in result.rows { adds_up(row, games, points) }
   claim result.rows.sum(row => row.scored) == result.rows.sum(row => row.conceded)

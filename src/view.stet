@@ -88,6 +88,7 @@ pub fn View.table(self, stage_index: Size, league: League) -> Table {
   // Each side has one row, which adds up the stage's shown results and no others.
   spec own = @competition.stages[stage_index]
   claim result.rows.size == own.sides.size
+  claim every row in result.rows { row.side < own.sides.size }
   claim every side in 0..own.sides.size { result.rows.any(row => row.side == side) }
   claim every row in result.rows {
     adds_up(row, shown_games(self, own.first, own.end), league.points)
@@ -168,18 +169,11 @@ pub fn View.side_in(self, stage_index: Size, place: Size) -> Size? {
   match stage.format {
     :league(league) => {
       if not @is_complete(stage_index) { return none }
-      found = @table(stage_index, league).side_in(place)
-      prove every side in 0..stage.sides.size {
-        (found == side) == has_taken(self, stage, side, place)
-      }
-
-      found
+      @table(stage_index, league).side_in(place)
     }
     :tie(tie) => {
       winner = try knockout.winner(tie, stage.end - stage.first, @games(stage.first, stage.end))
-      found = if place == 0 { winner } else { Size(1 - winner) }
-      prove every side in 0..2 { (found == side) == has_taken(self, stage, side, place) }
-      found
+      if place == 0 { winner } else { Size(1 - winner) }
     }
   }
 }
