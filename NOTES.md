@@ -1,5 +1,11 @@
 # Notes
 
+## Open questions
+- What should become of a row's result if its match is later between other teams, as when a
+  semi-final is corrected? The ticket says that it's kept "like any other", but also that a row's
+  score goes only to a match between its two teams. Rule 12 wins here: the result is withdrawn for
+  as long as the match has another team in it, and is turned round if the two change places.
+
 ## Rules that must always hold
 1. My roundup is exactly the same whichever way a protected match ended.
 2. A match that I've saved, or haven't yet watched or given up on, stays protected. If I follow
@@ -16,6 +22,10 @@
 10. No result that's hidden from me has a say in a table's order, or in who is named as going through.
 11. I'm never shown a remembered result for a match that has moved past the days that it could have
     been meant for.
+12. A row's score goes only to a match on its date between its two teams, each with its own goals.
+13. What a list says of a match that I may not see, be it the score, the teams or nothing at all, has
+    no say in the roundup, standard error or the exit code.
+14. No row replaces a result that I gave by id.
 
 ## Other rules
 - A match that's watched or given up on out of turn is listed under "Waiting", without its score,
@@ -58,3 +68,13 @@
 - Several results files are read in the order given. If `--give-up-through`, `--today` or `--memory`
   is repeated, the last one counts.
 - Ids and team names can be typed in either case. An id has ASCII letters, digits, `-` and `_`.
+- A row's result stays with its match while a side is unknown again, and when a team is renamed. A
+  name that has left the competition file is taken to have been renamed.
+- `none` takes back a row's result too, until a list gives it again. A row that's passed over for a
+  result given by id isn't kept for later, and doesn't count as giving that result again.
+- A list's dates need all of their digits, so a row dated `2/1/2027` or `02/01/27` is passed over.
+- A list's lines may end in LF, CR LF or CR. A row is read if it has the needed fields, however many
+  others it has, and even if those aren't UTF-8. A quote that isn't closed spoils only its own row.
+- The first missing column goes by the order date, home, away, score. An empty list lacks `date`.
+- An `alias:` line starts with the team's own name, and not another alias. One with an empty spelling
+  is refused. If two teams are given one spelling, the later line is refused.
