@@ -40,8 +40,14 @@ pub fn Kickoff.instant(self) -> Int {
 // `home` and `away` are positions in the stage's sides.
 pub data Match { id: Text, stage: Size, kickoff: Kickoff, home: Size, away: Size }
 
-pub data Competition { title: Text, stages: List<Stage>, matches: List<Match> }
-  where is_well_formed(stages, matches) and stages.all(stage => stage.is_linked(matches))
+// `spellings` gives the team for each name that a published list may use, by its
+// `unicode.name_key`.
+pub data Competition {
+  title: Text,
+  stages: List<Stage>,
+  matches: List<Match>,
+  spellings: Map<Text, Text> = Map(),
+} where is_well_formed(stages, matches) and stages.all(stage => stage.is_linked(matches))
 
 // The stages share out the matches, and each only draws on stages that come before it. No side
 // plays itself, and a tie has two sides and all the matches that it might need.

@@ -27,9 +27,35 @@ pub fn read(file: Str) -> Competition {
   title = setting(opening, "competition") else fail opening.bad("expected `competition: NAME`")
 
   var reader = Reader {}
-  for section in sections(all[1..]) { reader.add_stage(section) }
-  Competition { title, stages: reader.stages, matches: reader.matches }
+  outline = all[1..].filter(line => setting(line, "alias") is none)
+  for section in sections(outline) { reader.add_stage(section) }
+
+  var found = Competition { title, stages: reader.stages, matches: reader.matches }
+  found.spellings = read_spellings(all[1..], found.teams())
+  found
 }
+
+// An `alias:` line belongs to no stage, and may come before its team is entered.
+fn read_spellings(all: [Line], teams: [Text]) -> Map<Text, Text> {
+  own_names = Map.of(teams, team => (unicode.name_key(team), team))
+  var spellings = copy own_names
+  for line in all {
+    alias = setting(line, "alias") else continue
+    (name, some(others)) = alias.cut_last('=') else fail line.bad(expected_alias)
+    team =
+      own_names.get(unicode.name_key(name)) else fail line.bad("this team isn't in the competition")
+    for other in others.split(',') {
+      if other.is_blank() { fail line.bad(expected_alias) }
+      if spellings.get_or_insert(unicode.name_key(other), team) != team {
+        fail line.bad("a spelling here belongs to another team")
+      }
+    }
+  }
+
+  spellings
+}
+
+const expected_alias = "expected `alias: TEAM = SPELLING, SPELLING`"
 
 // Returns the value of a line such as `teams: Ashford, Brill`, if the line has this key.
 fn setting(line: Line, key: Str) -> Str? { line.text.strip_prefix("{key}: ") }

@@ -220,3 +220,35 @@ test "a side from an earlier stage has to have a match in its league" {
     == "8: a side that comes from an earlier stage has no match in this one"
   expect problem(league + "P2 2027-01-06 Ely v winner of Semi-final\n" + final) == ""
 }
+
+test "an alias may be on any line below the title, and changes nothing else" {
+  plain = (
+    played_group + "two legs: Semi\nS1 2027-01-05 Cowes v Deal\nS2 2027-01-06 Deal v Cowes"
+  ).lines()
+  at = each(1..=plain.size)
+  cup = read((plain[..at] + ["alias: DEAL = Deal Town,Deal FC"] + plain[at..]).join("\n"))
+  without = read(plain.join("\n"))
+  expect cup.stages == without.stages and cup.matches == without.matches
+  expect cup.spellings.get(each("deal", "deal town", "deal fc")) == "Deal"
+  expect cup.spellings.get("1860 münchen") == "1860 München"
+}
+
+test "a spelling may be repeated for its own team" {
+  expect problem(played_group + "alias: Brill = Brill, Bees\nalias: Brill=bees") == ""
+}
+
+test "a mistake in an alias is refused by its line" {
+  bees = played_group + "alias: Brill = Bees\n"
+  expect problem(bees + "alias: {each("Cowes", "Bees", "1st in Group A", "")} = Cows")
+    == "7: this team isn't in the competition"
+  expect problem(bees + "alias: Ashford = Ash, {each("BRILL", "bees")}")
+    == "7: a spelling here belongs to another team"
+  expect problem(bees + "alias: {each("Ashford", "Ashford =", "Ashford = Ash,")}")
+    == "7: {expected_alias}"
+  expect problem("alias: Brill = Bees\n" + played_group) == "1: expected `competition: NAME`"
+}
+
+test "an alias can't stand for its team in the competition file" {
+  expect problem(played_group + "alias: Brill = Bees\nA2 2027-01-03 Bees v Ashford")
+    == "7: a side here isn't in this stage"
+}
