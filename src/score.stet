@@ -24,6 +24,10 @@ pub fn parse(text: Str) -> Score? {
 
 fn parse_goals(text: Str) -> Goals? {
   (home, some(away)) = text.cut('-') else return none
+  goals_of(home, away)
+}
+
+pub fn goals_of(home: Str, away: Str) -> Goals? {
   Goals { home: try u32.of(try home.to_u64()), away: try u32.of(try away.to_u64()) }
 }
 
