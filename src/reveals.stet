@@ -44,6 +44,19 @@ fn deciding(competition: Competition, side: Side) -> List<Size> {
   between(competition.stages[source].first, competition.stages[source].end)
 }
 
+// Returns the earlier stages that a match reveals, directly or by way of others.
+pub fn stages_revealed_by(competition: Competition, at: Size) -> Set<Size> {
+  var stages = Set<Size>()
+  var sides: List<Side> = [competition.home(at), competition.away(at)]
+  while sides.pop() is some(side) {
+    if side is :placed(source, _) and stages.add(source) {
+      sides.extend(competition.stages[source].sides)
+    }
+  }
+
+  stages
+}
+
 pub fn between(first: Size, end: Size) -> List<Size> {
   require first <= end
   claim result.size == end - first
