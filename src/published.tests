@@ -1,5 +1,6 @@
 import ./reveals { between, revealed_by }
-import ./samples
+import ./published_file
+import ./samples { results_of }
 
 fn indistinct_ids(file: Str) -> Text {
   competition = samples.read(file)
@@ -67,4 +68,93 @@ test "whatever the dates, the matches that can't be told apart are those that th
         or gives_away(competition, one, other)
         or gives_away(competition, other, one))
   }))
+}
+
+// These give the same results as `samples.all_results`.
+const whole_cup: List<Text> = [
+  "2027-01-01,Ashford,Brill,1-0",
+  "2027-01-02,Brill,Cowes,1-0",
+  "2027-01-03,Cowes,Ashford,0-1",
+  "2027-01-10,Ashford,Deal,2-0",
+  "2027-01-12,Deal,Ashford,1-0",
+  "2027-01-09,Ely,Frome,1-0",
+  "2027-01-11,Frome,Ely,0-1",
+  "2027-01-20,Ely,Ashford,2-3",
+]
+
+fn placed(
+  lines: [Text],
+  by_id: Str = "",
+  remembered: Scorelines = Map(),
+  file: Str = samples.cup_file,
+) -> Placing {
+  competition = samples.read(file)
+  rows = published_file.read("date,home,away,score\n{lines.join("\n")}", competition)
+  place(competition, results_of(by_id), remembered, rows)
+}
+
+test "one list of a whole cup is enough, in any order" (turns: [u8; 8]) {
+  shuffled = between(0, 8).sorted_by(at => turns[at]).map(at => whole_cup[at])
+  expect placed(shuffled).results == results_of(samples.all_results)
+}
+
+test "the last row for a match counts, and is swapped to suit" {
+  lines: List<Text> = ["2027-01-01,Ashford,Brill,9-0", "2027-01-01,Brill,Ashford,1-2 aet pens 3-4"]
+  expect placed(lines).results == results_of("A1 2-1 aet pens 4-3")
+  expect placed(lines.reversed()).results == results_of("A1 9-0")
+}
+
+test "a row for another date or other teams fits no match" {
+  line: Text =
+    each("2027-01-02,Ashford,Brill", "2027-01-01,Ashford,Cowes", "2027-01-01,Brill,Brill")
+  expect placed(["{line},1-0"]).results.is_empty()
+}
+
+test "a result that's given by id outranks its row, and decides who goes through" {
+  placing = placed(whole_cup + ["2027-01-20,Deal,Ely,5-0"], by_id: "S2 3-0")
+  expect placing.results == results_of(samples.all_results + "\nS2 3-0\nF 5-0")
+  expect not placing.scorelines.has("S2") and not placing.fresh.has("S2")
+}
+
+test "a match takes no row while having watched everything wouldn't name its teams" {
+  expect placed(whole_cup[1..]).results == results_of("A2 1-0\nA3 0-1\nP1 1-0\nP2 0-1")
+
+  // Ely have won two games, but those would be held back until the first had a result.
+  later_games = whole_cup[..5] + whole_cup[6..] + ["2027-01-13,Ely,Frome,1-0"]
+  expect placed(later_games).results.has("P3") and not placed(later_games).results.has("F")
+}
+
+test "matches that can't be told apart take no row" {
+  expect placed(whole_cup, file: cup_with("P3", "01-11")).fresh
+    == Set.of(["A1", "A2", "A3", "S1", "S2", "P1"])
+}
+
+// Returns the final's result in a later run, which has no rows.
+fn final_after(by_id: Str, file: Str = samples.cup_file) -> Text {
+  later = placed([], by_id, placed(whole_cup).scorelines, file)
+  expect later.fresh.is_empty() and later.scorelines.has("F")
+  later.results.get("F").map(score => samples.written(score)) else "none"
+}
+
+test "a remembered row doesn't count while its match has another team in it" {
+  expect final_after("") == "3-2"
+  expect final_after("S2 3-0") == "none"
+  expect final_after("S2 3-0\nP1 0-0") == "none"
+}
+
+test "a remembered row stays while a side isn't known, and follows its teams if they change places" {
+  turned = samples.cup_file.replace(
+    "winner of Semi v winner of Play-off",
+    "winner of Play-off v winner of Semi",
+  )
+  by_id = each("", "S2 2-0")
+  expect final_after(by_id) == "3-2" and final_after(by_id, turned) == "2-3"
+}
+
+test "a remembered row stays with a team that's renamed" {
+  renamed = samples.cup_file.replace("Ashford", "Ashford Town")
+  expect final_after("", renamed) == "3-2"
+
+  remembered = placed([], "", placed(whole_cup).scorelines, renamed).scorelines
+  expect not placed([], "S2 3-0", remembered, renamed).results.has("F")
 }

@@ -7,6 +7,15 @@ pub type Shootout = Goals where it.home != it.away
 // `goals` includes any that were scored in extra time.
 pub data Score { goals: Goals, had_extra_time: Bool = false, shootout: Shootout? = none }
 
+// Returns the same ending as it's written with the other team first.
+pub fn Score.swapped(self) -> Score {
+  Score {
+    ..self,
+    goals: Goals { home: @goals.away, away: @goals.home },
+    shootout: @shootout.map(kicks => Shootout(Goals { home: kicks.away, away: kicks.home })),
+  }
+}
+
 // A result between two of a stage's sides, which are given by their positions.
 pub data Game { home: Size, away: Size, score: Score }
 

@@ -1,4 +1,4 @@
-// Decides which results the fan may see. This is the only module that looks a result up.
+// Decides which results the fan may see. A result only reaches the roundup through here.
 import ./competition { Competition, Side }
 import ./fan { Fan }
 import ./reveals { revealed_by, reveals }
@@ -21,7 +21,7 @@ fn reason_to_close(competition: Competition, fan: Fan, earlier: [Status]) -> Sta
   if is_clear { none } else { :held }
 }
 
-fn next_status(competition: Competition, fan: Fan, earlier: [Status], found: Score?) -> Status {
+pub fn next_status(competition: Competition, fan: Fan, earlier: [Status], found: Score?) -> Status {
   if reason_to_close(competition, fan, earlier) is some(closed) { return closed }
   if found is some(score) { :shown(score) } else { :awaited }
 }
