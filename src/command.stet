@@ -5,12 +5,14 @@ import ./memory {
   Memory, Season, agree_on_shown_days, has_no_stale_result, has_right_days, has_right_results,
   is_outdated,
 }
+import ./published { Placing }
+import ./published_file { Row }
 import ./request { Request }
 import ./results_file { Entry }
 import ./roundup { Occasion }
 import ./screen { agree_where_open }
 
-// All that a run is given, except for results.
+// All that a run is given, except for results and rows.
 pub data Command { competition: Competition, request: Request, today: time.Date, is_full: Bool }
 
 pub data Outcome { memory: Memory, text: Text }
@@ -37,7 +39,13 @@ fn Command.occasion(self, before: Season) -> Occasion {
   }
 }
 
-pub fn Command.run(self, take memory: Memory, entries: [Entry]) -> Outcome {
+// The results that a run works from: those given by id, and then the rows for the other matches.
+spec fn Command.placing(self, memory: Memory, entries: [Entry], rows: [Row]) -> Placing {
+  given = @season_in(memory).updated(entries, @competition.matches, @today)
+  published.place(@competition, given.results, given.scorelines, rows)
+}
+
+pub fn Command.run(self, take memory: Memory, entries: [Entry], rows: [Row]) -> Outcome {
   spec before = @season_in(old memory)
 
   // It's refused just when the request is, and for that reason, so no result has a say in it.
@@ -62,7 +70,8 @@ pub fn Command.run(self, take memory: Memory, entries: [Entry]) -> Outcome {
   // The roundup is for the fan and the results that are now remembered.
   claim if succeeds {
     after = @season_in(result.memory)
-    made = roundup.make(@competition, after.fan, after.results, @occasion(before))
+    placing = @placing(old memory, entries, rows)
+    made = roundup.make(@competition, after.fan, placing.results, @occasion(before))
     result.text == made.text and identical(after.reported, made.reported)
   }
 
@@ -75,11 +84,13 @@ pub fn Command.run(self, take memory: Memory, entries: [Entry]) -> Outcome {
   }
 
   edit season = memory.seasons.get_or_insert(@competition.title, Season {})
-  season.fan = request.apply(@request, season.fan, @competition, @today)
+  fan = request.apply(@request, season.fan, @competition, @today)
   occasion = @occasion(season)
-  season.update_results(entries, @competition.matches, @today)
+  season = Season { ..season.updated(entries, @competition.matches, @today), fan }
+  placing = published.place(@competition, season.results, season.scorelines, rows)
+  season.remember_rows(placing, @competition.matches, @today)
 
-  made = roundup.make(@competition, season.fan, season.results, occasion)
+  made = roundup.make(@competition, season.fan, placing.results, occasion)
   season.reported = made.reported
   Outcome { memory, text: made.text }
 }
@@ -90,18 +101,23 @@ spec fn Command.are_alike(self, one: Memory, other: Memory) -> Bool {
     and identical(@season_in(one).reported, @season_in(other).reported)
 }
 
-// No result, whether it's remembered or fresh, has a say in whether a command is refused, or why.
+// No result or row, whether it's remembered or fresh, has a say in whether a command is refused, or
+// why.
 pub proof fn refusals_give_nothing_away(
   command: Command,
   one: Memory,
   entries: [Entry],
+  rows: [Row],
   other: Memory,
   other_entries: [Entry],
+  other_rows: [Row],
 ) {
   require command.are_alike(one, other)
-  claim if command.run(one, entries) fails refusal {
-    (if command.run(other, other_entries) returns _ { false })
-      and if command.run(other, other_entries) fails other_refusal { other_refusal == refusal }
+  claim if command.run(one, entries, rows) fails refusal {
+    (if command.run(other, other_entries, other_rows) returns _ { false })
+      and if command.run(other, other_entries, other_rows) fails other_refusal {
+        other_refusal == refusal
+      }
   }
 }
 
@@ -112,20 +128,23 @@ pub proof fn runs_give_nothing_away(
   command: Command,
   one: Memory,
   entries: [Entry],
+  rows: [Row],
   other: Memory,
   other_entries: [Entry],
+  other_rows: [Row],
 ) {
   require command.are_alike(one, other)
   require agree_on_shown_days(command.season_in(one), command.season_in(other))
-  claim if command.run(one, entries) returns first
-      and command.run(other, other_entries) returns second {
+  claim if command.run(one, entries, rows) returns first
+      and command.run(other, other_entries, other_rows) returns second {
     season = command.season_in(first.memory)
-    statuses = screen.screen(command.competition, season.fan, season.results)
+    results = command.placing(one, entries, rows).results
+    statuses = screen.screen(command.competition, season.fan, results)
     if agree_where_open(
       command.competition,
       statuses,
-      season.results,
-      command.season_in(second.memory).results,
+      results,
+      command.placing(other, other_entries, other_rows).results,
     ) {
       first.text == second.text
         and command.are_alike(first.memory, second.memory)
@@ -140,7 +159,8 @@ pub proof fn runs_give_nothing_away(
     }
   }
 
-  if command.run(one, entries) returns first and command.run(other, other_entries) returns second {
+  if command.run(one, entries, rows) returns first
+      and command.run(other, other_entries, other_rows) returns _ {
     season = command.season_in(first.memory)
     occasion = command.occasion(command.season_in(one))
     memory.only_shown_days_count(
@@ -152,8 +172,8 @@ pub proof fn runs_give_nothing_away(
     roundup.gives_nothing_away(
       command.competition,
       season.fan,
-      season.results,
-      command.season_in(second.memory).results,
+      command.placing(one, entries, rows).results,
+      command.placing(other, other_entries, other_rows).results,
       occasion,
     )
   }

@@ -1,4 +1,4 @@
-// scores COMPETITION [--results FILE] [--watched IDS] [--give-up IDS] ...
+// scores COMPETITION [--results FILE] [--published FILE] [--watched IDS] ...
 import cli
 import io
 import system
@@ -10,28 +10,31 @@ import ./competition_file
 import ./fan { Mark }
 import ./lines { BadLine }
 import ./memory { Memory, NotAMemory }
+import ./published_file { Row }
 import ./request { Refusal, Request }
 import ./results_file { Entry }
 
 // Prints the results, tables and fixtures that give away nothing about the matches that you have
 // yet to watch, and an order in which to watch those. IDS is one or more match ids, as in A1,A2.
 data Options {
-  competition: cli.File,          // the competition's stages and fixtures
-  results: List<cli.FileOrDash>,  // fresh results to remember
-  watched: List<Text>,            // you have watched these matches
-  give_up: List<Text>,            // you won't watch these matches
-  give_up_through: time.Date?,    // give up on the matches up to this day, except saved ones
-  save: List<Text>,               // protect these matches, whoever is playing
-  follow: List<Text>,             // protect only the matches of the teams that you follow
-  unfollow: List<Text>,           // stop following a team
-  all: Bool,                      // print old results too, and every table and fixture
-  today: time.Date?,              // use this date in place of today's
-  memory: cli.File?,              // where to remember things (default: scores.memory)
+  competition: cli.File,            // the competition's stages and fixtures
+  results: List<cli.FileOrDash>,    // fresh results to remember
+  published: List<cli.FileOrDash>,  // a published list of results, as CSV
+  watched: List<Text>,              // you have watched these matches
+  give_up: List<Text>,              // you won't watch these matches
+  give_up_through: time.Date?,      // give up on the matches up to this day, except saved ones
+  save: List<Text>,                 // protect these matches, whoever is playing
+  follow: List<Text>,               // protect only the matches of the teams that you follow
+  unfollow: List<Text>,             // stop following a team
+  all: Bool,                        // print old results too, and every table and fixture
+  today: time.Date?,                // use this date in place of today's
+  memory: cli.File?,                // where to remember things (default: scores.memory)
 }
 
 Options is cli.Cli {
   competition as "COMPETITION",
   results as "-r --results FILE",
+  published as "--published FILE",
   watched as "-w --watched IDS",
   give_up as "-g --give-up IDS",
   give_up_through as "--give-up-through DATE",
@@ -128,6 +131,36 @@ fn read_all_results(files: [cli.FileOrDash], competition: Competition) -> List<E
   entries
 }
 
+fn read_list(path: Path?, competition: Competition) -> List<Row> {
+  // This adds no test of its own on what the list says, and it's given all that was read.
+  claim every published_file.read returned rows { succeeds and result == rows }
+  claim if succeeds { published_file.read returned _ }
+  claim before published_file.read(given, _) {
+    last io.Reader.read_all returned all and all == given
+  }
+
+  contents = io.reader_or_stdin(path).read_all()
+  published_file.read(contents, competition) catch missing {
+    fail Failure { message: "the published list has no {missing.wording}" }
+  }
+}
+
+fn read_all_lists(files: [cli.FileOrDash], competition: Competition) -> List<Row> {
+  // Each list is read in turn, and none of its rows is left out.
+  claim before read_list(path, _) {
+    files.get(read_list.calls.size) is some(file) and path == file.path()
+  }
+
+  claim if succeeds {
+    read_list.calls.size == files.size
+      and result == read_list.calls.flat_map(call => call.result else List<Row>())
+  }
+
+  var rows = List<Row>()
+  for file in files { rows += read_list(file.path(), competition) }
+  rows
+}
+
 fn bad_line(file: Str, bad: BadLine) -> Failure {
   Failure { message: "line {bad.number} of the {file} file: {bad.problem}" }
 }
@@ -141,6 +174,7 @@ fn update_memory(file: cli.File?, change: fn([u8]?) -> List<u8> fails Refusal | 
 fn catch_up(options: Options) -> Text {
   competition = read_competition(options.competition.path())
   entries = read_all_results(options.results, competition)
+  rows = read_all_lists(options.published, competition)
   today = options.today else local_date()
   command = Command { competition, request: options.request(), today, is_full: options.all }
 
@@ -158,7 +192,7 @@ fn catch_up(options: Options) -> Text {
     // Nothing else stops it.
     claim if fails { memory.decode failed _ or Command.run failed _ }
 
-    outcome = command.run(memory.decode(saved), entries)
+    outcome = command.run(memory.decode(saved), entries, rows)
     text = outcome.text
     outcome.memory.encode()
   })
@@ -177,7 +211,7 @@ fn report(exit_code: u8, message: Str) -> u8 {
 }
 
 // This is the command that the fan gave, with what was read from the files that it names.
-spec fn is_as_asked(command: Command, entries: [Entry]) -> Bool {
+spec fn is_as_asked(command: Command, entries: [Entry], rows: [Row]) -> Bool {
   any cli.read<Options>(_, _, _, _, _) returned options {
     command.request == options.request()
       and command.is_full == options.all
@@ -189,8 +223,11 @@ spec fn is_as_asked(command: Command, entries: [Entry]) -> Bool {
       and (any read_competition(path) returned found {
         path == options.competition.path() and identical(found, command.competition)
       })
-      and any read_all_results(files, _) returned found {
+      and (any read_all_results(files, _) returned found {
         identical(files, options.results) and found == entries
+      })
+      and any read_all_lists(files, _) returned found {
+        identical(files, options.published) and found == rows
       }
   }
 }
@@ -199,22 +236,28 @@ spec fn is_as_asked(command: Command, entries: [Entry]) -> Bool {
 spec fn is_reason_to_stop(message: Str) -> Bool {
   (any read_competition failed Failure(failure) { message == failure.message })
     or (any read_results failed Failure(failure) { message == failure.message })
+    or (any read_list failed Failure(failure) { message == failure.message })
     or (any local_date failed failure { message == failure.message })
     or (any request.apply failed refusal { message == refusal.reason })
     or (memory.decode failed _ and message == damaged_memory)
     or (any read_competition failed io.Error(error) { message == error.unquoted() })
     or (any read_results failed io.Error(error) { message == error.unquoted() })
+    or (any read_list failed io.Error(error) { message == error.unquoted() })
     or (any update_memory failed io.Error(error) { message == error.unquoted() })
 }
 
 spec fn has_stopped() -> Bool {
-  read_competition failed _ or read_results failed _ or local_date failed _ or io.update failed _
+  read_competition failed _
+    or read_results failed _
+    or read_list failed _
+    or local_date failed _
+    or io.update failed _
 }
 
 fn main() -> u8 {
   // The fan's own command is run, on the memory that has just been read.
-  claim before Command.run(command, remembered, entries) {
-    is_as_asked(command, entries)
+  claim before Command.run(command, remembered, entries, rows) {
+    is_as_asked(command, entries, rows)
       and last memory.decode returned found
       and identical(found, remembered)
   }
@@ -225,7 +268,7 @@ fn main() -> u8 {
   }
 
   // Nothing else is run, saved or printed.
-  claim before Command.run(_, _, _) { io.update never returned _ }
+  claim before Command.run(_, _, _, _) { io.update never returned _ }
   claim io.update.calls.size <= 1
   claim never uses Stdout except [io.write_stdout, cli.read, cli.report]
   claim never uses files except [files.read, io.update]

@@ -5,17 +5,20 @@ import bytes { Bytes }
 import time
 import ./competition { Match, has_distinct_ids }
 import ./fan { Fan }
+import ./published { Placing, Scorelines }
 import ./results_file { Entry }
 import ./score { Score }
 import ./screen { Results }
 
-// `results` has the hidden ones too. `reported` is those that the last roundup could show. For
-// each result, `last_days` has the latest day that its match could have been meant to be on.
+// `results` were given by id and `scorelines` by the rows of lists, and both have the hidden ones
+// too. `reported` is those that the last roundup could show. For each result of either kind,
+// `last_days` has the latest day that its match could have been meant to be on.
 pub data Season {
   fan: Fan = Fan {},
   results: Results = Map(),
   reported: Results = Map(),
   last_days: Map<Text, time.Date> = Map(),
+  scorelines: Scorelines = Map(),
 }
 
 // Each competition is kept under its title, so a mark can't land on another's match of the same id.
@@ -46,7 +49,7 @@ fn Season.has_moved_on(self, fixture: Match) -> Bool {
   @last_days.get(fixture.id) is some(day) and fixture.kickoff.date > day
 }
 
-// Returns the ids of the reported results that `update_results` is going to forget.
+// Returns the ids of the reported results that `updated` is going to forget.
 pub fn Season.outdated_reports(self, matches: [Match]) -> Set<Text> {
   claim every id: Text {
     result.has(id) == (@reported.has(id) and is_outdated(self, matches, id))
@@ -56,23 +59,32 @@ pub fn Season.outdated_reports(self, matches: [Match]) -> Set<Text> {
   Set.of(outdated.map(fixture => fixture.id))
 }
 
-// Forgets the results whose matches have moved on, and adds those that are given today.
-pub fn Season.update_results(edit self, entries: [Entry], matches: [Match], today: time.Date) {
-  claim has_right_results(self, old self, entries, matches)
-  claim has_right_days(self, old self, entries, matches, today)
-  claim if has_distinct_ids(matches) { has_no_stale_result(self, matches) }
+// Forgets the results whose matches have moved on, and adds those that are given by id today.
+pub fn Season.updated(self, entries: [Entry], matches: [Match], today: time.Date) -> Season {
+  claim has_right_results(result, self, entries, matches)
+  claim has_right_days(result, self, entries, matches, today)
+  claim if has_distinct_ids(matches) { has_no_stale_result(result, matches) }
 
-  @forget_outdated_results(matches)
-  spec kept = @results
-  @add_results(entries)
+  var season = copy self
+  season.forget_outdated_results(matches)
+  spec kept = season.results
+  season.add_results(entries)
   prove every id: Text {
     latest_score(kept, entries, id)
-      == if is_given(entries, id) { latest_score(old @results, entries, id) } else { kept.get(id) }
+      == if is_given(entries, id) { latest_score(@results, entries, id) } else { kept.get(id) }
   } by {
-    only_what_is_given_changes(kept, old @results, entries, id)
+    only_what_is_given_changes(kept, @results, entries, id)
   }
 
-  @fill_in_last_days(matches, today)
+  season.fill_in_last_days(matches, today)
+  season
+}
+
+pub fn Season.remember_rows(edit self, placing: Placing, matches: [Match], today: time.Date) {
+  @scorelines = placing.scorelines
+  for fixture in matches {
+    if placing.fresh.has(fixture.id) { @last_days[fixture.id] = max(fixture.kickoff.date, today) }
+  }
 }
 
 fn Season.forget_outdated_results(edit self, matches: [Match]) {
@@ -83,6 +95,7 @@ fn Season.forget_outdated_results(edit self, matches: [Match]) {
 
     if @has_moved_on(fixture) {
       _ = @results.swap_remove(fixture.id)
+      _ = @scorelines.swap_remove(fixture.id)
       _ = @last_days.swap_remove(fixture.id)
     }
   }
@@ -115,6 +128,7 @@ fn Season.add_results(edit self, entries: [Entry]) {
   }
 
   for entry in entries {
+    _ = @scorelines.swap_remove(entry.id)
     _ = @last_days.swap_remove(entry.id)
     match entry.score {
       some(score) => @results[entry.id] = score

@@ -1,4 +1,4 @@
-// What a run has to do to a season's results. The claims on `update_results` are in these terms.
+// What a run has to do to a season's results. The claims on `updated` are in these terms.
 part of memory
 
 // A later entry for a match replaces an earlier one.
