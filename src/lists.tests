@@ -289,3 +289,14 @@ test "a list that lacks a column is refused without being quoted, and changes no
     expect read_file_bytes("scores.memory") is none
   })
 }
+
+test "a final's row isn't shown for a team that a correction puts there" with scenarios {
+  rows = "date,home,away,score\n2027-01-13,Brill,Deal,1-0\n2027-01-16,Brill,Ashford,3-1"
+  with_tool(() => {
+    write_file("group", "A1 2-1\nA2 3-0\nA3 1-1")
+    command = "cup.txt --today 2027-01-17 --give-up-through 2027-01-17"
+    expect roundup("{command} -r group --published -", rows).contains("Ashford 1-3 Brill")
+    expect roundup("{command} -r -", "S 0-1").contains("Ashford v Deal  no result yet")
+    expect roundup("{command} -r -", "S 1-0").contains("Ashford 1-3 Brill\n")
+  })
+}

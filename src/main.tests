@@ -5,8 +5,10 @@ import server/scenarios {
 }
 import ./samples
 
+const list = "date,home,away,score\n2027-01-01,Ashford,Brill,4-4\n2027-01-02,Brill,Cowes,5-5"
+
 fn with_tool(scene: fn()) {
-  files = [("cup", samples.cup_file), ("results", samples.all_results)]
+  files = [("cup", samples.cup_file), ("results", samples.all_results), ("list", list)]
   scenarios.run(main, autostart: false, files: files.map(x => (x.0, x.1.bytes)), scene)
 }
 
@@ -82,6 +84,7 @@ test "the marks are kept if the roundup can't be printed" with scenarios {
 
 table Concurrent | arguments: Str {
   add_results    | "-r results -w A1"
+  add_rows       | "--published list -w A1"
   watch          | "-w A2"
   save           | "--save A1"
 }

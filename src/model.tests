@@ -121,20 +121,45 @@ fn play(luck: [Luck; 10]) -> World {
   world
 }
 
-fn feed(world: World) -> Text {
-  lines = world.map((id, game) => {
-    kicks = if not game.has_shootout {
-      ""
-    } else if game.luck.home_wins_shootout {
-      " pens 5-4"
-    } else {
-      " pens 4-5"
-    }
+fn Played.score(self) -> Text {
+  kicks = if not @has_shootout {
+    ""
+  } else if @luck.home_wins_shootout {
+    " pens 5-4"
+  } else {
+    " pens 4-5"
+  }
 
-    "{id.name} {game.luck.home}-{game.luck.away}{kicks}"
+  "{@luck.home}-{@luck.away}{kicks}"
+}
+
+// How results reach the program.
+data Feed { option: Text, text: Text }
+
+fn by_id(world: World) -> Feed {
+  Feed { option: "-r", text: world.map((id, game) => "{id.name} {game.score()}").join("\n") }
+}
+
+// How a publisher gives a match, and where in the list.
+data Printing { is_turned: Bool, turn: Few }
+
+fn Played.turned(self) -> Played {
+  luck = Luck {
+    home: @luck.away,
+    away: @luck.home,
+    home_wins_shootout: not @luck.home_wins_shootout,
+  }
+
+  Played { ..self, home: @away, away: @home, luck }
+}
+
+fn as_list(world: World, printings: [Printing; 10]) -> Feed {
+  rows = world.keys().sorted_by(id => printings[Int(id)].turn).map(id => {
+    game = if printings[Int(id)].is_turned { world[id].turned() } else { world[id] }
+    "{(Int(id) + 1).zero_pad(2)}/01/2027,{game.home.name},{game.away.name},{game.score()}\n"
   })
 
-  lines.join("\n")
+  Feed { option: "--published", text: "date,home,away,score\n" + rows.join("") }
 }
 
 type Action = watched | give_up | save
@@ -183,9 +208,11 @@ fn Viewer.allowed(self, world: World) -> List<Id> {
   allowed
 }
 
-fn run(memory: Str, world: World, options: Str) -> Text {
-  outcome =
-    run_command("cup --today 2027-02-01 --memory {memory} -r -{options}", input: feed(world))
+fn run(memory: Str, feed: Feed, options: Str) -> Text {
+  outcome = run_command(
+    "cup --today 2027-02-01 --memory {memory} {feed.option} -{options}",
+    input: feed.text,
+  )
   expect outcome.exit_code == 0 and outcome.stderr == ""
   outcome.stdout
 }
@@ -206,7 +233,7 @@ test "the results, the table and the backlog match the model" (luck: [Luck; 10],
   with_tool(() => {
     var viewer = Viewer {}
     for step in steps {
-      roundup = run("memory", world, viewer.take_step(step) + " --all")
+      roundup = run("memory", by_id(world), viewer.take_step(step) + " --all")
       allowed = viewer.allowed(world)
 
       results = section(roundup, "Results")
@@ -262,7 +289,47 @@ test "two worlds that differ only in what's hidden print the same roundups" (
   other_world = play(mixed)
   with_tool(() => {
     for options in commands + [" --all"] {
-      expect run("one", world, options) == run("other", other_world, options)
+      expect run("one", by_id(world), options) == run("other", by_id(other_world), options)
+    }
+  })
+}
+
+test "a list that's given once prints what the same results would by id" (
+  luck: [Luck; 10],
+  printings: [Printing; 10],
+  steps: [Step; 3],
+) with scenarios {
+  world = play(luck)
+  with_tool(() => {
+    var viewer = Viewer {}
+    for at, step in steps {
+      options = viewer.take_step(step)
+      given = if at == 0 { world } else { World() }
+      expect run("rows", as_list(given, printings), options) == run("ids", by_id(given), options)
+    }
+  })
+}
+
+// A hidden match's row may have another score, other teams or be left out.
+test "two lists that differ only in what's hidden print the same roundups" (
+  luck: [Luck; 10],
+  other_luck: [Luck; 10],
+  is_left_out: [Bool; 10],
+  printings: [Printing; 10],
+  steps: [Step; 3],
+) with scenarios {
+  world = play(luck)
+  var viewer = Viewer {}, commands = List<Text>(), other_world = play(other_luck)
+  other_world.retain((id, _) => not is_left_out[Int(id)])
+  for step in steps {
+    commands.push(viewer.take_step(step))
+    for id in viewer.allowed(world) { other_world[id] = world[id] }
+  }
+
+  with_tool(() => {
+    for options in commands + [" --all"] {
+      expect run("one", as_list(world, printings), options)
+        == run("other", as_list(other_world, printings), options)
     }
   })
 }

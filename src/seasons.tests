@@ -135,6 +135,16 @@ test "a result from a memory that kept no days counts as given on the next run" 
   })
 }
 
+test "a result from an older memory counts as given by id" with scenarios {
+  with_tool(() => {
+    write_old_memory()
+    write_file("list", "date,home,away,score\n2026-01-10,Brill,Cowes,5-0")
+    options = "--today 2026-02-01 --all --published list"
+    expect roundup(last_season, options).contains("Brill 2-2 Cowes")
+    expect roundup(last_season, options, "L2 none").contains("Brill 5-0 Cowes")
+  })
+}
+
 test "a result is forgotten though its match was out of the file for a while" with scenarios {
   with_tool(() => {
     if each(false, true) { write_old_memory() } else { _ = play_last_season() }
@@ -146,8 +156,15 @@ test "a result is forgotten though its match was out of the file for a while" wi
 type Leg = home | away
 type Day = Int where 1 <= it <= 5
 
-// The organizer may move a match, and the fan may give a result, take one back or save a match.
-data Run { moved: (Leg, Day)?, today: Day, given: (Leg, Ending?)?, saved: Leg? }
+// The organizer may move a match, and the fan may give a result, take one back, hand over a list's
+// row or save a match.
+data Run {
+  moved: (Leg, Day)?,
+  today: Day,
+  given: (Leg, Ending?)?,
+  listed: (Day, Ending)?,
+  saved: Leg?,
+}
 
 table Ending | score: Str {
   win        | "1-0"
@@ -156,7 +173,13 @@ table Ending | score: Str {
 
 // What the model knows of a match. A result can only have been meant for the days up to when it was
 // given, or up to the match's date then. `seen` is what the last roundup could show of that result.
-data Known { date: Int, ending: Ending? = none, meant_up_to: Int = 0, seen: Ending? = none }
+data Known {
+  date: Int,
+  ending: Ending? = none,
+  meant_up_to: Int = 0,
+  seen: Ending? = none,
+  is_by_id: Bool = false,
+}
 
 // Returns each match's id and what follows its stage, from the lines that have a score.
 fn scores_in(text: Str) -> List<Text> {
@@ -176,6 +199,12 @@ test "however the fixtures move, a result counts only while its match is on a da
 
       var file = "competition: C\nleague: L\nteams: A, B\n"
       var options = "--today 2027-01-0{run.today}"
+      if run.listed is some((day, ending)) {
+        write_file("list", "date,home,away,score\n2027-01-0{day},A,B,{ending.score}")
+        options.add(" --published list")
+      }
+
+      is_double_header = legs[0].date == legs[1].date
       var results = "", news = List<Text>(), shown = List<Text>(), is_withdrawn = false
       for leg in [Leg.away, Leg.home] {
         edit known = legs[Int(leg)]
@@ -189,6 +218,15 @@ test "however the fixtures move, a result counts only while its match is on a da
 
         if run.given is some((named, ending)) and named == leg {
           results = "{leg.name} {ending?.score else "none"}"
+          known.ending = ending
+          known.meant_up_to = max(Int(run.today), known.date)
+          known.is_by_id = ending is not none
+        }
+
+        if run.listed is some((day, ending))
+            and day == known.date
+            and not is_double_header
+            and not known.is_by_id {
           known.ending = ending
           known.meant_up_to = max(Int(run.today), known.date)
         }

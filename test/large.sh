@@ -32,3 +32,22 @@ awk '{ print } /^league:/ { print "points: 0 0 0\nranking: head-to-head" }' comp
 "$PROGRAM" level --today 2027-03-01 --all > out
 grep -qE '^ +200 +T200 +398 +0 +0 +398 +0 +398 +-398 +0$' out
 grep -qF 'R1-1: T1 4-0 T2 in games. Won by T1.' out
+
+# The same results as one list, last match first. No two teams may meet twice in a day, so the return
+# matches and each round's games get dates of their own.
+awk '$2 == "2027-01-01" { if (substr($3, 2) + 0 > substr($5, 2) + 0) $2 = "2027-01-02" }
+  $2 == "2027-02-01" { split(substr($1, 2), id, "-"); $2 = (2092 - id[1]) "-02-0" id[3] }
+  { print }' competition > spread
+awk 'BEGIN {
+  print "Date,HomeTeam,AwayTeam,FTHG,FTAG"
+  for (left = 1; left <= 64; left *= 2) for (t = 1; t <= left; t++) for (g = 1; g <= 4; g++)
+    print "0" g "/02/" (2092 - left) ",T" (2 * left + 1 - t) ",T" t ",0,1"
+  for (h = 1; h <= 200; h++) for (a = 1; a <= 200; a++) if (h != a)
+    print (h < a ? "01" : "02") "/01/2027,T" h ",T" a "," (h < a ? "1,0" : "0,1")
+}' > list
+
+spread() { "$PROGRAM" spread --today 2092-01-01 --give-up-through 2092-01-01 "$@"; }
+spread --memory by-id --results results > expected
+spread --memory by-row --published list > out
+grep -qF 'R1-1: T1 4-0 T2 in games. Won by T1.' out
+cmp expected out
