@@ -1,5 +1,6 @@
 // Works out which match each row of a published list is for.
 import time
+import unicode
 import ./competition { Competition, Match }
 import ./fan { Fan, Mark }
 import ./published_file { Row }
@@ -29,7 +30,6 @@ pub fn place(
 
   listing = listing_of(rows)
   indistinct = indistinct_matches(competition)
-  teams = Set.of(competition.teams())
   fan = having_watched_all(competition)
 
   // A match's teams only depend on the matches before it, so the order of the rows doesn't matter.
@@ -46,7 +46,7 @@ pub fn place(
       }
 
       if fresh is not none { _ = placing.fresh.add(fixture.id) }
-      if (fresh else remembered.get(fixture.id)?.fitted(home, away, teams)) is some(line) {
+      if (fresh else remembered.get(fixture.id)?.fitted(home, away, competition)) is some(line) {
         placing.results[fixture.id] = line.score
         placing.scorelines[fixture.id] = line
       }
@@ -81,23 +81,27 @@ fn look_up(listing: Listing, date: time.Date, home: Text?, away: Text?) -> Score
 
 // Returns a remembered row as its match has it now, or none if that's between other teams. A team
 // is none if its side isn't known.
-fn Scoreline.fitted(self, home: Text?, away: Text?, teams: Set<Text>) -> Scoreline? {
+fn Scoreline.fitted(self, home: Text?, away: Text?, competition: Competition) -> Scoreline? {
   line = if home == @away or away == @home {
     Scoreline { home: @away, away: @home, score: @score.swapped() }
   } else {
     self
   }
 
-  if is_another_team(home, line.home, teams) or is_another_team(away, line.away, teams) {
+  if is_another_team(home, line.home, competition)
+      or is_another_team(away, line.away, competition) {
     return none
   }
 
   Scoreline { home: home else line.home, away: away else line.away, score: line.score }
 }
 
-// A remembered name that's no longer one of the competition's teams has been renamed.
-fn is_another_team(team: Text?, remembered: Str, teams: Set<Text>) -> Bool {
-  team is some(name) and name != remembered and teams.has(remembered)
+// A remembered name that no team goes by any more has been changed in the competition file.
+fn is_another_team(team: Text?, remembered: Str, competition: Competition) -> Bool {
+  team is some(name)
+    and name != remembered
+    and competition.spellings.get(unicode.name_key(remembered)) is some(owner)
+    and owner != name
 }
 
 // Returns the matches that a row can't tell apart from another on the same date. This goes by the

@@ -153,7 +153,9 @@ test "a remembered row stays while a side isn't known, and follows its teams if 
 
 test "a remembered row stays with a team that's renamed" {
   renamed = samples.cup_file.replace("Ashford", "Ashford Town")
-  expect final_after("", renamed) == "3-2"
+  aliased = renamed + "\nalias: Ashford Town = Ashford"
+  expect final_after("", each(renamed, aliased)) == "3-2"
+  expect final_after("S2 3-0", aliased) == "none"
 
   remembered = placed([], "", placed(whole_cup).scorelines, renamed).scorelines
   expect not placed([], "S2 3-0", remembered, renamed).results.has("F")
