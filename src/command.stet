@@ -3,7 +3,7 @@ import time
 import ./competition { Competition, has_distinct_ids }
 import ./memory {
   Memory, Season, agree_on_shown_days, has_no_stale_result, has_right_days, has_right_results,
-  is_outdated,
+  has_right_rows, is_outdated,
 }
 import ./published { Placing }
 import ./published_file { Row }
@@ -67,10 +67,22 @@ pub fn Command.run(self, take memory: Memory, entries: [Entry], rows: [Row]) -> 
     has_no_stale_result(@season_in(result.memory), @competition.matches)
   }
 
-  // The roundup is for the fan and the results that are now remembered.
+  // The rows that matches have taken are remembered, and forgotten by the same rule.
+  spec placing = @placing(old memory, entries, rows)
   claim if succeeds {
     after = @season_in(result.memory)
-    placing = @placing(old memory, entries, rows)
+    identical(after.scorelines, placing.scorelines)
+      and has_right_rows(after, before, entries, placing.fresh, @competition.matches, @today)
+  }
+
+  // No row replaces a result that was given by id.
+  claim if succeeds {
+    every id, score in @season_in(result.memory).results { placing.results.get(id) == score }
+  }
+
+  // The roundup is for the fan and the results that are now remembered, of both kinds.
+  claim if succeeds {
+    after = @season_in(result.memory)
     made = roundup.make(@competition, after.fan, placing.results, @occasion(before))
     result.text == made.text and identical(after.reported, made.reported)
   }
@@ -87,10 +99,10 @@ pub fn Command.run(self, take memory: Memory, entries: [Entry], rows: [Row]) -> 
   fan = request.apply(@request, season.fan, @competition, @today)
   occasion = @occasion(season)
   season = Season { ..season.updated(entries, @competition.matches, @today), fan }
-  placing = published.place(@competition, season.results, season.scorelines, rows)
-  season.remember_rows(placing, @competition.matches, @today)
+  placed = published.place(@competition, season.results, season.scorelines, rows)
+  season.remember_rows(placed, @competition.matches, @today)
 
-  made = roundup.make(@competition, season.fan, placing.results, occasion)
+  made = roundup.make(@competition, season.fan, placed.results, occasion)
   season.reported = made.reported
   Outcome { memory, text: made.text }
 }

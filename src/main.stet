@@ -172,6 +172,8 @@ fn update_memory(file: cli.File?, change: fn([u8]?) -> List<u8> fails Refusal | 
 
 // Brings the memory up to date in one save, and returns the roundup's text.
 fn catch_up(options: Options) -> Text {
+  claim fails == has_stopped()
+
   competition = read_competition(options.competition.path())
   entries = read_all_results(options.results, competition)
   rows = read_all_lists(options.published, competition)

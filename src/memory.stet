@@ -64,6 +64,8 @@ pub fn Season.updated(self, entries: [Entry], matches: [Match], today: time.Date
   claim has_right_results(result, self, entries, matches)
   claim has_right_days(result, self, entries, matches, today)
   claim if has_distinct_ids(matches) { has_no_stale_result(result, matches) }
+  claim has_right_rows(result, self, entries, Set(), matches, today)
+  claim every id, line in result.scorelines { @scorelines.get(id) == line }
 
   var season = copy self
   season.forget_outdated_results(matches)
@@ -81,6 +83,15 @@ pub fn Season.updated(self, entries: [Entry], matches: [Match], today: time.Date
 }
 
 pub fn Season.remember_rows(edit self, placing: Placing, matches: [Match], today: time.Date) {
+  claim identical(@scorelines, placing.scorelines)
+  claim every id: Text {
+    if placing.fresh.has(id) and any fixture in matches { fixture.id == id } {
+      @last_days.get(id) is some(day) and is_new_last_day(day, matches, id, today)
+    } else {
+      @last_days.get(id) == (old @last_days).get(id)
+    }
+  }
+
   @scorelines = placing.scorelines
   for fixture in matches {
     if placing.fresh.has(fixture.id) { @last_days[fixture.id] = max(fixture.kickoff.date, today) }
@@ -125,6 +136,10 @@ fn Season.add_results(edit self, entries: [Entry]) {
   claim every id: Text { @results.get(id) == latest_score(old @results, entries, id) }
   claim every id: Text {
     @last_days.get(id) == if is_given(entries, id) { none } else { (old @last_days).get(id) }
+  }
+
+  claim every id: Text {
+    @scorelines.get(id) == if is_given(entries, id) { none } else { (old @scorelines).get(id) }
   }
 
   for entry in entries {

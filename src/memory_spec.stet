@@ -56,6 +56,32 @@ pub spec fn has_right_days(
   }
 }
 
+// A row is remembered until it's outdated, or a line for its id replaces it or takes it back. Its
+// last day only changes when its match takes a row again, as those in `fresh` have.
+pub spec fn has_right_rows(
+  after: Season,
+  before: Season,
+  entries: [Entry],
+  fresh: Set<Text>,
+  matches: [Match],
+  today: time.Date,
+) -> Bool {
+  every id: Text {
+    if fresh.has(id) {
+      after.scorelines.has(id)
+        and after.last_days.get(id) is some(day)
+        and is_new_last_day(day, matches, id, today)
+    } else if before.scorelines.has(id)
+        and not is_outdated(before, matches, id)
+        and not is_given(entries, id) {
+      after.scorelines.has(id)
+        and if before.last_days.has(id) { after.last_days.get(id) == before.last_days.get(id) }
+    } else {
+      not after.scorelines.has(id)
+    }
+  }
+}
+
 // No match that has a result is dated after the last day that the result could have been meant for.
 pub spec fn has_no_stale_result(season: Season, matches: [Match]) -> Bool {
   every fixture in matches {

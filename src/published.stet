@@ -1,13 +1,15 @@
 // Works out which match each row of a published list is for.
+part published_spec
+
 import time
 import unicode
-import ./competition { Competition, Match }
+import ./competition { Competition, Match, has_distinct_ids }
 import ./fan { Fan, Mark }
 import ./published_file { Row }
 import ./reveals { stages_revealed_by }
-import ./score { Score }
-import ./screen { Results }
-import ./view { Status, View }
+import ./score { Score, is_swapped }
+import ./screen { Results, has_right_status }
+import ./view { Status, View, known_team }
 
 // A row's result keeps its teams, since a correction may put others in its match.
 pub data Scoreline { home: Text, away: Text, score: Score }
@@ -25,6 +27,26 @@ pub fn place(
   remembered: Scorelines,
   rows: [Row],
 ) -> Placing {
+  // No row replaces a result that was given by id.
+  claim every id, score in by_id { result.results.get(id) == score and not result.fresh.has(id) }
+
+  // A row is only forgotten for another, and only a match that takes one gains a scoreline.
+  claim every id: Text {
+    result.scorelines.has(id) == (remembered.has(id) or result.fresh.has(id))
+  }
+
+  claim every id in result.fresh { competition.matches.any(fixture => fixture.id == id) }
+
+  // Each other match has the row for its date and the teams that watching everything would name.
+  claim if has_distinct_ids(competition.matches)
+      and having_watched_all(competition) returns watcher
+      and screen.screen(competition, watcher, result.results) returns full {
+    every at, fixture in competition.matches {
+      by_id.has(fixture.id)
+        or is_placed(result, View { competition, statuses: full[..at] }, at, remembered, rows)
+    }
+  }
+
   var placing = Placing { results: by_id, scorelines: remembered }
   if rows.is_empty() and remembered.is_empty() { return placing }
 
@@ -35,6 +57,41 @@ pub fn place(
   // A match's teams only depend on the matches before it, so the order of the rows doesn't matter.
   var statuses = List<Status>()
   for at, fixture in competition.matches {
+    invariant statuses.size == at
+    invariant every id in placing.fresh { competition.matches.any(each => each.id == id) }
+    invariant every id, score in by_id {
+      placing.results.get(id) == score and not placing.fresh.has(id)
+    }
+
+    invariant every id: Text {
+      placing.scorelines.has(id) == (remembered.has(id) or placing.fresh.has(id))
+    }
+
+    invariant if has_distinct_ids(competition.matches) {
+      every later in at..competition.matches.size {
+        is_untouched(placing, competition.matches[later].id, by_id, remembered)
+      }
+    }
+
+    invariant if has_distinct_ids(competition.matches) {
+      every done in 0..at {
+        has_right_status(competition, fan, placing.results, statuses, done)
+      }
+    }
+
+    invariant if has_distinct_ids(competition.matches) {
+      every done in 0..at {
+        by_id.has(competition.matches[done].id)
+          or is_placed(
+            placing,
+            View { competition, statuses: statuses[..done] },
+            done,
+            remembered,
+            rows,
+          )
+      }
+    }
+
     if not by_id.has(fixture.id) {
       view = View { competition, statuses }
       home = view.team(competition.home(at))
@@ -55,10 +112,19 @@ pub fn place(
     statuses.push(screen.next_status(competition, fan, statuses, placing.results.get(fixture.id)))
   }
 
+  proof screen.there_is_one_screening(competition, fan, placing.results, statuses)
   placing
 }
 
+spec fn is_untouched(placing: Placing, id: Str, by_id: Results, remembered: Scorelines) -> Bool {
+  placing.results.get(id) == by_id.get(id)
+    and placing.scorelines.get(id) == remembered.get(id)
+    and not placing.fresh.has(id)
+}
+
 fn having_watched_all(competition: Competition) -> Fan {
+  claim every fixture in competition.matches { result.marks.get(fixture.id) == :watched }
+
   Fan { marks: Map.of(competition.matches, fixture => (fixture.id, Mark.watched)) }
 }
 
@@ -66,6 +132,10 @@ fn having_watched_all(competition: Competition) -> Fan {
 type Listing = Map<(time.Date, Text, Text), Score>
 
 fn listing_of(rows: [Row]) -> Listing {
+  claim every key: (time.Date, Text, Text) {
+    result.get(key) == listed_score(rows, key.0, key.1, key.2)
+  }
+
   var listing = Listing()
   for row in rows {
     listing[(row.date, row.away, row.home)] = row.score.swapped()
@@ -82,6 +152,18 @@ fn look_up(listing: Listing, date: time.Date, home: Text?, away: Text?) -> Score
 // Returns a remembered row as its match has it now, or none if that's between other teams. A team
 // is none if its side isn't known.
 fn Scoreline.fitted(self, home: Text?, away: Text?, competition: Competition) -> Scoreline? {
+  // A team that's known has its own goals.
+  claim if result is some(line) {
+    (home is none or home == line.home)
+      and (away is none or away == line.away)
+      and is_same_result(line, self, competition)
+  }
+
+  // It's left as it is while its match has no other team in it.
+  claim if (home is none or home == @home) and (away is none or away == @away) and @home != @away {
+    result == self
+  }
+
   line = if home == @away or away == @home {
     Scoreline { home: @away, away: @home, score: @score.swapped() }
   } else {

@@ -26,6 +26,14 @@ data Columns { date: Size, home: Size, away: Size, score: ScoreColumns }
 type ScoreColumns = whole(Size) | apart(home: Size, away: Size)
 
 pub fn read(file: [u8], competition: Competition) -> List<Row> {
+  // Only the first line that isn't blank has a say in whether a list is refused, or why.
+  spec first_line = lines_of(file).first()
+  claim if first_line is none { fails :date }
+  claim if first_line is some(line) {
+    (if find_columns(line) returns _ { succeeds })
+      and if find_columns(line) fails missing { fails missing }
+  }
+
   lines = lines_of(file)
   heading = lines.first() else fail MissingColumn.date
   columns = find_columns(heading)

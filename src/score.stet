@@ -7,8 +7,19 @@ pub type Shootout = Goals where it.home != it.away
 // `goals` includes any that were scored in extra time.
 pub data Score { goals: Goals, had_extra_time: Bool = false, shootout: Shootout? = none }
 
+// Each team has the same goals and kicks in both, though they list the teams in opposite orders.
+pub spec fn is_swapped(one: Score, other: Score) -> Bool {
+  one.goals.home == other.goals.away
+    and one.goals.away == other.goals.home
+    and one.had_extra_time == other.had_extra_time
+    and one.shootout?.home == other.shootout?.away
+    and one.shootout?.away == other.shootout?.home
+}
+
 // Returns the same ending as it's written with the other team first.
 pub fn Score.swapped(self) -> Score {
+  claim is_swapped(result, self)
+
   Score {
     ..self,
     goals: Goals { home: @goals.away, away: @goals.home },

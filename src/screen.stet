@@ -26,7 +26,7 @@ pub fn next_status(competition: Competition, fan: Fan, earlier: [Status], found:
   if found is some(score) { :shown(score) } else { :awaited }
 }
 
-spec fn has_right_status(
+pub spec fn has_right_status(
   competition: Competition,
   fan: Fan,
   results: Results,
@@ -38,7 +38,7 @@ spec fn has_right_status(
     and next_status(competition, fan, statuses[..at], found) == statuses[at]
 }
 
-spec fn is_screening(
+pub spec fn is_screening(
   competition: Competition,
   fan: Fan,
   results: Results,
@@ -191,6 +191,23 @@ pub proof fn closed_results_change_nothing(
     if agree_where_open(competition, first, one, other) {
       same_so_far(competition, fan, one, other, first, second, first.size)
     }
+  }
+}
+
+pub proof fn there_is_one_screening(
+  competition: Competition,
+  fan: Fan,
+  results: Results,
+  statuses: [Status],
+) {
+  claim if is_screening(competition, fan, results, statuses)
+      and screen(competition, fan, results) returns found {
+    found == statuses
+  }
+
+  if is_screening(competition, fan, results, statuses)
+      and screen(competition, fan, results) returns found {
+    same_so_far(competition, fan, results, results, found, statuses, found.size)
   }
 }
 

@@ -145,6 +145,7 @@ spec fn taker_of(view: View, stage: Stage, place: Int) -> Int? {
 // The team in a stage's place, traced back through the results that are shown.
 spec fn team_in(view: View, stage_index: Size, place: Size) -> Text? {
   decreases stage_index
+  claim if result is some(name) { name.size <= Size.max_items() }
 
   stage = try view.competition.stages.get(stage_index)
   match stage.sides[try taker_of(view, stage, place)] {

@@ -4,9 +4,10 @@ part of memory
 spec fn is_rid_of_outdated(after: Season, before: Season, matches: [Match]) -> Bool {
   every id: Text {
     if is_outdated(before, matches, id) {
-      not after.results.has(id) and not after.last_days.has(id)
+      not after.results.has(id) and not after.scorelines.has(id) and not after.last_days.has(id)
     } else {
       after.results.get(id) == before.results.get(id)
+        and after.scorelines.get(id) == before.scorelines.get(id)
         and after.last_days.get(id) == before.last_days.get(id)
     }
   }
