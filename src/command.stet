@@ -5,12 +5,13 @@ import ./memory {
   Memory, Season, agree_on_shown_days, has_no_stale_result, has_right_days, has_right_results,
   has_right_rows, is_outdated,
 }
-import ./published { Placing }
+import ./published { Placing, Sources, say_the_same_where_open }
 import ./published_file { Row }
 import ./request { Request }
 import ./results_file { Entry }
 import ./roundup { Occasion }
 import ./screen { agree_where_open }
+import ./view { View }
 
 // All that a run is given, except for results and rows.
 pub data Command { competition: Competition, request: Request, today: time.Date, is_full: Bool }
@@ -189,4 +190,47 @@ pub proof fn runs_give_nothing_away(
       occasion,
     )
   }
+}
+
+// The same, by what the lists say: if they differ only in their rows for closed matches, whether in
+// the score, the teams or in having a row at all, the two runs have the same text.
+pub proof fn lists_give_nothing_away(
+  command: Command,
+  one: Memory,
+  entries: [Entry],
+  rows: [Row],
+  other: Memory,
+  other_entries: [Entry],
+  other_rows: [Row],
+) {
+  require command.are_alike(one, other), has_distinct_ids(command.competition.matches)
+  require agree_on_shown_days(command.season_in(one), command.season_in(other))
+  claim if command.run(one, entries, rows) returns first
+      and command.run(other, other_entries, other_rows) returns second {
+    fan = command.season_in(first.memory).fan
+    statuses = screen.screen(command.competition, fan, command.placing(one, entries, rows).results)
+    if say_the_same_where_open(
+      View { competition: command.competition, statuses },
+      command.sources(one, entries, rows),
+      command.sources(other, other_entries, other_rows),
+    ) {
+      first.text == second.text and command.are_alike(first.memory, second.memory)
+    }
+  }
+
+  runs_give_nothing_away(command, one, entries, rows, other, other_entries, other_rows)
+  if command.run(one, entries, rows) returns first
+      and command.run(other, other_entries, other_rows) returns _ {
+    published.closed_rows_change_nothing(
+      command.competition,
+      command.season_in(first.memory).fan,
+      command.sources(one, entries, rows),
+      command.sources(other, other_entries, other_rows),
+    )
+  }
+}
+
+spec fn Command.sources(self, memory: Memory, entries: [Entry], rows: [Row]) -> Sources {
+  given = @season_in(memory).updated(entries, @competition.matches, @today)
+  Sources { by_id: given.results, remembered: given.scorelines, rows }
 }

@@ -1,15 +1,17 @@
 // Works out which match each row of a published list is for.
-part published_spec
+part published_spec, proofs/published
 
 import time
 import unicode
 import ./competition { Competition, Match, has_distinct_ids }
 import ./fan { Fan, Mark }
 import ./published_file { Row }
-import ./reveals { stages_revealed_by }
+import ./reveals { reveals, stages_revealed_by }
 import ./score { Score, is_swapped }
-import ./screen { Results, has_right_status }
-import ./view { Status, View, known_team }
+import ./screen {
+  Results, agree_where_open, has_right_status, is_open, is_screening, keeps_secrets,
+}
+import ./view { Status, View, fills_in, known_team }
 
 // A row's result keeps its teams, since a correction may put others in its match.
 pub data Scoreline { home: Text, away: Text, score: Score }
@@ -44,6 +46,14 @@ pub fn place(
     every at, fixture in competition.matches {
       by_id.has(fixture.id)
         or is_placed(result, View { competition, statuses: full[..at] }, at, remembered, rows)
+    }
+  }
+
+  // For a match that's open to a fan, those are the very teams that the fan is shown.
+  claim every viewer: Fan {
+    if has_distinct_ids(competition.matches)
+        and screen.screen(competition, viewer, result.results) returns seen {
+      are_open_matches_placed(result, View { competition, statuses: seen }, by_id, remembered, rows)
     }
   }
 
@@ -113,13 +123,52 @@ pub fn place(
   }
 
   proof screen.there_is_one_screening(competition, fan, placing.results, statuses)
+  prove every viewer: Fan {
+    if has_distinct_ids(competition.matches)
+        and screen.screen(competition, viewer, placing.results) returns seen {
+      every at in 0..seen.size {
+        if is_open(seen[at]) {
+          teams_of(View { competition, statuses: seen[..at] }, at)
+            == teams_of(View { competition, statuses: statuses[..at] }, at)
+        }
+      }
+    }
+  } by {
+    if has_distinct_ids(competition.matches)
+        and screen.screen(competition, viewer, placing.results) returns seen {
+      watching_all_agrees(competition, placing.results, viewer, seen, fan, statuses, seen.size)
+    }
+  }
+
   placing
 }
 
-spec fn is_untouched(placing: Placing, id: Str, by_id: Results, remembered: Scorelines) -> Bool {
-  placing.results.get(id) == by_id.get(id)
-    and placing.scorelines.get(id) == remembered.get(id)
-    and not placing.fresh.has(id)
+// What two runs' lists say of the matches that are closed to a fan may differ in any way, and so
+// may what's remembered or given by id for those. The matches that are open still have the same
+// results.
+pub proof fn closed_rows_change_nothing(
+  competition: Competition,
+  fan: Fan,
+  one: Sources,
+  other: Sources,
+) {
+  require has_distinct_ids(competition.matches)
+  claim if place(competition, one.by_id, one.remembered, one.rows) returns first
+      and place(competition, other.by_id, other.remembered, other.rows) returns second
+      and screen.screen(competition, fan, first.results) returns seen
+      and screen.screen(competition, fan, second.results) returns _ {
+    if say_the_same_where_open(View { competition, statuses: seen }, one, other) {
+      agree_where_open(competition, seen, first.results, second.results)
+    }
+  }
+
+  if place(competition, one.by_id, one.remembered, one.rows) returns first
+      and place(competition, other.by_id, other.remembered, other.rows) returns second
+      and screen.screen(competition, fan, first.results) returns seen
+      and screen.screen(competition, fan, second.results) returns other_seen
+      and say_the_same_where_open(View { competition, statuses: seen }, one, other) {
+    placed_alike_so_far(competition, fan, one, first, seen, other, second, other_seen, seen.size)
+  }
 }
 
 fn having_watched_all(competition: Competition) -> Fan {

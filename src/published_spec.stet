@@ -78,3 +78,33 @@ spec fn is_same_result(line: Scoreline, kept: Scoreline, competition: Competitio
       and is_same_team(line.away, kept.home, competition)
       and is_swapped(line.score, kept.score))
 }
+
+spec fn are_open_matches_placed(
+  placing: Placing,
+  seen: View,
+  by_id: Results,
+  remembered: Scorelines,
+  rows: [Row],
+) -> Bool {
+  every at, fixture in seen.competition.matches {
+    if at < seen.statuses.size and is_open(seen.statuses[at]) and not by_id.has(fixture.id) {
+      is_placed(placing, View { ..seen, statuses: seen.statuses[..at] }, at, remembered, rows)
+    }
+  }
+}
+
+// All that `place` is told about results.
+pub data Sources { by_id: Results, remembered: Scorelines, rows: [Row] }
+
+// For each match that's open to the fan, the two have the same result by id, the same remembered
+// row and the same last row for its date and the teams that the fan sees in it.
+pub spec fn say_the_same_where_open(seen: View, one: Sources, other: Sources) -> Bool {
+  every at, fixture in seen.competition.matches {
+    if at < seen.statuses.size and is_open(seen.statuses[at]) {
+      before = View { ..seen, statuses: seen.statuses[..at] }
+      one.by_id.get(fixture.id) == other.by_id.get(fixture.id)
+        and one.remembered.get(fixture.id) == other.remembered.get(fixture.id)
+        and listed_line(before, at, one.rows) == listed_line(before, at, other.rows)
+    }
+  }
+}

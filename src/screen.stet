@@ -150,7 +150,7 @@ pub proof fn a_followed_team_is_protected(
   }
 }
 
-spec fn keeps_secrets(competition: Competition, statuses: [Status]) -> Bool {
+pub spec fn keeps_secrets(competition: Competition, statuses: [Status]) -> Bool {
   every later in 0..statuses.size {
     every earlier in 0..statuses.size {
       if statuses[later] is not (:protected | :held) and reveals(competition, later, earlier) {

@@ -5,6 +5,7 @@ part proofs/view
 import ./competition { Competition, League, Side, Stage }
 import ./knockout { fits_tie, has_won, wins_game }
 import ./ranking { Contest, count_above, takes_place }
+import ./reveals { reveals }
 import ./score { Game, Score }
 import ./standings { Table, adds_up, is_in_order }
 

@@ -19,11 +19,11 @@ pub spec fn shows_ties_in_turn(view: View) -> Bool {
   }
 }
 
-spec fn is_fuller(fuller: View, seen: View) -> Bool {
+pub spec fn is_fuller(fuller: View, seen: View) -> Bool {
   identical(fuller.competition, seen.competition) and fills_in(fuller.statuses, seen.statuses)
 }
 
-proof fn settled_games_stay(seen: View, fuller: View, first: Size, end: Size) {
+pub proof fn settled_games_stay(seen: View, fuller: View, first: Size, end: Size) {
   require is_fuller(fuller, seen), end <= seen.statuses.size
   require every at in first..end { seen.statuses[at] is :shown(_) | :not_needed }
   claim shown_games(fuller, first, end) == shown_games(seen, first, end)
@@ -88,4 +88,60 @@ pub proof fn a_known_team_is_right(seen: View, fuller: [Status], side: Side) {
   claim if known_team(seen, side) is some(team) { known_team(full_view, side) == team }
 
   if side is :placed(source, place) { a_team_stays_in_its_place(seen, full_view, source, place) }
+}
+
+// A match is only settled once all that it reveals is.
+pub spec fn is_settled_in_turn(view: View) -> Bool {
+  every later, status in view.statuses {
+    every earlier in 0..view.statuses.size {
+      if status is :shown(_) | :not_needed and reveals(view.competition, later, earlier) {
+        view.statuses[earlier] is :shown(_) | :not_needed
+      }
+    }
+  }
+}
+
+pub spec fn is_decided(view: View, side: Side) -> Bool {
+  :placed(source, _) = side else return true
+  view.competition.stages.get(source) is some(stage) and is_all_seen(view, stage)
+}
+
+// Once the fan has seen all of a side's stage, no other result can name its team or change it.
+pub proof fn a_decided_side_stays(seen: View, fuller: [Status], side: Side) {
+  require fills_in(fuller, seen.statuses), is_settled_in_turn(seen), is_decided(seen, side)
+  decreases if side is :placed(source, _) { source + 1 } else { 0 }
+
+  spec full_view = View { competition: seen.competition, statuses: fuller }
+  claim known_team(full_view, side) == known_team(seen, side)
+
+  if side is :placed(source, place) {
+    stage = seen.competition.stages[source]
+    settled_games_stay(seen, full_view, stage.first, stage.end)
+    prove taker_of(full_view, stage, place) == taker_of(seen, stage, place)
+    if taker_of(seen, stage, place) is some(taker) {
+      a_side_was_decided_before_its_stage(seen, source, taker)
+      a_decided_side_stays(seen, fuller, stage.sides[taker])
+    }
+  }
+}
+
+proof fn a_side_was_decided_before_its_stage(seen: View, stage_index: Size, side: Size) {
+  require stage_index < seen.competition.stages.size
+
+  spec stage = seen.competition.stages[stage_index]
+
+  require side < stage.sides.size, is_settled_in_turn(seen), is_all_seen(seen, stage)
+
+  claim is_decided(seen, stage.sides[side])
+
+  if stage.sides[side] is :placed(source, _) {
+    prove stage.is_linked(seen.competition.matches)
+    own = seen.competition.matches[stage.first..stage.end]
+    some(offset) =
+      own.find_where(fixture => fixture.home == side or fixture.away == side) else return
+    earlier = seen.competition.stages[source]
+    prove every at in earlier.first..earlier.end {
+      reveals(seen.competition, stage.first + offset, at)
+    }
+  }
 }

@@ -1,0 +1,128 @@
+// Why the rows for hidden matches have no say in which row an open match has, though its teams are
+// worked out from every result.
+part of published
+
+spec fn is_untouched(placing: Placing, id: Str, by_id: Results, remembered: Scorelines) -> Bool {
+  placing.results.get(id) == by_id.get(id)
+    and placing.scorelines.get(id) == remembered.get(id)
+    and not placing.fresh.has(id)
+}
+
+// Having watched everything changes nothing about a match that's already open or settled, since the
+// fan has seen all that it depends on.
+proof fn watching_all_agrees(
+  competition: Competition,
+  results: Results,
+  fan: Fan,
+  seen: [Status],
+  watcher: Fan,
+  full: [Status],
+  count: Size,
+) {
+  require is_screening(competition, fan, results, seen), keeps_secrets(competition, seen)
+  require is_screening(competition, watcher, results, full), count <= seen.size
+  require every fixture in competition.matches { watcher.marks.get(fixture.id) == :watched }
+  claim fills_in(full[..count], seen[..count])
+  claim every at in 0..count {
+    if is_open(seen[at]) {
+      teams_of(View { competition, statuses: seen[..at] }, at)
+        == teams_of(View { competition, statuses: full[..at] }, at)
+    }
+  }
+
+  if count == 0 { return }
+  at = count - 1
+  watching_all_agrees(competition, results, fan, seen, watcher, full, at)
+  if seen[at] is not (:protected | :held) {
+    same_teams(competition, seen, full, at)
+    same_status(competition, results, fan, seen, watcher, full, at)
+  }
+}
+
+proof fn same_teams(competition: Competition, seen: [Status], full: [Status], at: Size) {
+  require at < seen.size, seen.size == competition.matches.size, full.size == seen.size
+  require keeps_secrets(competition, seen),
+    seen[at] is not (:protected | :held),
+    fills_in(full[..at], seen[..at])
+
+  spec before = View { competition, statuses: seen[..at] }
+  claim teams_of(before, at) == teams_of(View { competition, statuses: full[..at] }, at)
+
+  fixture = competition.matches[at]
+  sides = competition.stages[fixture.stage].sides
+  view.a_decided_side_stays(before, full[..at], sides[fixture.home])
+  view.a_decided_side_stays(before, full[..at], sides[fixture.away])
+}
+
+proof fn same_status(
+  competition: Competition,
+  results: Results,
+  fan: Fan,
+  seen: [Status],
+  watcher: Fan,
+  full: [Status],
+  at: Size,
+) {
+  require at < seen.size, seen.size == competition.matches.size, full.size == seen.size
+  require has_right_status(competition, fan, results, seen, at),
+    has_right_status(competition, watcher, results, full, at)
+  require watcher.marks.get(competition.matches[at].id) == :watched
+  require keeps_secrets(competition, seen),
+    seen[at] is not (:protected | :held),
+    fills_in(full[..at], seen[..at])
+  claim full[at] == seen[at]
+
+  stage = competition.stages[competition.matches[at].stage]
+  if stage.format is :tie(_) {
+    view.settled_games_stay(
+      View { competition, statuses: seen[..at] },
+      View { competition, statuses: full[..at] },
+      stage.first,
+      at,
+    )
+  }
+}
+
+proof fn placed_alike_so_far(
+  competition: Competition,
+  fan: Fan,
+  one: Sources,
+  first: Placing,
+  seen: [Status],
+  other: Sources,
+  second: Placing,
+  other_seen: [Status],
+  count: Size,
+) {
+  require is_screening(competition, fan, first.results, seen), count <= seen.size
+  require is_screening(competition, fan, second.results, other_seen)
+  require every id, score in one.by_id { first.results.get(id) == score }
+  require every id, score in other.by_id { second.results.get(id) == score }
+  require are_open_matches_placed(
+    first,
+    View { competition, statuses: seen },
+    one.by_id,
+    one.remembered,
+    one.rows,
+  )
+  require are_open_matches_placed(
+    second,
+    View { competition, statuses: other_seen },
+    other.by_id,
+    other.remembered,
+    other.rows,
+  )
+  require say_the_same_where_open(View { competition, statuses: seen }, one, other)
+  claim seen[..count] == other_seen[..count]
+  claim agree_where_open(competition, seen[..count], first.results, second.results)
+
+  if count == 0 { return }
+  at = count - 1
+  placed_alike_so_far(competition, fan, one, first, seen, other, second, other_seen, at)
+  prove is_open(seen[at]) == is_open(other_seen[at])
+  prove if is_open(seen[at]) {
+    first.results.get(competition.matches[at].id) == second.results.get(competition.matches[at].id)
+  }
+
+  prove seen[at] == other_seen[at]
+}
