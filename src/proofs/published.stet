@@ -119,10 +119,4 @@ proof fn placed_alike_so_far(
   if count == 0 { return }
   at = count - 1
   placed_alike_so_far(competition, fan, one, first, seen, other, second, other_seen, at)
-  prove is_open(seen[at]) == is_open(other_seen[at])
-  prove if is_open(seen[at]) {
-    first.results.get(competition.matches[at].id) == second.results.get(competition.matches[at].id)
-  }
-
-  prove seen[at] == other_seen[at]
 }

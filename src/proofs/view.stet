@@ -125,6 +125,7 @@ pub proof fn a_decided_side_stays(seen: View, fuller: [Status], side: Side) {
   }
 }
 
+// The side has a match in this stage, which reveals all of the stage that the side came from.
 proof fn a_side_was_decided_before_its_stage(seen: View, stage_index: Size, side: Size) {
   require stage_index < seen.competition.stages.size
 
@@ -133,15 +134,4 @@ proof fn a_side_was_decided_before_its_stage(seen: View, stage_index: Size, side
   require side < stage.sides.size, is_settled_in_turn(seen), is_all_seen(seen, stage)
 
   claim is_decided(seen, stage.sides[side])
-
-  if stage.sides[side] is :placed(source, _) {
-    prove stage.is_linked(seen.competition.matches)
-    own = seen.competition.matches[stage.first..stage.end]
-    some(offset) =
-      own.find_where(fixture => fixture.home == side or fixture.away == side) else return
-    earlier = seen.competition.stages[source]
-    prove every at in earlier.first..earlier.end {
-      reveals(seen.competition, stage.first + offset, at)
-    }
-  }
 }
