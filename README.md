@@ -40,6 +40,7 @@ run only needs what's new. This one completes the table, and names the teams tha
 | Option | What it does |
 |-|-|
 | `--results FILE` | Remembers these results. `-` reads standard input. Repeat it for several files. |
+| `--published FILE` | Remembers the results in a publisher's list, so that you needn't read it. It takes `-` and repeats too. |
 | `--watched IDS`, `--give-up IDS` | Stops protecting these matches. IDS is like `A1,A2`. |
 | `--give-up-through DATE` | Gives up on all matches up to that day, except saved ones. |
 | `--save IDS` | Protects these matches, whoever is playing. It also undoes the options above. |
@@ -97,6 +98,49 @@ result and the date that the match had then. A smaller change of date keeps it. 
 Each line is like `A1 2-1`, `S2 2-1 aet` or `F 1-1 aet pens 4-3`. The file may have just the fresh
 results, or all so far. A later line corrects an earlier one, and `A1 none` takes a result back.
 
+## Published lists
+Download a list of results, and hand it over unread with `--published`. This one has the same results
+as example/results.txt:
+
+    tmp/main example/cup.txt --today 2027-01-17 --published example/list.csv
+
+A list is comma-separated, with one row to a line, and a field may be in double quotes. The first
+line that isn't blank names the columns, in any order, ignoring capitals, spaces and underscores.
+Other columns are ignored, and of two for one purpose the first counts.
+
+| Column | Its values |
+|-|-|
+| `date` | `2027-01-31` or `31/01/2027` |
+| `home` or `home team`, and `away` or `away team` | A team's name, as for `--follow`, or an alias |
+| `score` | As in a results file, though capitals and spaces around a dash are fine |
+| Without that, `home score` or `FTHG`, and `away score` or `FTAG` | A number of goals |
+
+A list that lacks one of these is refused, but nothing below that line can get it refused. A row that
+can't be read, has no score or fits no match is passed over in silence, and takes no result back.
+
+If the publisher spells a team another way, say so anywhere below the competition file's title, as in
+`alias: Man Utd = Man United, Manchester United`. Only lists use these spellings.
+
+A row is for the match on that very date between those two teams, in either order. A side that comes
+from an earlier stage is the team that would be named if you had watched everything. So one list of a
+whole cup is enough, and you needn't give it again as you catch up. There are these limits:
+- **The competition file's dates must be right.** If a match is a day out, it takes no row, or takes
+  the one for another meeting of its teams. You aren't told, until it's listed as "no result yet".
+- Where even watching everything would name no team, the match takes no row in that run. That happens
+  if an earlier result is missing, a tie lacks its shoot-out or a league needs a `tiebreak:`. Add
+  what's missing, and give the list again.
+- A row can't tell apart two matches on one date if they have the same two sides, or if one reveals
+  the other, even by way of others. Neither takes a row, so give their results by id.
+
+Results files are taken first, and then the lists in the order given. A later row corrects an earlier
+one. But no row replaces a result that you gave by id, until you take that back with `none` or it's
+forgotten. That's how to add a shoot-out that the list lacks. Results in a memory from an earlier
+version count as given by id.
+
+A row's result stays with its two teams. If a correction puts another team in its match, it's
+withdrawn for as long as that lasts. Otherwise it's hidden, shown, corrected and forgotten like any
+other.
+
 ## What's proved
 These hold for every competition that's been read, in every run that doesn't crash. A match
 *reveals* the earlier ones in its tie, and all those of a stage that one of its sides came from.
@@ -107,6 +151,9 @@ These hold for every competition that's been read, in every run that doesn't cra
 - So are standard error and the exit code, as long as the files can be read and written. No result
   has a say in whether your options are refused, and a result's line is accepted whatever its score.
   But a malformed line is reported by its number, which can hint at how many matches were played.
+- So the rows of a list have no say in the roundup, apart from the last one for each match that you
+  may see, by its date and the teams that you see in it. Only the line that names the columns has a
+  say in whether a list is refused.
 - A result isn't let out while a match that it reveals is still unseen.
 
 **The right matches are protected.**
@@ -122,6 +169,16 @@ These hold for every competition that's been read, in every run that doesn't cra
 - If you gave up on a match by its date, and the file then moves it past the days that you've given
   up through, you're no longer done with it, unless you name it.
 
+**Rows go to the right matches.**
+- A match only takes a row that has its date and its two teams, and each gets its own goals and kicks.
+  The teams are those that watching everything would name. For a match that you may see, they're the
+  ones that you're shown.
+- It takes the last such row, unless it has a result by id or was found to be one that a row can't
+  tell from another. Finding those is only tested.
+- A remembered row doesn't count while its match is known to have another team in it. A name that's no
+  longer in the competition file is taken to be the old name of the team that's there now.
+- No row replaces a result that you gave by id.
+
 **What's printed is right.**
 - The viewing order has each protected match up to today just once, and never puts a match ahead of
   a protected one that it reveals, even by way of others. Each league's matches are in kickoff order.
@@ -134,7 +191,7 @@ These hold for every competition that's been read, in every run that doesn't cra
 - In all three, a side that comes from an earlier stage has its team's name only once the results
   that you can see say which team that is, and it's the right team.
 - A result is forgotten once its match is dated after both the day on which it was last given and
-  the date that the match had then. Any other is kept until you correct it or take it back.
+  the date that the match had then. Any other is remembered until it's corrected or you take it back.
 - The roundup is made from the memory that was read, less what's forgotten, and with this run's
   options and results added. It's only printed once the file's update has succeeded, and the new
   memory is in a form that reads back the same. Other competitions in it are left alone.
@@ -142,6 +199,11 @@ These hold for every competition that's been read, in every run that doesn't cra
 ## What's only tested
 - Reading the competition file, except that its ids are proved to differ. Splitting a file into
   lines, and refusing malformed ones.
+- Reading aliases, and a list's lines, columns and fields. That includes that a broken row spoils no
+  other.
+- Finding the matches that a row can't tell apart, which keeps a hidden match's row from going to an
+  earlier one that day between the same teams. That a remembered row still counts once its teams have
+  changed places or been renamed.
 - Reading the options and the clock, choosing the memory file, and the wording of errors.
 - That fair options are accepted, and that `--watched`, `--give-up`, `--give-up-through` and
   `--unfollow` then take effect. Which changes of date undo a mark that you gave by name.
@@ -157,5 +219,5 @@ These hold for every competition that's been read, in every run that doesn't cra
   results. These are only proved not to depend on a hidden result.
 - That the program doesn't crash or hang.
 
-The tests also play whole tournaments through the command, and compare it with a plain model. Two more
-models check head-to-head groups, and results whose matches move.
+The tests also play whole tournaments through the command, by id and as lists, and compare it with a
+plain model. Two more models check head-to-head groups, and results and rows whose matches move.

@@ -21,6 +21,12 @@ has 'Ashford v winner of Semi-final'
 scores --watched S2
 has 'Ashford v Brill'
 
+# The example's list has the same results.
+scores --all
+mv out by-id
+scores --memory listed --published "$example/list.csv" --watched A1,A2,S1,S2 --give-up A3 --all
+cmp by-id out
+
 # Without --today, the date comes from the clock and the time zone.
 before=$(TZ=JST-9 date +%F)
 TZ=JST-9 "$PROGRAM" "$example/cup.txt" > out
