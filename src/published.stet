@@ -78,28 +78,7 @@ pub fn place(
     }
 
     invariant if has_distinct_ids(competition.matches) {
-      every later in at..competition.matches.size {
-        is_untouched(placing, competition.matches[later].id, by_id, remembered)
-      }
-    }
-
-    invariant if has_distinct_ids(competition.matches) {
-      every done in 0..at {
-        has_right_status(competition, fan, placing.results, statuses, done)
-      }
-    }
-
-    invariant if has_distinct_ids(competition.matches) {
-      every done in 0..at {
-        by_id.has(competition.matches[done].id)
-          or is_placed(
-            placing,
-            View { competition, statuses: statuses[..done] },
-            done,
-            remembered,
-            rows,
-          )
-      }
+      is_placed_so_far(placing, View { competition, statuses }, fan, by_id, remembered, rows)
     }
 
     if not by_id.has(fixture.id) {

@@ -8,6 +8,26 @@ spec fn is_untouched(placing: Placing, id: Str, by_id: Results, remembered: Scor
     and not placing.fresh.has(id)
 }
 
+// The matches that have a status have their rows too, and the rest are as they were.
+spec fn is_placed_so_far(
+  placing: Placing,
+  view: View,
+  watcher: Fan,
+  by_id: Results,
+  remembered: Scorelines,
+  rows: [Row],
+) -> Bool {
+  every at, fixture in view.competition.matches {
+    if at < view.statuses.size {
+      before = View { ..view, statuses: view.statuses[..at] }
+      has_right_status(view.competition, watcher, placing.results, view.statuses, at)
+        and (by_id.has(fixture.id) or is_placed(placing, before, at, remembered, rows))
+    } else {
+      is_untouched(placing, fixture.id, by_id, remembered)
+    }
+  }
+}
+
 // Having watched everything changes nothing about a match that's already open or settled, since the
 // fan has seen all that it depends on.
 proof fn watching_all_agrees(
