@@ -17,15 +17,16 @@ spec fn is_placed_so_far(
   remembered: Scorelines,
   rows: [Row],
 ) -> Bool {
-  every at, fixture in view.competition.matches {
-    if at < view.statuses.size {
-      before = View { ..view, statuses: view.statuses[..at] }
+  matches = view.competition.matches
+  done = min(view.statuses.size, matches.size)
+  (every at in done..matches.size { is_untouched(placing, matches[at].id, by_id, remembered) })
+    and (every at in 0..done {
       has_right_status(view.competition, watcher, placing.results, view.statuses, at)
-        and (by_id.has(fixture.id) or is_placed(placing, before, at, remembered, rows))
-    } else {
-      is_untouched(placing, fixture.id, by_id, remembered)
+    })
+    and every at in 0..done {
+      by_id.has(matches[at].id)
+        or is_placed(placing, View { ..view, statuses: view.statuses[..at] }, at, remembered, rows)
     }
-  }
 }
 
 // Having watched everything changes nothing about a match that's already open or settled, since the
