@@ -1,10 +1,13 @@
 # Notes
 
 ## Open questions
-- What should become of a row's result if its match is later between other teams, as when a
-  semi-final is corrected? The ticket says that it's kept "like any other", but also that a row's
-  score goes only to a match between its two teams. Rule 12 wins here: the result is withdrawn for
-  as long as the match has another team in it, and is turned round if the two change places.
+- What should become of a row that's within two days of two meetings of its teams, as in a series or
+  a league's back-to-back matches? By the ticket both would take it, so a match that I've watched
+  could show the score of one that I haven't. Rules 1, 3 and 13 win here. A row on a match's own date
+  is still that match's. Any other goes to neither, unless it's nearer to one that reveals the other,
+  which can take it and give nothing away. A later round counts as a meeting if both of its sides come
+  by way of the match's stage, whoever gets there. None of this goes by what's been watched or which
+  other rows have come in. Such a match stays under "no result yet" until its date is put right.
 
 ## Rules that must always hold
 1. My roundup is exactly the same whichever way a protected match ended.
@@ -22,10 +25,12 @@
 10. No result that's hidden from me has a say in a table's order, or in who is named as going through.
 11. I'm never shown a remembered result for a match that has moved past the days that it could have
     been meant for.
-12. A row's score goes only to a match on its date between its two teams, each with its own goals.
+12. A row's score goes only to a match within two days of its date, between its two teams, each with
+    its own goals.
 13. What a list says of a match that I may not see, be it the score, the teams or nothing at all, has
     no say in the roundup, standard error or the exit code.
 14. No row replaces a result that I gave by id.
+15. Among one run's rows, a match never takes one when another that's for it is nearer to its date.
 
 ## Other rules
 - A match that's watched or given up on out of turn is listed under "Waiting", without its score,
@@ -70,6 +75,7 @@
 - Ids and team names can be typed in either case. An id has ASCII letters, digits, `-` and `_`.
 - A row's result stays with its match while a side is unknown again, and when a team is renamed. A
   name that has left the competition file is taken to have been renamed.
+- A row that's passed over because it could be another meeting's doesn't block one that's further off.
 - `none` takes back a row's result too, until a list gives it again. A row that's passed over for a
   result given by id isn't kept for later, and doesn't count as giving that result again.
 - A list's dates need all of their digits, so a row dated `2/1/2027` or `02/01/27` is passed over.
