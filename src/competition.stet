@@ -40,6 +40,8 @@ pub fn Kickoff.instant(self) -> Int {
 // `home` and `away` are positions in the stage's sides.
 pub data Match { id: Text, stage: Size, kickoff: Kickoff, home: Size, away: Size }
 
+pub fn Match.day(self) -> Int { @kickoff.date.day_number() }
+
 // `spellings` gives the team for each name that a published list may use, by its
 // `unicode.name_key`.
 pub data Competition {

@@ -46,8 +46,14 @@ fn deciding(competition: Competition, side: Side) -> List<Size> {
 
 // Returns the earlier stages that a match reveals, directly or by way of others.
 pub fn stages_revealed_by(competition: Competition, at: Size) -> Set<Size> {
+  stages_behind(competition, competition.home(at))
+    .union(stages_behind(competition, competition.away(at)))
+}
+
+// Returns the stages that a side's team may have come through.
+pub fn stages_behind(competition: Competition, start: Side) -> Set<Size> {
   var stages = Set<Size>()
-  var sides: List<Side> = [competition.home(at), competition.away(at)]
+  var sides: List<Side> = [start]
   while sides.pop() is some(side) {
     if side is :placed(source, _) and stages.add(source) {
       sides.extend(competition.stages[source].sides)

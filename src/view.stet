@@ -190,6 +190,16 @@ pub fn View.team(self, side: Side) -> Text? {
   }
 }
 
+// A team was this one of a stage's sides.
+pub data Visit { stage: Size, side: Size }
+
+// Returns the stages that a side's team came through, as far back as the fan may know.
+pub fn View.route(self, side: Side) -> List<Visit> {
+  :placed(source, place) = side else return []
+  taker = @side_in(source, place) else return []
+  @route(@competition.stages[source].sides[taker]) + [Visit { stage: source, side: taker }]
+}
+
 // A side goes by its team's name only once the fan knows that.
 pub spec fn is_called(view: View, side: Side, name: Str) -> Bool {
   if known_team(view, side) is some(team) { return name == team }
