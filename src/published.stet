@@ -7,6 +7,7 @@ import ./competition { Competition, Match, has_distinct_ids }
 import ./fan { Fan, Mark }
 import ./published_file { Row }
 import ./reveals { reveals, stages_revealed_by }
+import ./rivals { Calendar, max_days_out }
 import ./score { Score, is_swapped }
 import ./screen {
   Results, agree_where_open, has_right_status, is_open, is_screening, keeps_secrets,
@@ -22,7 +23,7 @@ pub type Scorelines = Map<Text, Scoreline>
 // remember of the rows, and `fresh` has the ids of the matches that took one in this run.
 pub data Placing { results: Results, scorelines: Scorelines, fresh: Set<Text> = Set() }
 
-// Gives each match that has no result by id its latest row, from `rows` or else from a past run.
+// Gives each match that has no result by id its nearest row in `rows`, or else a past run's.
 pub fn place(
   competition: Competition,
   by_id: Results,
@@ -39,7 +40,7 @@ pub fn place(
 
   claim every id in result.fresh { competition.matches.any(fixture => fixture.id == id) }
 
-  // Each other match has the row for its date and the teams that watching everything would name.
+  // Each other match has the nearest row for it, by the teams that watching everything would name.
   claim if has_distinct_ids(competition.matches)
       and having_watched_all(competition) returns watcher
       and screen.screen(competition, watcher, result.results) returns full {
@@ -61,6 +62,7 @@ pub fn place(
   if rows.is_empty() and remembered.is_empty() { return placing }
 
   listing = listing_of(rows)
+  calendar = Calendar(competition)
   indistinct = indistinct_matches(competition)
   fan = having_watched_all(competition)
 
@@ -88,7 +90,7 @@ pub fn place(
       fresh = if indistinct.has(at) {
         none
       } else {
-        look_up(listing, fixture.kickoff.date, home, away)
+        look_up(rows, listing, calendar, view, at, home, away)
       }
 
       if fresh is not none { _ = placing.fresh.add(fixture.id) }
@@ -156,25 +158,43 @@ fn having_watched_all(competition: Competition) -> Fan {
   Fan { marks: Map.of(competition.matches, fixture => (fixture.id, Mark.watched)) }
 }
 
-// The latest score for each date, home team and away team.
-type Listing = Map<(time.Date, Text, Text), Score>
+// The position of the last row for each day and two teams, in either order.
+type Listing = Map<(Int, Text, Text), Size>
 
 fn listing_of(rows: [Row]) -> Listing {
-  claim every key: (time.Date, Text, Text) {
-    result.get(key) == listed_score(rows, key.0, key.1, key.2)
-  }
-
   var listing = Listing()
-  for row in rows {
-    listing[(row.date, row.away, row.home)] = row.score.swapped()
-    listing[(row.date, row.home, row.away)] = row.score
+  for position, row in rows {
+    listing[(row.date.day_number(), row.away, row.home)] = position
+    listing[(row.date.day_number(), row.home, row.away)] = position
   }
 
   listing
 }
 
-fn look_up(listing: Listing, date: time.Date, home: Text?, away: Text?) -> Scoreline? {
-  Scoreline { home: try home, away: try away, score: try listing.get((date, try home, try away)) }
+// Returns what the nearest row for a match says, or the later of two that are equally near.
+fn look_up(
+  rows: [Row],
+  listing: Listing,
+  calendar: Calendar,
+  view: View,
+  at: Size,
+  home_team: Text?,
+  away_team: Text?,
+) -> Scoreline? {
+  (some(home), some(away)) = (home_team, away_team) else return none
+  own_day = view.competition.matches[at].day()
+  for days_out in 0..max_days_out + 1 {
+    found = [own_day - days_out, own_day + days_out].filter_map(day => {
+      position = try listing.get((day, home, away))
+      if calendar.is_contested(view, at, day) { none } else { position }
+    })
+
+    row = rows[found.max() else continue]
+    score = if row.home == home { row.score } else { row.score.swapped() }
+    return Scoreline { home, away, score }
+  }
+
+  none
 }
 
 // Returns a remembered row as its match has it now, or none if that's between other teams. A team

@@ -104,10 +104,45 @@ test "the last row for a match counts, and is swapped to suit" {
   expect placed(lines.reversed()).results == results_of("A1 9-0")
 }
 
-test "a row for another date or other teams fits no match" {
-  line: Text =
-    each("2027-01-02,Ashford,Brill", "2027-01-01,Ashford,Cowes", "2027-01-01,Brill,Brill")
+test "a row that's three days out, or for other teams, fits no match" {
+  line: Text = each(
+    "2027-01-04,Ashford,Brill",
+    "2026-12-29,Ashford,Brill",
+    "2026-01-01,Ashford,Brill",
+    "2027-01-01,Ashford,Deal",
+    "2027-01-01,Brill,Brill",
+  )
   expect placed(["{line},1-0"]).results.is_empty()
+}
+
+test "a row between the teams of a match two days on is that match's, and not the same day's" {
+  expect placed(["2027-01-01,Ashford,Cowes,1-0"]).results == results_of("A3 0-1")
+}
+
+test "days are counted across the end of a month or a year, and the ends of the calendar are safe" {
+  (date, dated, is_taken) = each(
+    ("2027-01-01", "2026-12-30", true),
+    ("2027-02-27", "2027-03-01", true),
+    ("2028-02-27", "2028-03-01", false),
+    ("0001-01-01", "0001-01-03", true),
+    ("9999-12-31", "9999-12-29", true),
+  )
+  file = samples.cup_file.replace("A1 2027-01-01", "A1 {date}")
+  expect placed(["{dated},Ashford,Brill,1-0"], file: file).results.has("A1") == is_taken
+}
+
+test "the nearest row counts, and the later of two that are equally near" {
+  near: List<Text> = ["2026-12-31,Ashford,Brill,1-0", "2027-01-02,Brill,Ashford,0-2"]
+  far: List<Text> = ["2027-01-03,Ashford,Brill,9-0"]
+  expect placed(far + near + far).results == results_of("A1 2-0")
+  expect placed(far + near.reversed() + far).results == results_of("A1 1-0")
+}
+
+test "a row that could be the next game's isn't taken, and doesn't block one that's further off" {
+  next_game: List<Text> = ["2027-01-{each("10", "11")},Ely,Frome,9-0"]
+  expect not placed(next_game).results.has("P1")
+  expect placed(next_game + ["2027-01-07,Ely,Frome,1-0"]).results["P1"]
+    == results_of("P1 1-0")["P1"]
 }
 
 test "a result that's given by id outranks its row, and decides who goes through" {
@@ -127,6 +162,7 @@ test "a match takes no row while having watched everything wouldn't name its tea
 test "matches that can't be told apart take no row" {
   expect placed(whole_cup, file: cup_with("P3", "01-11")).fresh
     == Set.of(["A1", "A2", "A3", "S1", "S2", "P1"])
+  expect placed(["2027-01-13,Ely,Frome,1-0"], file: cup_with("P3", "01-11")).fresh.is_empty()
 }
 
 // Returns the final's result in a later run, which has no rows.

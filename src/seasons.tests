@@ -207,6 +207,7 @@ test "however the fixtures move, a result counts only while its match is on a da
       is_double_header = legs[0].date == legs[1].date
       var results = "", news = List<Text>(), shown = List<Text>(), is_withdrawn = false
       for leg in [Leg.away, Leg.home] {
+        other_date = legs[1 - Int(leg)].date
         edit known = legs[Int(leg)]
         file.add("{leg.name} 2027-01-0{known.date} A v B\n")
         options.add(" {if run.saved == leg { "--save" } else { "--give-up" }} {leg.name}")
@@ -223,8 +224,9 @@ test "however the fixtures move, a result counts only while its match is on a da
           known.is_by_id = ending is not none
         }
 
+        // A row that's off its match's date mustn't be within two days of the other match too.
         if run.listed is some((day, ending))
-            and day == known.date
+            and (day == known.date or (day - known.date).abs() <= 2 < (day - other_date).abs())
             and not is_double_header
             and not known.is_by_id {
           known.ending = ending
