@@ -1,6 +1,7 @@
 // Plays out whole tournaments, and compares what the real command prints with a plain model of
 // the rules. The model knows just this one competition, and calls none of the program's code.
-import server/scenarios { run_command }
+import time
+import server/scenarios { run_command, write_file }
 import ./main
 
 const competition_file = """
@@ -307,6 +308,64 @@ test "a list that's given once prints what the same results would by id" (
       given = if at == 0 { world } else { World() }
       expect run("rows", as_list(given, printings), options) == run("ids", by_id(given), options)
     }
+  })
+}
+
+type Move = Int where -2 <= it <= 2
+
+// Returns a list whose rows are out by these many days, for a calendar that may be more spread out.
+fn moved_list(world: World, moves: [Move; 10], days_apart: Int) -> Feed {
+  rows = world.map((id, game) => {
+    date = date_of(id, days_apart, moves[Int(id)])
+    "{date},{game.home.name},{game.away.name},{game.score()}\n"
+  })
+
+  Feed { option: "--published", text: "date,home,away,score\n" + rows.join("") }
+}
+
+fn date_of(id: Id, days_apart: Int, moved: Int = 0) -> time.Date {
+  time.Date.of(2026, 12, 1)?.plus_days(Int(id) * days_apart + moved) else panic("that's a date")
+}
+
+fn spread_out(days_apart: Int) {
+  var file = Text(competition_file)
+  for id in Id.all {
+    old_date = "2027-01-{(Int(id) + 1).zero_pad(2)}"
+    file = file.replace("{id.name} {old_date}", "{id.name} {date_of(id, days_apart)}")
+  }
+
+  write_file("cup", file)
+}
+
+test "with matches five days apart, rows that are out print what the same results would by id" (
+  luck: [Luck; 10],
+  moves: [Move; 10],
+  step: Step,
+) with scenarios {
+  world = play(luck)
+  var viewer = Viewer {}
+  options = viewer.take_step(step)
+  with_tool(() => {
+    spread_out(5)
+    expect run("rows", moved_list(world, moves, 5), options) == run("ids", by_id(world), options)
+  })
+}
+
+// Three days is the closest that matches can be without one's row landing on another's own date.
+test "with matches three days apart, a hidden match's row has no say on whichever day it's dated" (
+  luck: [Luck; 10],
+  moves: [Move; 10],
+  step: Step,
+) with scenarios {
+  world = play(luck)
+  var viewer = Viewer {}, seen = copy world
+  options = viewer.take_step(step)
+  allowed = viewer.allowed(world)
+  seen.retain((id, _) => allowed.has(id))
+  with_tool(() => {
+    spread_out(3)
+    expect run("one", moved_list(world, moves, 3), options)
+      == run("other", moved_list(seen, moves, 3), options)
   })
 }
 

@@ -49,16 +49,21 @@ fn gives_away(competition: Competition, later: Size, earlier: Size) -> Bool {
 
 type Day = Int where 1 <= it <= 6
 
+fn dated(days: [Int]) -> Competition {
+  var file = ""
+  for at, piece in undated.split_text("DATE").list() {
+    file.add(if at < days.size { "{piece}{samples.january(days[at])}" } else { piece })
+  }
+
+  samples.read(file)
+}
+
 test "whatever the dates, the matches that can't be told apart are those that the rule gives" (
   drawn: [Day; 10],
 ) {
-  var days = drawn, file = ""
+  var days = drawn.map(day => Int(day))
   days[3..5].sort()
-  for at, piece in undated.split_text("DATE").list() {
-    file.add(if at < days.size { "{piece}2027-01-0{days[at]}" } else { piece })
-  }
-
-  competition = samples.read(file)
+  competition = dated(days)
   all = between(0, days.size)
   expect indistinct_matches(competition).keys().sorted() == all.filter(one => all.any(other => {
     sides = [competition.home(other), competition.away(other)]
@@ -68,6 +73,105 @@ test "whatever the dates, the matches that can't be told apart are those that th
         or gives_away(competition, one, other)
         or gives_away(competition, other, one))
   }))
+}
+
+type Move = Int where -2 <= it <= 2
+type SpreadDay = Int where 3 <= it <= 16
+
+// When a match is down for, who wins it, and how far out its row is if the list has one.
+data Fate { day: SpreadDay, is_home_win: Bool, moved: Move? }
+
+// A list's row, and the match that it's really about.
+data Report { row: Row, about: Size }
+
+// `teams` has each match's two teams, in alphabetical order.
+data Story {
+  competition: Competition,
+  results: Results,
+  teams: List<List<Text>>,
+  list: List<Report>,
+}
+
+// Plays out `undated`. No two matches have the same winning score, so no table is level.
+fn story_of(fates: [Fate]) -> Story {
+  var days = fates.map(fate => Int(fate.day))
+  days[3..5].sort()
+  competition = dated(days)
+  var results = Results()
+  for at, fate in fates {
+    win = score.parse("{2.pow(at)}-0") else panic("that's a score")
+    results[competition.matches[at].id] = if fate.is_home_win { win } else { win.swapped() }
+  }
+
+  statuses = screen.screen(competition, having_watched_all(competition), results)
+  view = View { competition, statuses }
+  var teams = List<List<Text>>(), list = List<Report>()
+  for at, fate in fates {
+    home = view.team(competition.home(at)) else panic("every match has a winner")
+    away = view.team(competition.away(at)) else panic("every match has a winner")
+    teams.push([home, away].sorted())
+    date = samples.january(days[at] + (fate.moved else continue))
+    row = Row { date, home, away, score: results[competition.matches[at].id] }
+    list.push(Report { row, about: at })
+  }
+
+  Story { competition, results, teams, list }
+}
+
+// Returns the row that a match takes, if all the others have their results by id.
+fn Story.taken_by(self, at: Size) -> Report? {
+  id = @competition.matches[at].id
+  var by_id = copy @results
+  _ = by_id.swap_remove(id)
+  found = try place(@competition, by_id, Map(), @list.map(report => report.row)).results.get(id)
+  @list.first_where(report => [found, found.swapped()].has(report.row.score))
+    else panic("that's no row's score")
+}
+
+fn Story.days_out(self, report: Report, at: Size) -> Int {
+  (report.row.date.day - @competition.matches[at].kickoff.date.day).abs()
+}
+
+test "no row goes to two matches, and none that's a day or two out gives a hidden match away" (
+  fates: [Fate; 10],
+) {
+  story = story_of(fates)
+  var taken = Set<Size>()
+  for at in 0..fates.size {
+    report = story.taken_by(at) else continue
+    expect taken.add(report.about)
+    expect report.about == at
+      or gives_away(story.competition, at, report.about)
+      or story.days_out(report, at) == 0
+  }
+}
+
+// Of the later rounds, only the final can bring two of a stage's teams together again.
+fn Story.is_left_for(self, report: Report, other: Size, at: Size) -> Bool {
+  has_same_teams = @teams[other] == @teams[at]
+  if gives_away(@competition, at, other) {
+    return has_same_teams and @days_out(report, other) <= @days_out(report, at)
+  }
+
+  may_be_rematch =
+    @competition.matches[other].id == "F" and @competition.stage_of(at).name == "Group"
+  other != at and (has_same_teams or may_be_rematch) and @days_out(report, other) <= 2
+}
+
+test "whatever the dates, a match takes the row that the rules give" (fates: [Fate; 10]) {
+  story = story_of(fates)
+  all = between(0, fates.size)
+  indistinct = indistinct_matches(story.competition)
+  for at in all {
+    own = story.list.filter(report => {
+      days_out = story.days_out(report, at)
+      is_left = days_out > 0 and all.any(other => story.is_left_for(report, other, at))
+      story.teams[report.about] == story.teams[at] and days_out <= 2 and not is_left
+    })
+
+    nearest = own.min_by(report => (story.days_out(report, at), -report.about))
+    expect story.taken_by(at) == if indistinct.has(at) { none } else { nearest }
+  }
 }
 
 // These give the same results as `samples.all_results`.
@@ -120,7 +224,7 @@ test "a row between the teams of a match two days on is that match's, and not th
 }
 
 test "days are counted across the end of a month or a year, and the ends of the calendar are safe" {
-  (date, dated, is_taken) = each(
+  (date, played, is_taken) = each(
     ("2027-01-01", "2026-12-30", true),
     ("2027-02-27", "2027-03-01", true),
     ("2028-02-27", "2028-03-01", false),
@@ -128,7 +232,7 @@ test "days are counted across the end of a month or a year, and the ends of the 
     ("9999-12-31", "9999-12-29", true),
   )
   file = samples.cup_file.replace("A1 2027-01-01", "A1 {date}")
-  expect placed(["{dated},Ashford,Brill,1-0"], file: file).results.has("A1") == is_taken
+  expect placed(["{played},Ashford,Brill,1-0"], file: file).results.has("A1") == is_taken
 }
 
 test "the nearest row counts, and the later of two that are equally near" {
