@@ -51,3 +51,8 @@ spread --memory by-id --results results > expected
 spread --memory by-row --published list > out
 grep -qF 'R1-1: T1 4-0 T2 in games. Won by T1.' out
 cmp expected out
+
+# The same list with each of the league's rows two days out, away from the date of the return match.
+sed -e 's,^01/01/2027,30/12/2026,' -e 's,^02/01/2027,04/01/2027,' list > moved
+spread --memory moved-rows --published moved > out
+cmp expected out
