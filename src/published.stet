@@ -7,7 +7,7 @@ import ./competition { Competition, Match, has_distinct_ids }
 import ./fan { Fan, Mark }
 import ./published_file { Row }
 import ./reveals { reveals, stages_revealed_by }
-import ./rivals { Calendar, max_days_out }
+import ./rivals { Calendar, days_from, has_rival, max_days_out, meets_again }
 import ./score { Score, is_swapped }
 import ./screen {
   Results, agree_where_open, has_right_status, is_open, is_screening, keeps_secrets,
@@ -109,15 +109,16 @@ pub fn place(
         and screen.screen(competition, viewer, placing.results) returns seen {
       every at in 0..seen.size {
         if is_open(seen[at]) {
-          teams_of(View { competition, statuses: seen[..at] }, at)
-            == teams_of(View { competition, statuses: statuses[..at] }, at)
+          agree_on_row(View { competition, statuses: seen[..at] }, statuses[..at], at, rows)
         }
       }
     }
   } by {
     if has_distinct_ids(competition.matches)
         and screen.screen(competition, viewer, placing.results) returns seen {
-      watching_all_agrees(competition, placing.results, viewer, seen, fan, statuses, seen.size)
+      watching_all_agrees(
+        competition, placing.results, viewer, seen, fan, statuses, rows, seen.size,
+      )
     }
   }
 
@@ -152,6 +153,28 @@ pub proof fn closed_rows_change_nothing(
   }
 }
 
+// Two meetings of the same sides never share a row. If one is shown while the other is hidden, it
+// takes none that could be the hidden one's, apart from those on its own date.
+pub proof fn meetings_keep_their_rows(
+  view: View,
+  other_view: View,
+  at: Size,
+  other: Size,
+  row: Row,
+) {
+  require identical(view.competition, other_view.competition)
+
+  spec matches = view.competition.matches
+
+  require at < matches.size, other < matches.size, meets_again(matches[at], matches[other])
+  require is_for(row, view, at)
+
+  claim not is_for(row, other_view, other)
+  claim reveals(view.competition, at, other)
+    or days_out(row, view, at) == 0
+    or days_out(row, view, other) > 2
+}
+
 fn having_watched_all(competition: Competition) -> Fan {
   claim every fixture in competition.matches { result.marks.get(fixture.id) == :watched }
 
@@ -162,8 +185,12 @@ fn having_watched_all(competition: Competition) -> Fan {
 type Listing = Map<(Int, Text, Text), Size>
 
 fn listing_of(rows: [Row]) -> Listing {
+  claim is_listing_of(result, rows)
+
   var listing = Listing()
   for position, row in rows {
+    invariant is_listing_of(listing, rows[..position])
+
     listing[(row.date.day_number(), row.away, row.home)] = position
     listing[(row.date.day_number(), row.home, row.away)] = position
   }
@@ -181,15 +208,43 @@ fn look_up(
   home_team: Text?,
   away_team: Text?,
 ) -> Scoreline? {
+  spec is_ready = is_listing_of(listing, rows)
+    and calendar.is_of(view.competition)
+    and teams_of(view, at) == (home_team, away_team)
+  claim if is_ready { result == listed_line(view, at, rows) }
+
   (some(home), some(away)) = (home_team, away_team) else return none
   own_day = view.competition.matches[at].day()
-  for days_out in 0..max_days_out + 1 {
-    found = [own_day - days_out, own_day + days_out].filter_map(day => {
+  for distance in 0..max_days_out + 1 {
+    invariant if is_ready {
+      every row in rows {
+        not is_for(row, view, at) or days_out(row, view, at) >= distance
+      }
+    }
+
+    found = [own_day - distance, own_day + distance].filter_map(day => {
       position = try listing.get((day, home, away))
       if calendar.is_contested(view, at, day) { none } else { position }
     })
 
+    prove if is_ready {
+      every position in found {
+        position < rows.size
+          and is_for(rows[position], view, at)
+          and days_out(rows[position], view, at) == distance
+      }
+    }
+
+    prove if is_ready {
+      every position, row in rows {
+        if is_for(row, view, at) and days_out(row, view, at) == distance {
+          found.max() is some(last) and position <= last
+        }
+      }
+    }
+
     row = rows[found.max() else continue]
+    prove if is_ready { nearest_row(view, at, rows) == found.max() }
     score = if row.home == home { row.score } else { row.score.swapped() }
     return Scoreline { home, away, score }
   }

@@ -1,23 +1,50 @@
 // Which row a match has to have. The claims on `place` are in these terms.
 part of published
 
-// The row is about this meeting, in either order, and gives each team these goals.
-spec fn gives_score(row: Row, date: time.Date, home: Text, away: Text, score: Score) -> Bool {
-  row.date == date
-    and ((row.home == home and row.away == away and score == row.score)
-      or (row.home == away and row.away == home and is_swapped(score, row.score)))
+// The row is about these two teams, in either order, and gives each of them these goals.
+spec fn gives_score(row: Row, home: Text, away: Text, score: Score) -> Bool {
+  (row.home == home and row.away == away and score == row.score)
+    or (row.home == away and row.away == home and is_swapped(score, row.score))
 }
 
-// What the last row for a meeting says of it.
-spec fn listed_score(rows: [Row], date: time.Date, home: Text, away: Text) -> Score? {
-  claim if result is some(score) {
-    any row in rows { gives_score(row, date, home, away, score) }
+spec fn days_out(row: Row, view: View, at: Size) -> Int {
+  fixture = view.competition.matches.get(at) else return 0
+  days_from(fixture, row.date.day_number())
+}
+
+// The row has the teams that the view names for the match, is within two days of it, and needn't be
+// left for another meeting of theirs.
+spec fn is_for(row: Row, view: View, at: Size) -> Bool {
+  (some(home), some(away)) = teams_of(view, at) else return false
+  ((row.home == home and row.away == away) or (row.home == away and row.away == home))
+    and days_out(row, view, at) <= 2
+    and not has_rival(view, at, row.date.day_number())
+}
+
+// The position of the row that counts for a match.
+spec fn nearest_row(view: View, at: Size, rows: [Row]) -> Int? {
+  claim if result is none {
+    every row in rows { not is_for(row, view, at) }
+  }
+
+  // No other row for the match is nearer to its date, or as near and later in the lists.
+  claim if result is some(found) {
+    0 <= found < rows.size and is_for(rows[found], view, at) and every position, row in rows {
+      if is_for(row, view, at) {
+        days_out(rows[found], view, at) < days_out(row, view, at)
+          or (days_out(rows[found], view, at) == days_out(row, view, at) and position <= found)
+      }
+    }
   }
 
   row = rows.last() else return none
-  if row.date == date and row.home == home and row.away == away { return row.score }
-  if row.date == date and row.home == away and row.away == home { return row.score.swapped() }
-  listed_score(rows[..rows.size - 1], date, home, away)
+  before = nearest_row(view, at, rows[..rows.size - 1])
+  if not is_for(row, view, at) { return before }
+  if before is some(found) and days_out(rows[found], view, at) < days_out(row, view, at) {
+    return before
+  }
+
+  rows.size - 1
 }
 
 // The teams that a view names for a match.
@@ -28,14 +55,21 @@ spec fn teams_of(view: View, at: Int) -> (Text?, Text?) {
 }
 
 // What the rows say of a match, if a view names both of its teams.
-spec fn listed_line(view: View, at: Int, rows: [Row]) -> Scoreline? {
-  fixture = try view.competition.matches.get(at)
+spec fn listed_line(view: View, at: Size, rows: [Row]) -> Scoreline? {
+  // A score only comes from a row within two days, and each team has its own goals.
+  claim if result is some(line) {
+    any row in rows {
+      days_out(row, view, at) <= 2 and gives_score(row, line.home, line.away, line.score)
+    }
+  }
+
   (some(home), some(away)) = teams_of(view, at) else return none
-  Scoreline { home, away, score: try listed_score(rows, fixture.kickoff.date, home, away) }
+  row = rows[try nearest_row(view, at, rows)]
+  Scoreline { home, away, score: if row.home == home { row.score } else { row.score.swapped() } }
 }
 
-// The match has the last of these rows that's for it, unless it can't be told apart from another.
-// Failing that, it has the one that's remembered, if that still fits.
+// The match has the nearest of these rows that's for it, unless it can't be told apart from
+// another. Failing that, it has the one that's remembered, if that still fits.
 spec fn is_placed(
   placing: Placing,
   view: View,
@@ -97,7 +131,7 @@ spec fn are_open_matches_placed(
 pub data Sources { by_id: Results, remembered: Scorelines, rows: [Row] }
 
 // For each match that's open to the fan, the two have the same result by id, the same remembered
-// row and the same last row for its date and the teams that the fan sees in it.
+// row and the same nearest row, by the teams that the fan sees in it.
 pub spec fn say_the_same_where_open(seen: View, one: Sources, other: Sources) -> Bool {
   every at, fixture in seen.competition.matches {
     if at < seen.statuses.size and is_open(seen.statuses[at]) {

@@ -1,4 +1,6 @@
 // Which matches give away which others.
+part proofs/reveals
+
 import ./competition { Competition, Side }
 
 // A match reveals the earlier ones in its tie, by the aggregate or by being played at all. It also
@@ -50,14 +52,51 @@ pub fn stages_revealed_by(competition: Competition, at: Size) -> Set<Size> {
     .union(stages_behind(competition, competition.away(at)))
 }
 
+// Some results would bring a team from this stage to be this side, by way of any others.
+pub spec fn comes_by_way_of(competition: Competition, side: Side, stage: Int) -> Bool {
+  decreases if side is :placed(source, _) { source + 1 } else { 0 }
+
+  :placed(source, _) = side else return false
+  source == stage
+    or (source < competition.stages.size and any earlier in competition.stages[source].sides {
+      comes_by_way_of(competition, earlier, stage)
+    })
+}
+
 // Returns the stages that a side's team may have come through.
 pub fn stages_behind(competition: Competition, start: Side) -> Set<Size> {
+  claim every stage: Size {
+    result.has(stage) == comes_by_way_of(competition, start, stage)
+  }
+
   var stages = Set<Size>()
   var sides: List<Side> = [start]
   while sides.pop() is some(side) {
+    invariant every stage in stages { comes_by_way_of(competition, start, stage) }
+    invariant every waiting in sides {
+      every stage: Size {
+        if comes_by_way_of(competition, waiting, stage) {
+          comes_by_way_of(competition, start, stage)
+        }
+      }
+    }
+
+    invariant is_found_or_waiting(start, stages, sides)
+    invariant every stage in stages {
+      stage < competition.stages.size and every earlier in competition.stages[stage].sides {
+        is_found_or_waiting(earlier, stages, sides)
+      }
+    }
+
     if side is :placed(source, _) and stages.add(source) {
       sides.extend(competition.stages[source].sides)
     }
+  }
+
+  prove every stage: Size {
+    if comes_by_way_of(competition, start, stage) { stages.has(stage) }
+  } by {
+    nothing_is_missed(competition, stages, start, stage)
   }
 
   stages

@@ -193,8 +193,20 @@ pub fn View.team(self, side: Side) -> Text? {
 // A team was this one of a stage's sides.
 pub data Visit { stage: Size, side: Size }
 
+// The results that are shown trace a side's team back to this visit.
+pub spec fn came_through(view: View, side: Side, visit: Visit) -> Bool {
+  decreases if side is :placed(source, _) { source + 1 } else { 0 }
+
+  :placed(source, place) = side else return false
+  stage = view.competition.stages.get(source) else return false
+  taker = taker_of(view, stage, place) else return false
+  (visit.stage == source and visit.side == taker) or came_through(view, stage.sides[taker], visit)
+}
+
 // Returns the stages that a side's team came through, as far back as the fan may know.
 pub fn View.route(self, side: Side) -> List<Visit> {
+  claim every visit: Visit { result.has(visit) == came_through(self, side, visit) }
+
   :placed(source, place) = side else return []
   taker = @side_in(source, place) else return []
   @route(@competition.stages[source].sides[taker]) + [Visit { stage: source, side: taker }]

@@ -2,6 +2,26 @@
 // worked out from every result.
 part of published
 
+spec fn is_listing_of(listing: Listing, rows: [Row]) -> Bool {
+  (every key, position in listing {
+    position < rows.size
+      and (key == (rows[position].date.day_number(), rows[position].home, rows[position].away)
+        or key == (rows[position].date.day_number(), rows[position].away, rows[position].home))
+  })
+    and every position, row in rows {
+      (listing.get((row.date.day_number(), row.home, row.away)) is some(last) and position <= last)
+        and listing.get((row.date.day_number(), row.away, row.home)) is some(turned)
+        and position <= turned
+    }
+}
+
+// With these other statuses, the match has the same teams and the same row.
+spec fn agree_on_row(seen: View, full: [Status], at: Size, rows: [Row]) -> Bool {
+  full_view = View { competition: seen.competition, statuses: full }
+  teams_of(seen, at) == teams_of(full_view, at)
+    and listed_line(seen, at, rows) == listed_line(full_view, at, rows)
+}
+
 spec fn is_untouched(placing: Placing, id: Str, by_id: Results, remembered: Scorelines) -> Bool {
   placing.results.get(id) == by_id.get(id)
     and placing.scorelines.get(id) == remembered.get(id)
@@ -38,6 +58,7 @@ proof fn watching_all_agrees(
   seen: [Status],
   watcher: Fan,
   full: [Status],
+  rows: [Row],
   count: Size,
 ) {
   require is_screening(competition, fan, results, seen), keeps_secrets(competition, seen)
@@ -46,33 +67,37 @@ proof fn watching_all_agrees(
   claim fills_in(full[..count], seen[..count])
   claim every at in 0..count {
     if is_open(seen[at]) {
-      teams_of(View { competition, statuses: seen[..at] }, at)
-        == teams_of(View { competition, statuses: full[..at] }, at)
+      agree_on_row(View { competition, statuses: seen[..at] }, full[..at], at, rows)
     }
   }
 
   if count == 0 { return }
   at = count - 1
-  watching_all_agrees(competition, results, fan, seen, watcher, full, at)
+  watching_all_agrees(competition, results, fan, seen, watcher, full, rows, at)
   if seen[at] is not (:protected | :held) {
-    same_teams(competition, seen, full, at)
+    same_row(competition, seen, full, at, rows)
     same_status(competition, results, fan, seen, watcher, full, at)
   }
 }
 
-proof fn same_teams(competition: Competition, seen: [Status], full: [Status], at: Size) {
+proof fn same_row(competition: Competition, seen: [Status], full: [Status], at: Size, rows: [Row]) {
   require at < seen.size, seen.size == competition.matches.size, full.size == seen.size
   require keeps_secrets(competition, seen),
     seen[at] is not (:protected | :held),
     fills_in(full[..at], seen[..at])
 
   spec before = View { competition, statuses: seen[..at] }
-  claim teams_of(before, at) == teams_of(View { competition, statuses: full[..at] }, at)
+  claim agree_on_row(before, full[..at], at, rows)
 
   fixture = competition.matches[at]
   sides = competition.stages[fixture.stage].sides
   view.a_decided_side_stays(before, full[..at], sides[fixture.home])
   view.a_decided_side_stays(before, full[..at], sides[fixture.away])
+
+  after = View { competition, statuses: full[..at] }
+  prove every day: Int { has_rival(before, at, day) == has_rival(after, at, day) }
+  prove every row in rows { is_for(row, before, at) == is_for(row, after, at) }
+  prove nearest_row(before, at, rows) == nearest_row(after, at, rows)
 }
 
 proof fn same_status(

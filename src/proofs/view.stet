@@ -106,13 +106,17 @@ pub spec fn is_decided(view: View, side: Side) -> Bool {
   view.competition.stages.get(source) is some(stage) and is_all_seen(view, stage)
 }
 
-// Once the fan has seen all of a side's stage, no other result can name its team or change it.
+// Once the fan has seen all of a side's stage, no other result can name its team or change it,
+// or the way that it came.
 pub proof fn a_decided_side_stays(seen: View, fuller: [Status], side: Side) {
   require fills_in(fuller, seen.statuses), is_settled_in_turn(seen), is_decided(seen, side)
   decreases if side is :placed(source, _) { source + 1 } else { 0 }
 
   spec full_view = View { competition: seen.competition, statuses: fuller }
   claim known_team(full_view, side) == known_team(seen, side)
+  claim every visit: Visit {
+    came_through(full_view, side, visit) == came_through(seen, side, visit)
+  }
 
   if side is :placed(source, place) {
     stage = seen.competition.stages[source]
