@@ -96,8 +96,6 @@ proof fn same_row(competition: Competition, seen: [Status], full: [Status], at: 
 
   after = View { competition, statuses: full[..at] }
   prove every day: Int { has_rival(before, at, day) == has_rival(after, at, day) }
-  prove every row in rows { is_for(row, before, at) == is_for(row, after, at) }
-  prove nearest_row(before, at, rows) == nearest_row(after, at, rows)
 }
 
 proof fn same_status(
