@@ -121,19 +121,31 @@ can't be read, has no score or fits no match is passed over in silence, and take
 If the publisher spells a team another way, say so anywhere below the competition file's title, as in
 `alias: Man Utd = Man United, Manchester United`. Only lists use these spellings.
 
-A row is for the match on that very date between those two teams, in either order. A side that comes
-from an earlier stage is the team that would be named if you had watched everything. So one list of a
-whole cup is enough, and you needn't give it again as you catch up. There are these limits:
-- **The competition file's dates must be right.** If a match is a day out, it takes no row, or takes
-  the one for another meeting of its teams. You aren't told, until it's listed as "no result yet".
+A row is for the match between those two teams, in either order, that's dated up to two days before
+or after it. The roundup still goes by the competition file's dates, and says nothing of a move. A side
+that comes from an earlier stage is the team that would be named if you had watched everything. So one
+list of a whole cup is enough, and you needn't give it again as you catch up. There are these limits:
+- **The competition file's dates must be right to within two days.** If a match is three days out, it
+  takes no row, or takes the one for another meeting of its teams. You aren't told, until it's listed
+  as "no result yet".
+- **Where two teams meet twice within four days, keep those dates exact.** A row on a match's own date
+  is always taken to be that match's, even if the other was moved there. Any other row that's within
+  two days of both goes to neither, since it could be the score of one that you haven't watched. The
+  exception is a row that's nearer to a match that reveals the other, as a second leg does, which takes
+  it. For an earlier match, a later round counts as such a meeting if both of its sides come by way of
+  that match's stage, whoever gets there.
 - Where even watching everything would name no team, the match takes no row in that run. That happens
   if an earlier result is missing, a tie lacks its shoot-out or a league needs a `tiebreak:`. Add
   what's missing, and give the list again.
 - A row can't tell apart two matches on one date if they have the same two sides, or if one reveals
   the other, even by way of others. Neither takes a row, so give their results by id.
 
-Results files are taken first, and then the lists in the order given. A later row corrects an earlier
-one. But no row replaces a result that you gave by id, until you take that back with `none` or it's
+Results files are taken first, and then the lists in the order given. Of one run's rows for a match,
+the nearest to its date counts, whichever list it's in, and of two that are equally near, the later in
+the lists. Rows that are passed over have no say in this, so `P-P` on the day doesn't block a score two
+days later. The row that a match takes corrects one from a past run, whatever their dates.
+
+But no row replaces a result that you gave by id, until you take that back with `none` or it's
 forgotten. That's how to add a shoot-out that the list lacks. Results in a memory from an earlier
 version count as given by id.
 
@@ -151,9 +163,9 @@ These hold for every competition that's been read, in every run that doesn't cra
 - So are standard error and the exit code, as long as the files can be read and written. No result
   has a say in whether your options are refused, and a result's line is accepted whatever its score.
   But a malformed line is reported by its number, which can hint at how many matches were played.
-- So the rows of a list have no say in the roundup, apart from the last one for each match that you
-  may see, by its date and the teams that you see in it. Only the line that names the columns has a
-  say in whether a list is refused.
+- So the rows of a list have no say in the roundup, apart from the one that counts for each match that
+  you may see, by its date and the teams that you see in it. Only the line that names the columns has
+  a say in whether a list is refused.
 - A result isn't let out while a match that it reveals is still unseen.
 
 **The right matches are protected.**
@@ -170,11 +182,14 @@ These hold for every competition that's been read, in every run that doesn't cra
   up through, you're no longer done with it, unless you name it.
 
 **Rows go to the right matches.**
-- A match only takes a row that has its date and its two teams, and each gets its own goals and kicks.
-  The teams are those that watching everything would name. For a match that you may see, they're the
-  ones that you're shown.
-- It takes the last such row, unless it has a result by id or was found to be one that a row can't
-  tell from another. Finding those is only tested.
+- A match only takes a row that's within two days of it and has its two teams, and each gets its own
+  goals and kicks. The teams are those that watching everything would name. For a match that you may
+  see, they're the ones that you're shown.
+- It passes over just those that the limit above leaves for another meeting. So two matches of one
+  stage, between the same sides on different dates, never take the same row in a run. And neither takes
+  a row that's off its own date and within two days of the other, unless it reveals the other.
+- Of the rest it takes the nearest, and the later of two that are equally near, unless it has a result
+  by id or was found to be one that a row can't tell from another that day. Finding those is only tested.
 - A remembered row doesn't count while its match is known to have another team in it. A name that's no
   longer in the competition file is taken to be the old name of the team that's there now.
 - No row replaces a result that you gave by id.
@@ -204,6 +219,7 @@ These hold for every competition that's been read, in every run that doesn't cra
 - Finding the matches that a row can't tell apart, which keeps a hidden match's row from going to an
   earlier one that day between the same teams. That a remembered row still counts once its teams have
   changed places or been renamed.
+- That the limit on close meetings covers every way for two teams to meet again in another stage.
 - Reading the options and the clock, choosing the memory file, and the wording of errors.
 - That fair options are accepted, and that `--watched`, `--give-up`, `--give-up-through` and
   `--unfollow` then take effect. Which changes of date undo a mark that you gave by name.
@@ -220,4 +236,5 @@ These hold for every competition that's been read, in every run that doesn't cra
 - That the program doesn't crash or hang.
 
 The tests also play whole tournaments through the command, by id and as lists, and compare it with a
-plain model. Two more models check head-to-head groups, and results and rows whose matches move.
+plain model. Three more models check head-to-head groups, results and rows whose matches move, and
+which row a match takes on a crowded calendar.
