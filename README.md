@@ -157,15 +157,21 @@ other.
 These hold for every competition that's been read, in every run that doesn't crash. A match
 *reveals* the earlier ones in its tie, and all those of a stage that one of its sides came from.
 
+The proofs go by the competition file, and not by what really happened. Where the two differ, you
+can still be shown a score that you were saving. For example:
+- Your match was played on the date that the file has for another meeting of its teams. That meeting
+  takes your match's row.
+- The organizer put a team through by a rule that the file lacks, such as a point deduction. The wrong
+  team is then named, and your own team's next match may not be protected.
+
 **Nothing is given away.**
 - The roundup is exactly the same whichever way the protected matches ended, and whether or not
   their results have come in. The same goes for the matches that are held back for revealing them.
 - So are standard error and the exit code, as long as the files can be read and written. No result
   has a say in whether your options are refused, and a result's line is accepted whatever its score.
   But a malformed line is reported by its number, which can hint at how many matches were played.
-- So the rows of a list have no say in the roundup, apart from the one that counts for each match that
-  you may see, by its date and the teams that you see in it. Only the line that names the columns has
-  a say in whether a list is refused.
+- Of a list's rows, only those that are taken by matches that you may see have a say in the roundup.
+  Only the line that names the columns has a say in whether a list is refused.
 - A result isn't let out while a match that it reveals is still unseen.
 
 **The right matches are protected.**
@@ -185,26 +191,34 @@ These hold for every competition that's been read, in every run that doesn't cra
 - A match only takes a row that's within two days of it and has its two teams, and each gets its own
   goals and kicks. The teams are those that watching everything would name. For a match that you may
   see, they're the ones that you're shown.
-- It passes over just those that the limit above leaves for another meeting. So two matches of one
-  stage, between the same sides on different dates, never take the same row in a run. And neither takes
-  a row that's off its own date and within two days of the other, unless it reveals the other.
-- Of the rest it takes the nearest, and the later of two that are equally near, unless it has a result
-  by id or was found to be one that a row can't tell from another that day. Finding those is only tested.
+- Of those rows, it passes over just the ones that could be for another meeting of its teams, as
+  "Published lists" describes. Of the rest it takes the nearest, or the later of two that are equally
+  near.
+- It takes none if it has a result by id, or if a row can't tell it from another match that day.
+  Finding such matches is only tested.
+- Where two sides meet on two dates in one stage, those matches never take the same row in one run.
+  Neither takes a row that's off its own date and within two days of the other, unless it reveals the
+  other.
 - A remembered row doesn't count while its match is known to have another team in it. A name that's no
   longer in the competition file is taken to be the old name of the team that's there now.
 - No row replaces a result that you gave by id.
+
+A row's date is only checked in the run that takes it. If you then put a date right, a match can keep
+a row that was really another's, so that one score counts twice. Take it back with `none`, and give
+the list again.
 
 **What's printed is right.**
 - The viewing order has each protected match up to today just once, and never puts a match ahead of
   a protected one that it reveals, even by way of others. Each league's matches are in kickoff order.
   "Watch in this order" has a numbered row for each in turn, with its id and its sides.
-- A league's table is printed when it has news. Each team has one row, and each figure there adds up
-  exactly from that league's results that are let out. The order and the positions follow the rules
-  above, whether it goes by goal difference or by head-to-head.
-- "New results" lists the results that are let out, and that the last roundup couldn't show. A
-  result that replaces a forgotten one is listed too, even if the score is the same.
-- In all three, a side that comes from an earlier stage has its team's name only once the results
-  that you can see say which team that is, and it's the right team.
+- A league's table is printed when a score in it is new, corrected or withdrawn. Each team has one row,
+  and each figure there adds up exactly from that league's results that are let out. The order and the
+  positions follow the rules above, whether it goes by goal difference or by head-to-head.
+- "New results" lists each match whose score is let out, unless the last roundup could show that same
+  score for it. So a match isn't listed again if only a team in it has changed. A result that replaces
+  a forgotten one is listed, even if the score is the same.
+- In all three, a side that comes from an earlier stage is named only once the results that you can
+  see say which team it is, and it's given that team's name.
 - A result is forgotten once its match is dated after both the day on which it was last given and
   the date that the match had then. Any other is remembered until it's corrected or you take it back.
 - The roundup is made from the memory that was read, less what's forgotten, and with this run's
