@@ -300,3 +300,39 @@ test "a final's row isn't shown for a team that a correction puts there" with sc
     expect roundup("{command} -r -", "S 1-0").contains("Ashford 1-3 Brill\n")
   })
 }
+
+test "a team takes its rows and can be followed, whichever spaces its name has" with scenarios {
+  swiss = """
+    competition: Cup
+    knockout: Semi
+    S 2027-01-02 FC\u{a0}Basel v Thun
+    knockout: Final
+    F 2027-01-06 winner of Semi v Young Boys
+    """
+  list = """
+    date,home,away,score
+    2027-01-02,FC\u{a0}Basel,Thun,2-1
+    2027-01-06,FC Basel,Young  Boys,0-1
+    """
+
+  with_tool(() => {
+    write_file("cup.txt", swiss)
+    expect roundup(
+      "cup.txt --today 2027-01-08 --follow 'FC\u{a0}Basel' --watched S,F --published -",
+      list,
+    ) == """
+      Cup, as of Fri 2027-01-08
+
+      New results
+        S  Sat 2027-01-02  Semi   FC Basel 2-1 Thun
+        F  Wed 2027-01-06  Final  FC Basel 0-1 Young Boys
+
+      Ties
+        Semi: Won by FC Basel.
+        Final: Won by Young Boys.
+
+      Nothing to catch up on.
+
+      """
+  })
+}
