@@ -73,6 +73,8 @@
 - Several results files are read in the order given. If `--give-up-through`, `--today` or `--memory`
   is repeated, the last one counts.
 - Ids and team names can be typed in either case. An id has ASCII letters, digits, `-` and `_`.
+- Any run of spaces in a name, such as a tab or a no-break space, counts as one space. That goes for
+  the competition file, a list, an alias and an option.
 - A row's result stays with its match while a side is unknown again, and when a team is renamed. A
   name that has left the competition file is taken to have been renamed.
 - A row that's passed over because it could be another meeting's doesn't block one that's further off.

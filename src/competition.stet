@@ -42,8 +42,7 @@ pub data Match { id: Text, stage: Size, kickoff: Kickoff, home: Size, away: Size
 
 pub fn Match.day(self) -> Int { @kickoff.date.day_number() }
 
-// `spellings` gives the team for each name that a published list may use, by its
-// `unicode.name_key`.
+// `spellings` gives the team for each name that a published list may use, by its `name_key`.
 pub data Competition {
   title: Text,
   stages: List<Stage>,

@@ -1,4 +1,4 @@
-// What the two input files have in common: numbered lines, comments and errors.
+// What the inputs have in common: numbered lines, comments, names and errors.
 import unicode
 
 // A problem never quotes its line, since the line might give a result away.
@@ -8,11 +8,17 @@ pub data Line { number: Int, text: Text }
 
 pub fn Line.bad(self, problem: Str) -> BadLine { BadLine { number: @number, problem } }
 
+pub fn single_spaced(text: Str) -> Text { unicode.words(text).join(" ") }
+
+// Returns a key for a name from a list or an option. `meaningful` has already seen to the spaces in
+// a file's lines, so there `unicode.name_key` gives the same key.
+pub fn name_key(name: Str) -> Text { unicode.name_key(single_spaced(name)) }
+
 // Returns the lines that aren't blank or comments, with one space between their words.
 pub fn meaningful(file: Str) -> List<Line> {
   var found = List<Line>()
   for index, raw in file.trim_prefix("\u{feff}").lines() {
-    line = Line { number: index + 1, text: unicode.words(raw).join(" ") }
+    line = Line { number: index + 1, text: single_spaced(raw) }
     if line.text.is_empty() or line.text.starts_with("#") { continue }
     if line.text.chars.any(c => c.is_unsafe_to_print()) {
       fail line.bad("there's a control character")

@@ -2,9 +2,9 @@
 part published_spec, proofs/published
 
 import time
-import unicode
 import ./competition { Competition, Match, has_distinct_ids }
 import ./fan { Fan, Mark }
+import ./lines { name_key }
 import ./published_file { Row }
 import ./reveals { reveals, stages_revealed_by }
 import ./rivals { Calendar, days_from, has_rival, max_days_out, meets_again }
@@ -285,7 +285,7 @@ fn Scoreline.fitted(self, home: Text?, away: Text?, competition: Competition) ->
 fn is_another_team(team: Text?, remembered: Str, competition: Competition) -> Bool {
   team is some(name)
     and name != remembered
-    and competition.spellings.get(unicode.name_key(remembered)) is some(owner)
+    and competition.spellings.get(name_key(remembered)) is some(owner)
     and owner != name
 }
 

@@ -1,10 +1,10 @@
 // Applies what the fan says on the command line. No result is in reach here, so a refusal can't
 // give one away.
 import time
-import unicode
 import ./backlog
 import ./competition { Competition, Match }
 import ./fan { Fan, Mark }
+import ./lines { name_key }
 
 pub data Request {
   marks: List<(Text, Mark)> = [],
@@ -47,7 +47,7 @@ spec fn is_dated_by(competition: Competition, id: Str, last_day: time.Date) -> B
 }
 
 spec fn names_team(typed: [Text], team: Str) -> Bool {
-  any name in typed { unicode.name_key(name) == unicode.name_key(team) }
+  any name in typed { name_key(name) == name_key(team) }
 }
 
 // Returns the fan as they are after the request.
@@ -261,8 +261,8 @@ fn set_following(edit fan: Fan, request: Request, competition: Competition) {
 }
 
 fn find_name(names: [Text], typed: Str) -> Size? {
-  key = unicode.name_key(typed)
-  names.find_where(name => unicode.name_key(name) == key)
+  key = name_key(typed)
+  names.find_where(name => name_key(name) == key)
 }
 
 // If the competition file renamed a followed team or a saved match, it would lose its protection.
