@@ -237,3 +237,21 @@ test "results that are split among files count as those files would, one after a
       == run_command("{cup} -w A1,A2 --memory whole -r -", input: joined)
   })
 }
+
+test "a place that's spelled out doesn't show a followed team's play-off" with scenarios {
+  file = """
+    competition: Cup
+    league: League
+    teams: Brill, Cowes, Deal, Frome, Ashford
+    L1 2027-01-02 Brill v Ashford
+    knockout: Play-off
+    P 2027-01-05 {each("fifth in League", "League’s winner")} v Ely
+    """
+
+  with_tool(() => {
+    write_file("cup", file)
+    outcome = run_command("cup --today 2027-01-08 --follow Ashford -r -", input: "L1 1-0\nP 0-3")
+    expect outcome.stdout == ""
+    expect outcome.exit_code == 1 and outcome.stderr.contains("line 6 of the competition file")
+  })
+}
