@@ -198,6 +198,40 @@ test "however a place in an earlier stage is worded, it's never taken for a team
   expect cup.stages[2].sides[0] is :placed(_, _)
 }
 
+table Mark     | text: Str {
+  space        | " "
+  hyphen       | "-"
+  apostrophe   | "'"
+  curly        | "’"
+  accent       | "´"
+  en_dash      | "–"
+  fixed_hyphen | "\u{2011}"
+  bracket      | "（"
+  arrow        | "→"
+}
+
+type Word = group | a | semi | final | fifth | last | best | s | rovers
+
+// A side that's taken for a new team would no longer reveal the stage that it came from.
+test "whatever the words around it, an earlier stage's name is never part of a team's" (
+  before: List<(Word, Mark)>,
+  inside: Mark,
+  after: List<(Mark, Word)>,
+  is_shouted: Bool,
+) {
+  (first, second) = each(("Group", "A"), ("Semi", "final"))
+  side = before.map(((word, mark)) => "{word.name}{mark.text}").join("")
+    + "{first}{inside.text}{second}"
+    + after.map(((mark, word)) => "{mark.text}{word.name}").join("")
+  written = if is_shouted { side.upper_ascii() } else { side }
+  stage = each(
+    "knockout: Final\nF 2027-01-09 Ely v {written}",
+    "league: Final\nteams: {written}, Ely\nF 2027-01-09 Ely v {written}",
+  )
+
+  expect problem(played_semi + stage).starts_with("9: a side here looks like a place")
+}
+
 test "a team may have a stage's name, or a word for a place, in its own" {
   name = each("Born Winners", "First Vienna", "Ely 2nd XI", "Group A Rovers", "Winners of Group AB")
   expect problem(played_semi + "knockout: Final\nF 2027-01-09 {name} v Ely") == ""
