@@ -66,8 +66,9 @@
 - There are no point deductions, bonus points, points carried between stages, or places for the best
   third-placed teams.
 - A league is refused if a side that comes from an earlier stage has no match in it.
-- A team's name is refused if it has both an earlier stage's name or match's id and an English word
-  for a place, as `Winner Group A` does. Any other side that isn't a reference is a new team.
+- A team's name is also refused if it has both an earlier match's id and a common English word for a
+  place, as `Winner S1` does. Symbols part words as punctuation does, and a stage's name that has
+  nothing else is looked for as it's written.
 - An error in a file gives the line's number, and never its text.
 - Each competition is remembered under its exact title, so a new title starts afresh.
 - Several results files are read in the order given. If `--give-up-through`, `--today` or `--memory`

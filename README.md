@@ -68,7 +68,12 @@ stages. Lines that start with `#` are comments. A match is `ID DATE [TIME] HOME 
 | `series: NAME` | All the games that it could need, such as seven for a best of seven. |
 
 A team is named only in the stage where it enters. After that, write `winner of NAME`,
-`loser of NAME` or `2nd in NAME`.
+`loser of NAME` or `2nd in NAME`. Any other side is refused if it has an earlier stage's name in it,
+as whole words in either case, as `fifth in League` and `Semi’s winner` do. There are two limits:
+- A side without such a name, like `W49` or `TBD`, is a new team. Its match isn't protected for a team
+  that you follow, or held back for an earlier one.
+- If a real team is refused, as `Coast Rovers` is after a stage called `Coast`, the stage needs another
+  name.
 
 Teams go by points, goal difference and goals scored. If the organizer goes by head-to-head, give
 the league the line `ranking: head-to-head`. Then teams that are level on points go like this, by

@@ -10,8 +10,10 @@ import ./lines { BadLine, Line }
 // The line that opens a stage, and the lines below it.
 data Section { heading: Line, name: Text, format: Format, body: List<Line> }
 
+// `stage_words` has the `spaced_words` of each stage's name.
 type Reader {
   stages: List<Stage> = [],
+  stage_words: List<Text> = [],
   matches: List<Match> = [],
   id_keys: Set<Text> = Set(),
   entered: Set<Side> = Set(),
@@ -106,6 +108,7 @@ fn Reader.add_stage(edit self, section: Section) {
     fail heading.bad("a side that comes from an earlier stage has no match in this one")
   }
 
+  @stage_words.push(spaced_words(stage.name))
   @stages.push(stage)
 }
 
@@ -198,15 +201,19 @@ fn read_ordinal(word: Str) -> Int? {
   digits.to_int()
 }
 
-// Says whether a name is like `Group A winner`, with a place and an earlier stage or match. Taken
-// for a team, it would no longer reveal that stage, and a followed team would be lost track of.
+// Says whether a name has an earlier stage's in it, or is like `S1 winner`, with a match and a
+// place. Taken for a team, it would no longer reveal that stage, and a followed team would be lost
+// track of.
 fn Reader.is_mistyped_reference(self, name: Str) -> Bool {
   words = spaced_words(name)
-  if not has_place_word(words) { return false }
+  for at, own in @stage_words {
+    // A stage whose name is just a symbol has no words to look for.
+    is_named = if own.is_blank() { name.contains(@stages[at].name) } else { words.contains(own) }
+    if is_named { return true }
+  }
 
-  sources = @stages.map(stage => stage.name) + @matches.map(fixture => fixture.id)
-  sources.any(source => {
-    (before, some(after)) = words.cut_text(spaced_words(source)) else return false
+  has_place_word(words) and @matches.any(fixture => {
+    (before, some(after)) = words.cut_text(spaced_words(fixture.id)) else return false
     has_place_word(before) or has_place_word(after)
   })
 }
@@ -218,11 +225,13 @@ fn has_place_word(words: Str) -> Bool {
   words.words().any(word => place_words.words().has(word) or read_ordinal(word) is not none)
 }
 
-const punctuation = ascii_set_where(c => not (c.is_letter() or c.is_digit()))
-
 // Turns `Semi-final (1)` into ` semi final 1 `, so that a search for it finds only whole words.
 fn spaced_words(name: Str) -> Text {
-  " {unicode.name_key(name).split_in(punctuation).filter(word => not word.is_empty()).join(" ")} "
+  words = unicode.split_where(unicode.name_key(name), c => {
+    c.is_space() or unicode.is_punctuation_or_symbol(c)
+  })
+
+  " {words.filter(word => not word.is_empty()).join(" ")} "
 }
 
 // Sides are the same if their keys are, however they're capitalized.
@@ -234,7 +243,7 @@ fn side_key(side: Side) -> Side {
 fn Reader.enter(edit self, edit stage: Stage, side: Side, line: Line) {
   if side is :team(name) and @is_mistyped_reference(name) {
     fail line.bad(
-      "a side here looks like a place in an earlier stage. Write just `winner of STAGE`, `loser of STAGE` or `1st in STAGE`, and any time as 19:45"
+      "a side here looks like a place in an earlier stage. Write just `winner of STAGE`, `loser of STAGE` or `1st in STAGE`, and any time as 19:45. If it's a real team, give that stage another name"
     )
   }
 

@@ -232,13 +232,36 @@ test "whatever the words around it, an earlier stage's name is never part of a t
   expect problem(played_semi + stage).starts_with("9: a side here looks like a place")
 }
 
-test "a team may have a stage's name, or a word for a place, in its own" {
-  name = each("Born Winners", "First Vienna", "Ely 2nd XI", "Group A Rovers", "Winners of Group AB")
-  expect problem(played_semi + "knockout: Final\nF 2027-01-09 {name} v Ely") == ""
+fn problem_with_finalist(name: Str, earlier: Str = played_semi) -> Text {
+  problem(earlier + "knockout: Final\nF 2027-01-09 {name} v Ely")
+}
 
-  // The word for a place is part of the stage's name here.
-  reserves = played_group.replace("Group A", "2nd XI")
-  expect problem(reserves + "knockout: Final\nF 2027-01-09 Ely 2nd XI v Deal") == ""
+test "a team may have a word for a place, a match's id or its own stage's name in its own" {
+  name = each(
+    "Born Winners",
+    "First Vienna",
+    "Ely 2nd XI",
+    "Winners of Group AB",
+    "Group Aé",
+    "S1 Rovers",
+    "Final Rovers",
+    "W49",
+    "TBD",
+  )
+  expect problem_with_finalist(name) == ""
+}
+
+test "a real team is refused if it has an earlier stage's name, or a match's id and a place" {
+  expect problem_with_finalist(each("Group A Rovers", "S1’s winner")).starts_with("9: a side here")
+
+  reserves = played_semi.replace("Group A", "2nd XI")
+  expect problem_with_finalist("Ely 2nd XI", reserves).ends_with("give that stage another name")
+}
+
+test "a stage whose name has no words is still looked for" {
+  starred = played_semi.replace("Semi-final", "★")
+  expect problem_with_finalist("★ winner", starred).starts_with("9: a side here")
+  expect problem_with_finalist(each("Frome", "Born Winners", "☆"), starred) == ""
 }
 
 // The final would show who won the semi-final, by way of the league, with no match to link the two.
