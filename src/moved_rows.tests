@@ -237,3 +237,85 @@ test "a game that's been watched doesn't show the score of the next one" with sc
     expect roundup("{command} --published list.csv") == without_list
   })
 }
+
+const close_meetings = """
+  competition: Cup
+  league: Pool
+  teams: Ashford, Brill
+  L1 2027-01-02 Ashford v Brill
+  L2 2027-01-03 Ashford v Brill
+  two legs: Semi 1
+  S1 2027-01-02 Cowes v Deal
+  S2 2027-01-05 Deal v Cowes
+  two legs: Semi 2
+  T1 2027-01-02 Ely v Frome
+  T2 2027-01-05 Frome v Ely
+  """
+
+test "a row that's near two legs goes to neither, and only to one once its date is put right"
+    with scenarios {
+  list = """
+    date,home,away,score
+    2027-01-01,Ashford,Brill,1-0
+    2027-01-02,Ashford,Brill,4-4
+    2027-01-04,Cowes,Deal,3-1
+    2027-01-04,Ely,Frome,2-0
+    """
+  moved = close_meetings
+    .replace("L1 2027-01-02", "L1 2027-01-01")
+    .replace("L2 2027-01-03", "L2 2027-01-02")
+    .replace("S1 2027-01-02", "S1 2027-01-04")
+
+  with_tool(() => {
+    write_file("cup.txt", close_meetings)
+    write_file("list.csv", list)
+    write_file("mine.txt", "T1 2-0\n")
+    expect roundup(
+      "cup.txt --today 2027-01-04 --follow Ashford --published list.csv --results mine.txt"
+    ) == """
+      Cup, as of Mon 2027-01-04
+
+      New results
+        T1  Sat 2027-01-02  Semi 2, first leg  Ely 2-0 Frome
+
+      Ties
+        Semi 2: Ely 2-0 Frome on aggregate. Seen 1 of 2.
+
+      Watch in this order
+        1.  L1  Sat 2027-01-02  Pool  Ashford v Brill
+        2.  L2  Sun 2027-01-03  Pool  Ashford v Brill
+
+      Waiting
+        S1  Sat 2027-01-02  Semi 1, first leg  Cowes v Deal  no result yet
+
+      Coming up
+        S2  Tue 2027-01-05  Semi 1, second leg  Deal v Cowes
+        T2  Tue 2027-01-05  Semi 2, second leg  Frome v Ely
+
+      """
+
+    // L1 took Saturday's row, which is now L2's.
+    write_file("moved.txt", moved)
+    write_file("monday.csv", "date,home,away,score\n2027-01-04,Cowes,Deal,3-1\n")
+    expect roundup("moved.txt --today 2027-01-04 --watched L1 --published monday.csv") == """
+      Cup, as of Mon 2027-01-04
+
+      New results
+        S1  Mon 2027-01-04  Semi 1, first leg  Cowes 3-1 Deal
+
+      Ties
+        Semi 1: Cowes 3-1 Deal on aggregate. Seen 1 of 2.
+
+      Watch in this order
+        1.  L2  Sat 2027-01-02  Pool  Ashford v Brill
+
+      Waiting
+        L1  Fri 2027-01-01  Pool  Ashford v Brill  no result yet
+
+      Coming up
+        S2  Tue 2027-01-05  Semi 1, second leg  Deal v Cowes
+        T2  Tue 2027-01-05  Semi 2, second leg  Frome v Ely
+
+      """
+  })
+}
