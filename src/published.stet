@@ -6,7 +6,7 @@ import ./competition { Competition, Match, has_distinct_ids }
 import ./fan { Fan, Mark }
 import ./lines { name_key }
 import ./published_file { Row }
-import ./reveals { reveals, stages_revealed_by }
+import ./reveals { stages_revealed_by }
 import ./rivals { Calendar, days_from, has_rival, max_days_out, meets_again }
 import ./score { Score, is_swapped }
 import ./screen {
@@ -153,8 +153,8 @@ pub proof fn closed_rows_change_nothing(
   }
 }
 
-// Two meetings of the same sides never share a row. If one is shown while the other is hidden, it
-// takes none that could be the hidden one's, apart from those on its own date.
+// Two meetings of the same sides never share a row. Neither takes one that could be the other's,
+// apart from those on its own date.
 pub proof fn meetings_keep_their_rows(
   view: View,
   other_view: View,
@@ -170,9 +170,7 @@ pub proof fn meetings_keep_their_rows(
   require is_for(row, view, at)
 
   claim not is_for(row, other_view, other)
-  claim reveals(view.competition, at, other)
-    or days_out(row, view, at) == 0
-    or days_out(row, view, other) > 2
+  claim days_out(row, view, at) == 0 or days_out(row, view, other) > 2
 }
 
 fn having_watched_all(competition: Competition) -> Fan {

@@ -118,12 +118,15 @@ fn story_of(fates: [Fate]) -> Story {
   Story { competition, results, teams, list }
 }
 
-// Returns the row that a match takes, if all the others have their results by id.
-fn Story.taken_by(self, at: Size) -> Report? {
-  id = @competition.matches[at].id
+// Places the rows for one match, while all the others have their results by id.
+fn Story.placed_for(self, at: Size, remembered: Scorelines, list: [Report]) -> Placing {
   var by_id = copy @results
-  _ = by_id.swap_remove(id)
-  found = try place(@competition, by_id, Map(), @list.map(report => report.row)).results.get(id)
+  _ = by_id.swap_remove(@competition.matches[at].id)
+  place(@competition, by_id, remembered, list.map(report => report.row))
+}
+
+fn Story.taken_by(self, at: Size) -> Report? {
+  found = try @placed_for(at, Map(), @list).results.get(@competition.matches[at].id)
   @list.first_where(report => [found, found.swapped()].has(report.row.score))
     else panic("that's no row's score")
 }
@@ -132,7 +135,7 @@ fn Story.days_out(self, report: Report, at: Size) -> Int {
   (report.row.date.day - @competition.matches[at].kickoff.date.day).abs()
 }
 
-test "no row goes to two matches, and none that's a day or two out gives a hidden match away" (
+test "no row goes to two matches, and none that's a day or two out goes to the wrong one" (
   fates: [Fate; 10],
 ) {
   story = story_of(fates)
@@ -140,9 +143,22 @@ test "no row goes to two matches, and none that's a day or two out gives a hidde
   for at in 0..fates.size {
     report = story.taken_by(at) else continue
     expect taken.add(report.about)
-    expect report.about == at
-      or gives_away(story.competition, at, report.about)
-      or story.days_out(report, at) == 0
+    expect report.about == at or story.days_out(report, at) == 0
+  }
+}
+
+test "however the dates change, a remembered row counts just where it would if it were given again" (
+  fates: [Fate; 10],
+  new_days: [SpreadDay?; 10],
+) {
+  story = story_of(fates)
+  later =
+    story_of(between(0, 10).map(at => Fate { ..fates[at], day: new_days[at] else fates[at].day }))
+  for at in 0..fates.size {
+    report = story.taken_by(at) else continue
+    remembered = story.placed_for(at, Map(), story.list).scorelines
+    expect later.placed_for(at, remembered, []).results
+      == later.placed_for(at, Map(), [report]).results
   }
 }
 
