@@ -1,13 +1,7 @@
 # Notes
 
 ## Open questions
-- What should become of a row that's within two days of two meetings of its teams, as in a series or
-  a league's back-to-back matches? By the ticket both would take it, so a match that I've watched
-  could show the score of one that I haven't. Rules 1, 3 and 13 win here. A row on a match's own date
-  is still that match's. Any other goes to neither, unless it's nearer to one that reveals the other,
-  which can take it and give nothing away. A later round counts as a meeting if both of its sides come
-  by way of the match's stage, whoever gets there. None of this goes by what's been watched or which
-  other rows have come in. Such a match stays under "no result yet" until its date is put right.
+None.
 
 ## Rules that must always hold
 1. My roundup is exactly the same whichever way a protected match ended.
@@ -31,6 +25,7 @@
     no say in the roundup, standard error or the exit code.
 14. No row replaces a result that I gave by id.
 15. Among one run's rows, a match never takes one when another that's for it is nearer to its date.
+16. No row counts for a match that the file's present dates wouldn't give it to, older memories aside.
 
 ## Other rules
 - A match that's watched or given up on out of turn is listed under "Waiting", without its score,
@@ -79,6 +74,9 @@
 - A row's result stays with its match while a side is unknown again, and when a team is renamed. A
   name that has left the competition file is taken to have been renamed.
 - A row that's passed over because it could be another meeting's doesn't block one that's further off.
+  Which rows those are doesn't go by what's been watched, or by which other rows have come in.
+- A remembered row that a change of date withdraws counts again if the date is put back. It doesn't
+  move to another match unless the list is given again.
 - `none` takes back a row's result too, until a list gives it again. A row that's passed over for a
   result given by id isn't kept for later, and doesn't count as giving that result again.
 - A list's dates need all of their digits, so a row dated `2/1/2027` or `02/01/27` is passed over.

@@ -135,10 +135,10 @@ list of a whole cup is enough, and you needn't give it again as you catch up. Th
   as "no result yet".
 - **Where two teams meet twice within four days, keep those dates exact.** A row on a match's own date
   is always taken to be that match's, even if the other was moved there. Any other row that's within
-  two days of both goes to neither, since it could be the score of one that you haven't watched. The
-  exception is a row that's nearer to a match that reveals the other, as a second leg does, which takes
-  it. For an earlier match, a later round counts as such a meeting if both of its sides come by way of
-  that match's stage, whoever gets there.
+  two days of both goes to neither, since it could be the score of either. For an earlier match, a
+  later round counts as such a meeting if both of its sides come by way of that match's stage, whoever
+  gets there. For a later match, an earlier round only counts while the results say that it had the
+  same two teams.
 - Where even watching everything would name no team, the match takes no row in that run. That happens
   if an earlier result is missing, a tie lacks its shoot-out or a league needs a `tiebreak:`. Add
   what's missing, and give the list again.
@@ -154,9 +154,10 @@ But no row replaces a result that you gave by id, until you take that back with 
 forgotten. That's how to add a shoot-out that the list lacks. Results in a memory from an earlier
 version count as given by id.
 
-A row's result stays with its two teams. If a correction puts another team in its match, it's
-withdrawn for as long as that lasts. Otherwise it's hidden, shown, corrected and forgotten like any
-other.
+A row's result stays with its two teams and its date. If a correction puts another team in its match,
+or the file's dates would no longer give it to that match, it's withdrawn for as long as that lasts.
+So after you put a date right, give the list again. Otherwise it's hidden, shown, corrected and
+forgotten like any other. A row in a memory from an earlier version has no date to check.
 
 ## What's proved
 These hold for every competition that's been read, in every run that doesn't crash. A match
@@ -202,15 +203,10 @@ can still be shown a score that you were saving. For example:
 - It takes none if it has a result by id, or if a row can't tell it from another match that day.
   Finding such matches is only tested.
 - Where two sides meet on two dates in one stage, those matches never take the same row in one run.
-  Neither takes a row that's off its own date and within two days of the other, unless it reveals the
-  other.
+  Neither takes a row that's off its own date and within two days of the other.
 - A remembered row doesn't count while its match is known to have another team in it. A name that's no
   longer in the competition file is taken to be the old name of the team that's there now.
 - No row replaces a result that you gave by id.
-
-A row's date is only checked in the run that takes it. If you then put a date right, a match can keep
-a row that was really another's, so that one score counts twice. Take it back with `none`, and give
-the list again.
 
 **What's printed is right.**
 - The viewing order has each protected match up to today just once, and never puts a match ahead of

@@ -7,15 +7,16 @@ import ./fan { Fan, Mark }
 import ./lines { name_key }
 import ./published_file { Row }
 import ./reveals { stages_revealed_by }
-import ./rivals { Calendar, days_from, has_rival, max_days_out, meets_again }
+import ./rivals { Calendar, days_from, is_day_for, max_days_out, meets_again }
 import ./score { Score, is_swapped }
 import ./screen {
   Results, agree_where_open, has_right_status, is_open, is_screening, keeps_secrets,
 }
 import ./view { Status, View, fills_in, known_team }
 
-// A row's result keeps its teams, since a correction may put others in its match.
-pub data Scoreline { home: Text, away: Text, score: Score }
+// A row's result keeps its teams and its date, since a correction may put others in its match, or
+// move it. A row in a memory from before dates were kept has none.
+pub data Scoreline { home: Text, away: Text, score: Score, date: time.Date? = none }
 
 pub type Scorelines = Map<Text, Scoreline>
 
@@ -94,7 +95,8 @@ pub fn place(
       }
 
       if fresh is not none { _ = placing.fresh.add(fixture.id) }
-      if (fresh else remembered.get(fixture.id)?.fitted(home, away, competition)) is some(line) {
+      if (fresh else remembered.get(fixture.id)?.fitted(home, away, competition)) is some(line)
+          and (fresh is not none or line.fits_dates(calendar, indistinct, view, at)) {
         placing.results[fixture.id] = line.score
         placing.scorelines[fixture.id] = line
       }
@@ -222,7 +224,7 @@ fn look_up(
 
     found = [own_day - distance, own_day + distance].filter_map(day => {
       position = try listing.get((day, home, away))
-      if calendar.is_contested(view, at, day) { none } else { position }
+      if calendar.gives_day(view, at, day) { position } else { none }
     })
 
     prove if is_ready {
@@ -244,7 +246,7 @@ fn look_up(
     row = rows[found.max() else continue]
     prove if is_ready { nearest_row(view, at, rows) == found.max() }
     score = if row.home == home { row.score } else { row.score.swapped() }
-    return Scoreline { home, away, score }
+    return Scoreline { home, away, score, date: row.date }
   }
 
   none
@@ -258,6 +260,7 @@ fn Scoreline.fitted(self, home: Text?, away: Text?, competition: Competition) ->
     (home is none or home == line.home)
       and (away is none or away == line.away)
       and is_same_result(line, self, competition)
+      and line.date == @date
   }
 
   // It's left as it is while its match has no other team in it.
@@ -266,7 +269,7 @@ fn Scoreline.fitted(self, home: Text?, away: Text?, competition: Competition) ->
   }
 
   line = if home == @away or away == @home {
-    Scoreline { home: @away, away: @home, score: @score.swapped() }
+    Scoreline { ..self, home: @away, away: @home, score: @score.swapped() }
   } else {
     self
   }
@@ -276,7 +279,19 @@ fn Scoreline.fitted(self, home: Text?, away: Text?, competition: Competition) ->
     return none
   }
 
-  Scoreline { home: home else line.home, away: away else line.away, score: line.score }
+  Scoreline { ..line, home: home else line.home, away: away else line.away }
+}
+
+// Says whether the file's dates would still give a remembered row to its match.
+fn Scoreline.fits_dates(
+  self,
+  calendar: Calendar,
+  indistinct: Set<Size>,
+  view: View,
+  at: Size,
+) -> Bool {
+  date = @date else return true
+  not indistinct.has(at) and calendar.gives_day(view, at, date.day_number())
 }
 
 // A remembered name that no team goes by any more has been changed in the competition file.

@@ -165,10 +165,6 @@ test "however the dates change, a remembered row counts just where it would if i
 // Of the later rounds, only the final can bring two of a stage's teams together again.
 fn Story.is_left_for(self, report: Report, other: Size, at: Size) -> Bool {
   has_same_teams = @teams[other] == @teams[at]
-  if gives_away(@competition, at, other) {
-    return has_same_teams and @days_out(report, other) <= @days_out(report, at)
-  }
-
   may_be_rematch =
     @competition.matches[other].id == "F" and @competition.stage_of(at).name == "Group"
   other != at and (has_same_teams or may_be_rematch) and @days_out(report, other) <= 2

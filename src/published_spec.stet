@@ -17,8 +17,7 @@ spec fn days_out(row: Row, view: View, at: Size) -> Int {
 spec fn is_for(row: Row, view: View, at: Size) -> Bool {
   (some(home), some(away)) = teams_of(view, at) else return false
   ((row.home == home and row.away == away) or (row.home == away and row.away == home))
-    and days_out(row, view, at) <= 2
-    and not has_rival(view, at, row.date.day_number())
+    and is_day_for(view, at, row.date.day_number())
 }
 
 // The position of the row that counts for a match.
@@ -59,13 +58,16 @@ spec fn listed_line(view: View, at: Size, rows: [Row]) -> Scoreline? {
   // A score only comes from a row within two days, and each team has its own goals.
   claim if result is some(line) {
     any row in rows {
-      days_out(row, view, at) <= 2 and gives_score(row, line.home, line.away, line.score)
+      days_out(row, view, at) <= 2
+        and gives_score(row, line.home, line.away, line.score)
+        and line.date == row.date
     }
   }
 
   (some(home), some(away)) = teams_of(view, at) else return none
   row = rows[try nearest_row(view, at, rows)]
-  Scoreline { home, away, score: if row.home == home { row.score } else { row.score.swapped() } }
+  score = if row.home == home { row.score } else { row.score.swapped() }
+  Scoreline { home, away, score, date: row.date }
 }
 
 // The match has the nearest of these rows that's for it, unless it can't be told apart from
@@ -89,10 +91,20 @@ spec fn is_placed(
   if placing.fresh.has(fixture.id) { return false }
   kept = remembered.get(fixture.id) else return not placing.results.has(fixture.id)
   kept.fitted(home, away, view.competition) returns _
-    and match kept.fitted(home, away, view.competition) {
-      some(line) => has_line(placing, fixture.id, line)
-      none => not placing.results.has(fixture.id) and placing.scorelines.get(fixture.id) == kept
-    }
+    and if kept.fitted(home, away, view.competition) is some(line)
+        and is_dated_for(view, at, kept) {
+          has_line(placing, fixture.id, line)
+        } else {
+          not placing.results.has(fixture.id) and placing.scorelines.get(fixture.id) == kept
+        }
+}
+
+// The file's dates give a row of this date to the match, or the row is from an older memory.
+spec fn is_dated_for(view: View, at: Size, line: Scoreline) -> Bool {
+  date = line.date else return true
+  is_day_for(view, at, date.day_number())
+    and indistinct_matches(view.competition) returns _
+    and not indistinct_matches(view.competition).has(at)
 }
 
 spec fn has_line(placing: Placing, id: Str, line: Scoreline) -> Bool {

@@ -6,7 +6,7 @@
 part rivals_spec
 
 import ./competition { Competition, Match }
-import ./reveals { comes_by_way_of, reveals, stages_behind }
+import ./reveals { comes_by_way_of, stages_behind }
 import ./view { View, Visit, came_through }
 
 // The furthest that a row's date may be from its match's.
@@ -21,19 +21,19 @@ fn Pairing.new(stage: Size, one: Size, other: Size) -> Pairing {
 
 fn pairing_of(fixture: Match) -> Pairing { Pairing(fixture.stage, fixture.home, fixture.away) }
 
-// `meetings` has the last match of each pairing on each day. `rematches` has the days on which two
+// `meetings` has the days on which each pairing has a match. `rematches` has the days on which two
 // of a stage's teams may meet again in a later one.
-pub type Calendar { meetings: Map<(Int, Pairing), Size>, rematches: Set<(Int, Size)> }
+pub type Calendar { meetings: Set<(Int, Pairing)>, rematches: Set<(Int, Size)> }
 
 pub fn Calendar.new(competition: Competition) -> Calendar {
   claim result.is_of(competition)
 
-  var meetings = Map<(Int, Pairing), Size>(), rematches = Set<(Int, Size)>()
+  var meetings = Set<(Int, Pairing)>(), rematches = Set<(Int, Size)>()
   for at, fixture in competition.matches {
     invariant lists_meetings(meetings, competition.matches[..at])
     invariant lists_rematches(rematches, competition, at)
 
-    meetings[(fixture.day(), pairing_of(fixture))] = at
+    _ = meetings.add((fixture.day(), pairing_of(fixture)))
     rematches.extend(rematched_stages(competition, at).map(stage => (fixture.day(), stage)))
   }
 
@@ -50,31 +50,27 @@ fn rematched_stages(competition: Competition, at: Size) -> List<Size> {
   behind_home.intersection(stages_behind(competition, competition.away(at))).keys()
 }
 
-// Says whether a row for this day, between a match's two teams, has to be left for a rival.
-pub fn Calendar.is_contested(self, view: View, at: Size, day: Int) -> Bool {
-  claim if @is_of(view.competition) and days_from(view.competition.matches[at], day) <= 2 {
-    result == has_rival(view, at, day)
-  }
+// Says whether a row for this day, between a match's two teams, would be that match's.
+pub fn Calendar.gives_day(self, view: View, at: Size, day: Int) -> Bool {
+  claim if @is_of(view.competition) { result == is_day_for(view, at, day) }
 
-  day != view.competition.matches[at].day()
-    and (@has_rival_in_stage(view.competition, at, day)
-      or @has_later_rival(view.competition, at, day)
-      or @has_earlier_rival(view, at, day))
+  days_out = (day - view.competition.matches[at].day()).abs()
+  days_out == 0
+    or (days_out <= max_days_out
+      and not @has_rival_in_stage(view.competition, at, day)
+      and not @has_later_rival(view.competition, at, day)
+      and not @has_earlier_rival(view, at, day))
 }
 
 fn Calendar.has_rival_in_stage(self, competition: Competition, at: Size, day: Int) -> Bool {
-  claim if @is_of(competition) and days_from(competition.matches[at], day) <= 2 {
+  claim if @is_of(competition) {
     result
-      == any other in 0..competition.matches.size { is_rival_in_stage(competition, at, other, day) }
+      == any rival in competition.matches { is_rival_in_stage(competition.matches[at], rival, day) }
   }
 
   fixture = competition.matches[at]
-  is_tie = competition.stage_of(at).format is :tie(_)
   for near in day - max_days_out..day + max_days_out + 1 {
-    if near == fixture.day() { continue }
-    other = @meetings.get((near, pairing_of(fixture))) else continue
-    is_revealed = is_tie and other < at
-    if not is_revealed or (day - near).abs() <= (day - fixture.day()).abs() { return true }
+    if near != fixture.day() and @meetings.has((near, pairing_of(fixture))) { return true }
   }
 
   false
@@ -99,15 +95,14 @@ fn Calendar.has_earlier_rival(self, view: View, at: Size, day: Int) -> Bool {
     result == any rival in view.competition.matches { is_earlier_rival(view, fixture, rival, day) }
   }
 
-  days_out = (day - view.competition.matches[at].day()).abs()
-  earlier_pairings(view, at).any(pairing => @has_meeting_within(pairing, day, days_out))
+  earlier_pairings(view, at).any(pairing => @has_meeting_near(pairing, day))
 }
 
-fn Calendar.has_meeting_within(self, pairing: Pairing, day: Int, reach: Int) -> Bool {
-  claim result == any key, _ in @meetings { key.1 == pairing and (key.0 - day).abs() <= reach }
+fn Calendar.has_meeting_near(self, pairing: Pairing, day: Int) -> Bool {
+  claim result == any key in @meetings { key.1 == pairing and (key.0 - day).abs() <= 2 }
 
-  for near in day - reach..day + reach + 1 {
-    invariant every key, _ in @meetings { key.1 != pairing or not day - reach <= key.0 < near }
+  for near in day - max_days_out..day + max_days_out + 1 {
+    invariant every key in @meetings { key.1 != pairing or not day - 2 <= key.0 < near }
 
     if @meetings.has((near, pairing)) { return true }
   }

@@ -9,7 +9,7 @@ fn free_days(file: Str, id: Str) -> List<Int> {
   at = competition.positions_by_key()[id.lower_ascii()]
   view = View { competition, statuses: statuses[..at] }
   day = competition.matches[at].day()
-  [-2, -1, 0, 1, 2].filter(out => not Calendar(competition).is_contested(view, at, day + out))
+  [-3, -2, -1, 0, 1, 2, 3].filter(out => Calendar(competition).gives_day(view, at, day + out))
 }
 
 const any_day: List<Int> = [-2, -1, 0, 1, 2]
@@ -28,12 +28,12 @@ test "either of a league's two meetings may be hidden, so a row that's near both
   expect free_days(meeting_twice(league, 2), "Y") == [0, 2]
 }
 
-test "a second leg reveals the first, so it may take a row that's nearer to it" {
+test "a row that's near both legs is for neither, though the second reveals the first" {
   legs = "two legs: T"
   expect free_days(meeting_twice(legs, 4), "X") == [-2, -1, 0]
-  expect free_days(meeting_twice(legs, 4), "Y") == [-1, 0, 1, 2]
+  expect free_days(meeting_twice(legs, 4), "Y") == [0, 1, 2]
   expect free_days(meeting_twice(legs, 5), "Y") == [-1, 0, 1, 2]
-  expect free_days(meeting_twice(legs, 2), "Y") == [0, 1, 2]
+  expect free_days(meeting_twice(legs, 2), "Y") == [0, 2]
 }
 
 // Ashford win the group, and Brill are second.
@@ -48,14 +48,14 @@ test "a later round is a rival if both of its sides come by way of the stage, wh
 }
 
 test "an earlier round is only a rival if it was between the same teams" {
-  expect free_days(group_and_final(4, "2nd in Group"), "F") == [-1, 0, 1, 2]
-  expect free_days(group_and_final(4, "3rd in Group"), "F") == [0, 1, 2]
+  expect free_days(group_and_final(4, "2nd in Group"), "F") == [0, 1, 2]
+  expect free_days(group_and_final(4, "3rd in Group"), "F") == [0, 2]
   expect free_days(group_and_final(4, "Deal"), "F") == any_day
 }
 
 test "teams are followed through the rounds between two meetings" {
   file = samples.cup_file.cut_text("series").0
     + "knockout: Final\nF 2027-01-04 2nd in Group v winner of Semi"
-  expect free_days(file, "A1") == [-2, -1, 0] and free_days(file, "F") == [-1, 0, 1, 2]
+  expect free_days(file, "A1") == [-2, -1, 0] and free_days(file, "F") == [0, 1, 2]
   expect free_days(file.replace("F 2027-01-04", "F 2027-01-13"), "S2") == [0, 1, 2]
 }

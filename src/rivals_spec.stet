@@ -5,22 +5,23 @@ pub spec fn days_from(fixture: Match, day: Int) -> Int {
   (day - fixture.kickoff.date.day_number()).abs()
 }
 
-// A row on a match's own date is always its own. A rival that the match reveals has to be as near
-// to the row's day. Any other may be hidden while the match is shown, so within two days is enough.
-pub spec fn has_rival(view: View, at: Size, day: Int) -> Bool {
+// A row on a match's own date is its own. So is one within two days, unless a rival is too.
+pub spec fn is_day_for(view: View, at: Size, day: Int) -> Bool {
   fixture = view.competition.matches.get(at) else return false
-  days_from(fixture, day) > 0 and any other, rival in view.competition.matches {
-    is_rival_in_stage(view.competition, at, other, day)
+  days_from(fixture, day) == 0
+    or (days_from(fixture, day) <= 2 and not has_rival(view, fixture, day))
+}
+
+spec fn has_rival(view: View, fixture: Match, day: Int) -> Bool {
+  any rival in view.competition.matches {
+    is_rival_in_stage(fixture, rival, day)
       or is_later_rival(view.competition, fixture, rival, day)
       or is_earlier_rival(view, fixture, rival, day)
   }
 }
 
-spec fn is_rival_in_stage(competition: Competition, at: Int, other: Int, day: Int) -> Bool {
-  fixture = competition.matches.get(at) else return false
-  rival = competition.matches.get(other) else return false
-  reach = if reveals(competition, at, other) { days_from(fixture, day) } else { 2 }
-  meets_again(fixture, rival) and days_from(rival, day) <= reach
+spec fn is_rival_in_stage(fixture: Match, rival: Match, day: Int) -> Bool {
+  meets_again(fixture, rival) and days_from(rival, day) <= 2
 }
 
 spec fn is_later_rival(competition: Competition, fixture: Match, rival: Match, day: Int) -> Bool {
@@ -28,7 +29,7 @@ spec fn is_later_rival(competition: Competition, fixture: Match, rival: Match, d
 }
 
 spec fn is_earlier_rival(view: View, fixture: Match, rival: Match, day: Int) -> Bool {
-  were_paired(view, fixture, pairing_of(rival)) and days_from(rival, day) <= days_from(fixture, day)
+  were_paired(view, fixture, pairing_of(rival)) and days_from(rival, day) <= 2
 }
 
 // The two are between the same sides of one stage, on different days.
@@ -63,13 +64,10 @@ pub spec fn Calendar.is_of(self, competition: Competition) -> Bool {
     and lists_rematches(@rematches, competition, competition.matches.size)
 }
 
-spec fn lists_meetings(meetings: Map<(Int, Pairing), Size>, matches: [Match]) -> Bool {
-  (every key, at in meetings {
-    at < matches.size and key == (matches[at].day(), pairing_of(matches[at]))
-  })
-    and every at, fixture in matches {
-      meetings.get((fixture.day(), pairing_of(fixture))) is some(last) and at <= last
-    }
+spec fn lists_meetings(meetings: Set<(Int, Pairing)>, matches: [Match]) -> Bool {
+  (every key in meetings {
+    any fixture in matches { key == (fixture.day(), pairing_of(fixture)) }
+  }) and every fixture in matches { meetings.has((fixture.day(), pairing_of(fixture))) }
 }
 
 spec fn lists_rematches(rematches: Set<(Int, Size)>, competition: Competition, count: Int) -> Bool {

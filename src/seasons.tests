@@ -117,8 +117,8 @@ const old_memory = """
   2013a4bebfe900e0824610b1d30003
   """
 
-fn write_old_memory() {
-  write_file("scores.memory", codec.from_hex(old_memory.replace("\n", "")) else panic("that's hex"))
+fn write_old_memory(hex: Str = old_memory) {
+  write_file("scores.memory", codec.from_hex(hex.replace("\n", "")) else panic("that's hex"))
 }
 
 fn is_l2_shown_on(date: Str) -> Bool {
@@ -153,6 +153,35 @@ test "a result is forgotten though its match was out of the file for a while" wi
   })
 }
 
+const short_league = """
+  competition: Cup
+  league: L
+  teams: A, B, C
+  L1 2027-01-02 A v B
+  L2 2027-01-02 B v C
+  """
+
+// A build that kept no dates for rows wrote this on 2027-01-20, for `short_league`. The fan had
+// given up through the 3rd and saved L2. L1's row is 3-1 and was dated the 4th, and L2's is 4-4.
+const undated_memory = """
+  73636f726573206d656d6f72790a81ac04624343757085131cba268552805f5a7264424c31196651424c321966
+  516083131cb84e5fe162424c311955516064424c32c0777d424c31c0108264424c31834610ba42b1d341418320
+  13a4bebfe900e0824610b1d303014142424c32834610ba42b1d34142832013a4bebfe900e0824610b1d3040441
+  4362424c31832013a4bebfe900e0824610b1d30301
+  """
+
+test "a row from a memory that kept no dates stays, until a list gives it again" with scenarios {
+  with_tool(() => {
+    write_old_memory(undated_memory)
+    earlier = short_league.replace("L1 2027-01-02", "L1 2026-12-20")
+    expect roundup(each(short_league, earlier), "--today 2027-01-20 --all").contains("A 3-1 B")
+
+    write_file("list", "date,home,away,score\n2027-01-02,A,B,3-1")
+    expect roundup(short_league, "--today 2027-01-20 --all --published list").contains("A 3-1 B")
+    expect roundup(earlier, "--today 2027-01-20 --all").contains("A v B  no result yet")
+  })
+}
+
 type Leg = home | away
 type Day = Int where 1 <= it <= 5
 
@@ -172,13 +201,19 @@ table Ending | score: Str {
 }
 
 // What the model knows of a match. A result can only have been meant for the days up to when it was
-// given, or up to the match's date then. `seen` is what the last roundup could show of that result.
+// given, or up to the match's date then. `seen` is what the last roundup could show of that result,
+// and `row_day` is the date of its row, if it wasn't given by id.
 data Known {
   date: Int,
   ending: Ending? = none,
   meant_up_to: Int = 0,
   seen: Ending? = none,
-  is_by_id: Bool = false,
+  row_day: Int? = none,
+}
+
+// A row that's off its match's date mustn't be within two days of the other match too.
+fn is_row_for(day: Int, date: Int, other_date: Int) -> Bool {
+  date != other_date and (day == date or (day - date).abs() <= 2 < (day - other_date).abs())
 }
 
 // Returns each match's id and what follows its stage, from the lines that have a score.
@@ -204,7 +239,6 @@ test "however the fixtures move, a result counts only while its match is on a da
         options.add(" --published list")
       }
 
-      is_double_header = legs[0].date == legs[1].date
       var results = "", news = List<Text>(), shown = List<Text>(), is_withdrawn = false
       for leg in [Leg.away, Leg.home] {
         other_date = legs[1 - Int(leg)].date
@@ -221,19 +255,20 @@ test "however the fixtures move, a result counts only while its match is on a da
           results = "{leg.name} {ending?.score else "none"}"
           known.ending = ending
           known.meant_up_to = max(Int(run.today), known.date)
-          known.is_by_id = ending is not none
+          known.row_day = none
         }
 
-        // A row that's off its match's date mustn't be within two days of the other match too.
+        is_by_id = known.ending is not none and known.row_day is none
         if run.listed is some((day, ending))
-            and (day == known.date or (day - known.date).abs() <= 2 < (day - other_date).abs())
-            and not is_double_header
-            and not known.is_by_id {
+            and is_row_for(day, known.date, other_date)
+            and not is_by_id {
           known.ending = ending
+          known.row_day = day
           known.meant_up_to = max(Int(run.today), known.date)
         }
 
-        visible = if run.saved == leg { none } else { known.ending }
+        is_astray = known.row_day is some(day) and not is_row_for(day, known.date, other_date)
+        visible = if run.saved == leg or is_astray { none } else { known.ending }
         if visible is some(ending) {
           row = "{leg.name} {ending.score} B"
           shown.push(row)

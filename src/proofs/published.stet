@@ -15,11 +15,12 @@ spec fn is_listing_of(listing: Listing, rows: [Row]) -> Bool {
     }
 }
 
-// With these other statuses, the match has the same teams and the same row.
+// With these other statuses, the match has the same teams, the same days and the same row.
 spec fn agree_on_row(seen: View, full: [Status], at: Size, rows: [Row]) -> Bool {
   full_view = View { competition: seen.competition, statuses: full }
   teams_of(seen, at) == teams_of(full_view, at)
     and listed_line(seen, at, rows) == listed_line(full_view, at, rows)
+    and every day: Int { is_day_for(seen, at, day) == is_day_for(full_view, at, day) }
 }
 
 spec fn is_untouched(placing: Placing, id: Str, by_id: Results, remembered: Scorelines) -> Bool {
@@ -95,7 +96,7 @@ proof fn same_row(competition: Competition, seen: [Status], full: [Status], at: 
   view.a_decided_side_stays(before, full[..at], sides[fixture.away])
 
   after = View { competition, statuses: full[..at] }
-  prove every day: Int { has_rival(before, at, day) == has_rival(after, at, day) }
+  prove every day: Int { is_day_for(before, at, day) == is_day_for(after, at, day) }
 }
 
 proof fn same_status(
