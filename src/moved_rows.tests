@@ -319,3 +319,52 @@ test "a row that's near two legs goes to neither, and only to one once its date 
       """
   })
 }
+
+test "giving up through Sunday doesn't show Monday's score, until the fan lets it out"
+    with scenarios {
+  file = """
+    competition: Coast League
+    league: League
+    teams: Ashford, Brill, Cowes, Deal
+    L1 2027-01-02 Ashford v Brill
+    L2 2027-01-02 Cowes v Deal
+    L3 2026-12-26 Cowes v Ashford
+    """
+  list = """
+    date,home,away,score
+    2026-12-28,Cowes,Ashford,0-2
+    2027-01-04,Cowes,Deal,3-1
+    2027-01-04,Ashford,Brill,1-0
+    """
+
+  with_tool(() => {
+    write_file("league.txt", file)
+    write_file("list.csv", list)
+    expect roundup(
+      "league.txt --today 2027-01-05 --follow Ashford --give-up-through 2027-01-03 --published list.csv"
+    ) == """
+      Coast League, as of Tue 2027-01-05
+
+      New results
+        L3  Sat 2026-12-26  League  Cowes 0-2 Ashford
+        L2  Sat 2027-01-02  League  Cowes 3-1 Deal
+
+      League
+        #  Team     P  W  D  L  F  A  GD  Pts
+        1  Ashford  1  1  0  0  2  0  +2    3
+        2  Cowes    2  1  0  1  3  3   0    3
+        3  Brill    0  0  0  0  0  0   0    0
+        4  Deal     1  0  0  1  1  3  -2    0
+        Leaves out 1 match so far.
+
+      Nothing to catch up on.
+
+      Waiting
+        L1  Sat 2027-01-02  League  Ashford v Brill  no result yet
+
+      """
+
+    options = each("--watched L1", "--give-up L1", "--give-up-through 2027-01-04")
+    expect roundup("league.txt --today 2027-01-05 {options}").contains("Ashford 1-0 Brill\n")
+  })
+}
