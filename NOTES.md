@@ -26,6 +26,7 @@ None.
 14. No row replaces a result that I gave by id.
 15. Among one run's rows, a match never takes one when another that's for it is nearer to its date.
 16. No row counts for a match that the file's present dates wouldn't give it to, older memories aside.
+17. Giving up never lets out a row that's dated after the last day that it covers.
 
 ## Other rules
 - A match that's watched or given up on out of turn is listed under "Waiting", without its score,
@@ -50,6 +51,8 @@ None.
 - A match stops being watched or given up on if its date moves past the day that was given up
   through. For one that the fan named, that's the day that they named it, or its date then if later.
   A mark from a memory that kept no such days counts as named on the next run.
+- A match that was saved until the fan gave up on it is one that would be protected but for that,
+  whoever is playing. A late row that corrects one that was shown leaves its match with no result.
 - A result that's forgotten because its match has moved counts as withdrawn, if it had been shown. The
   match's next result is new and not "(corrected)", even with the same score or in the same run.
 - A result from a memory that kept no days counts as given on its own competition's next run, even if

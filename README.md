@@ -145,6 +145,11 @@ list of a whole cup is enough, and you needn't give it again as you catch up. Th
 - A row can't tell apart two matches on one date if they have the same two sides, or if one reveals
   the other, even by way of others. Neither takes a row, so give their results by id.
 
+Giving up covers the days up to `--give-up-through`'s date. With `--give-up`, it covers those up to today,
+or to the match's date if that's later. If a match would be protected but for that, and its row is dated
+after those days, it's listed as "no result yet". Its score is shown once you mark it as watched, or give
+up again so as to cover the row's date, and you needn't give the list again.
+
 Results files are taken first, and then the lists in the order given. Of one run's rows for a match,
 the nearest to its date counts, whichever list it's in, and of two that are equally near, the later in
 the lists. Rows that are passed over have no say in this, so `P-P` on the day doesn't block a score two
@@ -157,7 +162,8 @@ version count as given by id.
 A row's result stays with its two teams and its date. If a correction puts another team in its match,
 or the file's dates would no longer give it to that match, it's withdrawn for as long as that lasts.
 So after you put a date right, give the list again. Otherwise it's hidden, shown, corrected and
-forgotten like any other. A row in a memory from an earlier version has no date to check.
+forgotten like any other. A row in a memory from an earlier version has no date, so neither the file's
+dates nor those that you gave up through hold it back.
 
 ## What's proved
 These hold for every competition that's been read, in every run that doesn't crash. A match

@@ -10,7 +10,7 @@ import ./published_file { Row }
 import ./request { Request }
 import ./results_file { Entry }
 import ./roundup { Occasion }
-import ./screen { agree_where_open }
+import ./screen { Finding, agree_where_open }
 import ./view { View }
 
 // All that a run is given, except for results and rows.
@@ -78,7 +78,9 @@ pub fn Command.run(self, take memory: Memory, entries: [Entry], rows: [Row]) -> 
 
   // No row replaces a result that was given by id.
   claim if succeeds {
-    every id, score in @season_in(result.memory).results { placing.results.get(id) == score }
+    every id, score in @season_in(result.memory).results {
+      placing.results.get(id) == Finding { score }
+    }
   }
 
   // The roundup is for the fan and the results that are now remembered, of both kinds.

@@ -4,17 +4,31 @@ import time
 pub type Mark = watched | given_up | saved
 
 // For each match that the fan is done with, `last_days` has the latest day that they could have
-// meant it to be on.
+// meant it to be on. `once_saved` has the matches that were saved until the fan gave up on them.
 pub data Fan {
   marks: Map<Text, Mark> = Map(),
   following: List<Text> = [],
   last_days: Map<Text, time.Date> = Map(),
+  once_saved: Set<Text> = Set(),
+}
+
+pub fn Fan.protects(self, id: Str, home: Text?, away: Text?) -> Bool {
+  if @marks.get(id) is some(mark) { mark == :saved } else { @may_follow(home, away) }
+}
+
+// Says whether a match would be protected, had the fan not given up on it.
+pub fn Fan.would_protect(self, id: Str, home: Text?, away: Text?) -> Bool {
+  @once_saved.has(id) or @may_follow(home, away)
+}
+
+// Says whether the fan gave up on a match, but didn't mean one that was played as late as this.
+pub fn Fan.gave_up_before(self, id: Str, played: time.Date) -> Bool {
+  @marks.get(id) == :given_up and not (@last_days.get(id) is some(day) and played <= day)
 }
 
 // A team is none if the fan may not know who it is yet. It could be one that they follow, and
 // saying whether it is would give that away, so its match is protected either way.
-pub fn Fan.protects(self, id: Str, home: Text?, away: Text?) -> Bool {
-  if @marks.get(id) is some(mark) { return mark == :saved }
+fn Fan.may_follow(self, home: Text?, away: Text?) -> Bool {
   (some(home_team), some(away_team)) = (home, away) else return true
   @following.is_empty() or @following.has(home_team) or @following.has(away_team)
 }

@@ -10,7 +10,8 @@ import ./reveals { stages_revealed_by }
 import ./rivals { Calendar, days_from, is_day_for, max_days_out, meets_again }
 import ./score { Score, is_swapped }
 import ./screen {
-  Results, agree_where_open, has_right_status, is_open, is_screening, keeps_secrets,
+  Finding, Findings, Results, agree_where_open, has_right_status, is_open, is_screening,
+  keeps_secrets,
 }
 import ./view { Status, View, fills_in, known_team }
 
@@ -22,7 +23,7 @@ pub type Scorelines = Map<Text, Scoreline>
 
 // `results` has those given by id and those from rows, hidden or not. `scorelines` is what to
 // remember of the rows, and `fresh` has the ids of the matches that took one in this run.
-pub data Placing { results: Results, scorelines: Scorelines, fresh: Set<Text> = Set() }
+pub data Placing { results: Findings, scorelines: Scorelines, fresh: Set<Text> = Set() }
 
 // Gives each match that has no result by id its nearest row in `rows`, or else a past run's.
 pub fn place(
@@ -32,7 +33,9 @@ pub fn place(
   rows: [Row],
 ) -> Placing {
   // No row replaces a result that was given by id.
-  claim every id, score in by_id { result.results.get(id) == score and not result.fresh.has(id) }
+  claim every id, score in by_id {
+    result.results.get(id) == Finding { score } and not result.fresh.has(id)
+  }
 
   // A row is only forgotten for another, and only a match that takes one gains a scoreline.
   claim every id: Text {
@@ -59,7 +62,7 @@ pub fn place(
     }
   }
 
-  var placing = Placing { results: by_id, scorelines: remembered }
+  var placing = Placing { results: as_findings(by_id), scorelines: remembered }
   if rows.is_empty() and remembered.is_empty() { return placing }
 
   listing = listing_of(rows)
@@ -73,7 +76,7 @@ pub fn place(
     invariant statuses.size == at
     invariant every id in placing.fresh { competition.matches.any(each => each.id == id) }
     invariant every id, score in by_id {
-      placing.results.get(id) == score and not placing.fresh.has(id)
+      placing.results.get(id) == Finding { score } and not placing.fresh.has(id)
     }
 
     invariant every id: Text {
@@ -97,7 +100,7 @@ pub fn place(
       if fresh is not none { _ = placing.fresh.add(fixture.id) }
       if (fresh else remembered.get(fixture.id)?.fitted(home, away, competition)) is some(line)
           and (fresh is not none or line.fits_dates(calendar, indistinct, view, at)) {
-        placing.results[fixture.id] = line.score
+        placing.results[fixture.id] = Finding { score: line.score, row_date: line.date }
         placing.scorelines[fixture.id] = line
       }
     }
@@ -173,6 +176,16 @@ pub proof fn meetings_keep_their_rows(
 
   claim not is_for(row, other_view, other)
   claim days_out(row, view, at) == 0 or days_out(row, view, other) > 2
+}
+
+pub fn as_findings(by_id: Results) -> Findings {
+  claim every id: Text {
+    result.get(id) == by_id.get(id).map(score => Finding { score })
+  }
+
+  var findings = Findings()
+  for id, score in by_id { findings[id] = Finding { score } }
+  findings
 }
 
 fn having_watched_all(competition: Competition) -> Fan {

@@ -2,6 +2,8 @@ import ./reveals { between, revealed_by }
 import ./published_file
 import ./samples { results_of }
 
+fn Placing.scores(self) -> Results { Map.of_pairs(@results.map((id, found) => (id, found.score))) }
+
 fn indistinct_ids(file: Str) -> Text {
   competition = samples.read(file)
   samples.ids(competition, indistinct_matches(competition).keys().sorted())
@@ -103,7 +105,7 @@ fn story_of(fates: [Fate]) -> Story {
     results[competition.matches[at].id] = if fate.is_home_win { win } else { win.swapped() }
   }
 
-  statuses = screen.screen(competition, having_watched_all(competition), results)
+  statuses = screen.screen(competition, having_watched_all(competition), as_findings(results))
   view = View { competition, statuses }
   var teams = List<List<Text>>(), list = List<Report>()
   for at, fate in fates {
@@ -126,7 +128,7 @@ fn Story.placed_for(self, at: Size, remembered: Scorelines, list: [Report]) -> P
 }
 
 fn Story.taken_by(self, at: Size) -> Report? {
-  found = try @placed_for(at, Map(), @list).results.get(@competition.matches[at].id)
+  found = try @placed_for(at, Map(), @list).scores().get(@competition.matches[at].id)
   @list.first_where(report => [found, found.swapped()].has(report.row.score))
     else panic("that's no row's score")
 }
@@ -157,8 +159,8 @@ test "however the dates change, a remembered row counts just where it would if i
   for at in 0..fates.size {
     report = story.taken_by(at) else continue
     remembered = story.placed_for(at, Map(), story.list).scorelines
-    expect later.placed_for(at, remembered, []).results
-      == later.placed_for(at, Map(), [report]).results
+    expect later.placed_for(at, remembered, []).scores()
+      == later.placed_for(at, Map(), [report]).scores()
   }
 }
 
@@ -211,13 +213,13 @@ fn placed(
 
 test "one list of a whole cup is enough, in any order" (turns: [u8; 8]) {
   shuffled = between(0, 8).sorted_by(at => turns[at]).map(at => whole_cup[at])
-  expect placed(shuffled).results == results_of(samples.all_results)
+  expect placed(shuffled).scores() == results_of(samples.all_results)
 }
 
 test "the last row for a match counts, and is swapped to suit" {
   lines: List<Text> = ["2027-01-01,Ashford,Brill,9-0", "2027-01-01,Brill,Ashford,1-2 aet pens 3-4"]
-  expect placed(lines).results == results_of("A1 2-1 aet pens 4-3")
-  expect placed(lines.reversed()).results == results_of("A1 9-0")
+  expect placed(lines).scores() == results_of("A1 2-1 aet pens 4-3")
+  expect placed(lines.reversed()).scores() == results_of("A1 9-0")
 }
 
 test "a row that's three days out, or for other teams, fits no match" {
@@ -228,11 +230,11 @@ test "a row that's three days out, or for other teams, fits no match" {
     "2027-01-01,Ashford,Deal",
     "2027-01-01,Brill,Brill",
   )
-  expect placed(["{line},1-0"]).results.is_empty()
+  expect placed(["{line},1-0"]).scores().is_empty()
 }
 
 test "a row between the teams of a match two days on is that match's, and not the same day's" {
-  expect placed(["2027-01-01,Ashford,Cowes,1-0"]).results == results_of("A3 0-1")
+  expect placed(["2027-01-01,Ashford,Cowes,1-0"]).scores() == results_of("A3 0-1")
 }
 
 test "days are counted across the end of a month or a year, and the ends of the calendar are safe" {
@@ -244,35 +246,35 @@ test "days are counted across the end of a month or a year, and the ends of the 
     ("9999-12-31", "9999-12-29", true),
   )
   file = samples.cup_file.replace("A1 2027-01-01", "A1 {date}")
-  expect placed(["{played},Ashford,Brill,1-0"], file: file).results.has("A1") == is_taken
+  expect placed(["{played},Ashford,Brill,1-0"], file: file).scores().has("A1") == is_taken
 }
 
 test "the nearest row counts, and the later of two that are equally near" {
   near: List<Text> = ["2026-12-31,Ashford,Brill,1-0", "2027-01-02,Brill,Ashford,0-2"]
   far: List<Text> = ["2027-01-03,Ashford,Brill,9-0"]
-  expect placed(far + near + far).results == results_of("A1 2-0")
-  expect placed(far + near.reversed() + far).results == results_of("A1 1-0")
+  expect placed(far + near + far).scores() == results_of("A1 2-0")
+  expect placed(far + near.reversed() + far).scores() == results_of("A1 1-0")
 }
 
 test "a row that could be the next game's isn't taken, and doesn't block one that's further off" {
   next_game: List<Text> = ["2027-01-{each("10", "11")},Ely,Frome,9-0"]
-  expect not placed(next_game).results.has("P1")
-  expect placed(next_game + ["2027-01-07,Ely,Frome,1-0"]).results["P1"]
+  expect not placed(next_game).scores().has("P1")
+  expect placed(next_game + ["2027-01-07,Ely,Frome,1-0"]).scores()["P1"]
     == results_of("P1 1-0")["P1"]
 }
 
 test "a result that's given by id outranks its row, and decides who goes through" {
   placing = placed(whole_cup + ["2027-01-20,Deal,Ely,5-0"], by_id: "S2 3-0")
-  expect placing.results == results_of(samples.all_results + "\nS2 3-0\nF 5-0")
+  expect placing.scores() == results_of(samples.all_results + "\nS2 3-0\nF 5-0")
   expect not placing.scorelines.has("S2") and not placing.fresh.has("S2")
 }
 
 test "a match takes no row while having watched everything wouldn't name its teams" {
-  expect placed(whole_cup[1..]).results == results_of("A2 1-0\nA3 0-1\nP1 1-0\nP2 0-1")
+  expect placed(whole_cup[1..]).scores() == results_of("A2 1-0\nA3 0-1\nP1 1-0\nP2 0-1")
 
   // Ely have won two games, but those would be held back until the first had a result.
   later_games = whole_cup[..5] + whole_cup[6..] + ["2027-01-13,Ely,Frome,1-0"]
-  expect placed(later_games).results.has("P3") and not placed(later_games).results.has("F")
+  expect placed(later_games).scores().has("P3") and not placed(later_games).scores().has("F")
 }
 
 test "matches that can't be told apart take no row" {
@@ -285,7 +287,7 @@ test "matches that can't be told apart take no row" {
 fn final_after(by_id: Str, file: Str = samples.cup_file) -> Text {
   later = placed([], by_id, placed(whole_cup).scorelines, file)
   expect later.fresh.is_empty() and later.scorelines.has("F")
-  later.results.get("F").map(score => samples.written(score)) else "none"
+  later.scores().get("F").map(score => samples.written(score)) else "none"
 }
 
 test "a remembered row doesn't count while its match has another team in it" {
@@ -310,5 +312,5 @@ test "a remembered row stays with a team that's renamed" {
   expect final_after("S2 3-0", aliased) == "none"
 
   remembered = placed([], "", placed(whole_cup).scorelines, renamed).scorelines
-  expect not placed([], "S2 3-0", remembered, renamed).results.has("F")
+  expect not placed([], "S2 3-0", remembered, renamed).scores().has("F")
 }

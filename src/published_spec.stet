@@ -108,7 +108,8 @@ spec fn is_dated_for(view: View, at: Size, line: Scoreline) -> Bool {
 }
 
 spec fn has_line(placing: Placing, id: Str, line: Scoreline) -> Bool {
-  placing.scorelines.get(id) == line and placing.results.get(id) == line.score
+  placing.scorelines.get(id) == line
+    and placing.results.get(id) == Finding { score: line.score, row_date: line.date }
 }
 
 // The old name is this team's, or is no longer any team's.

@@ -177,6 +177,12 @@ fn set_marks(edit fan: Fan, marks: [(Text, Mark)], competition: Competition, tod
       fail Refusal { reason: "{id} can't have been watched, since it hasn't been played yet" }
     }
 
+    if mark != :given_up {
+      _ = fan.once_saved.swap_remove(id)
+    } else if fan.marks.get(id) == :saved {
+      _ = fan.once_saved.add(id)
+    }
+
     fan.marks[id] = mark
     _ = fan.last_days.swap_remove(id)
   }
@@ -243,6 +249,7 @@ fn drop_postponed_marks(edit fan: Fan, competition: Competition, today: time.Dat
     if date > fan.last_days.get_or_insert(fixture.id, max(date, today)) {
       _ = fan.marks.swap_remove(fixture.id)
       _ = fan.last_days.swap_remove(fixture.id)
+      _ = fan.once_saved.swap_remove(fixture.id)
     }
   }
 }

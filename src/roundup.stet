@@ -7,7 +7,7 @@ import ./backlog
 import ./competition { Competition, League, Match, Stage, has_distinct_ids }
 import ./fan { Fan }
 import ./reveals { between, revealed_by }
-import ./screen { Results, agree_where_open }
+import ./screen { Findings, Results, agree_where_open }
 import ./view { Status, View }
 import ./wording { are_match_cells, starts_with_table }
 
@@ -24,7 +24,7 @@ pub data Occasion {
 // `reported` is for the next roundup's Occasion.
 pub data Roundup { text: Text, reported: Results }
 
-pub fn make(competition: Competition, fan: Fan, results: Results, occasion: Occasion) -> Roundup {
+pub fn make(competition: Competition, fan: Fan, results: Findings, occasion: Occasion) -> Roundup {
   spec view = View { competition, statuses: screen.screen(competition, fan, results) }
 
   // The text has each new result that's let out, with its teams and its score.
@@ -54,8 +54,8 @@ pub fn make(competition: Competition, fan: Fan, results: Results, occasion: Occa
 pub proof fn gives_nothing_away(
   competition: Competition,
   fan: Fan,
-  one: Results,
-  other: Results,
+  one: Findings,
+  other: Findings,
   occasion: Occasion,
 ) {
   claim if screen.screen(competition, fan, one) returns statuses
@@ -71,8 +71,8 @@ pub proof fn gives_nothing_away(
 pub proof fn protected_results_change_nothing(
   competition: Competition,
   fan: Fan,
-  one: Results,
-  other: Results,
+  one: Findings,
+  other: Findings,
   occasion: Occasion,
 ) {
   require has_distinct_ids(competition.matches)

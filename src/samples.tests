@@ -3,9 +3,10 @@ import time
 import ./competition { Competition }
 import ./competition_file
 import ./fan { Fan, Mark }
+import ./published
 import ./results_file
 import ./score { Score }
-import ./screen { Results }
+import ./screen { Findings, Results }
 
 // A group, whose winner plays two legs to reach a final against the winner of a series.
 pub const cup_file = """
@@ -43,6 +44,8 @@ pub fn results_of(file: Str) -> Results {
   entries = results_file.read(file, cup())
   Map.of(entries, entry => (entry.id, entry.score else panic("each line has a score")))
 }
+
+pub fn findings_of(file: Str) -> Findings { published.as_findings(results_of(file)) }
 
 pub fn having_watched(ids: Str, following: List<Text> = []) -> Fan {
   Fan { marks: Map.of(ids.words().list(), id => (Text(id), Mark.watched)), following }

@@ -1,4 +1,5 @@
 // Decides which results the fan may see. A result only reaches the roundup through here.
+import time
 import ./competition { Competition, Side }
 import ./fan { Fan }
 import ./reveals { revealed_by, reveals }
@@ -6,6 +7,11 @@ import ./score { Score }
 import ./view { Status, View, fills_in, is_won_before, known_team, shows_ties_in_turn }
 
 pub type Results = Map<Text, Score>
+
+// A result, with the date of its row if it came from a list.
+pub data Finding { score: Score, row_date: time.Date? = none }
+
+pub type Findings = Map<Text, Finding>
 
 // Says why the next match's result is closed to the fan, or returns none if it's open. This isn't
 // given the results, so it can only go by what the fan may know of the earlier matches.
@@ -21,15 +27,32 @@ fn reason_to_close(competition: Competition, fan: Fan, earlier: [Status]) -> Sta
   if is_clear { none } else { :held }
 }
 
-pub fn next_status(competition: Competition, fan: Fan, earlier: [Status], found: Score?) -> Status {
+// Says whether the next match's row is dated after the days that the fan gave up on, and is one
+// that they would be protected from otherwise.
+fn is_too_late(competition: Competition, fan: Fan, earlier: [Status], finding: Finding) -> Bool {
+  at = earlier.size
+  id = competition.matches[at].id
+  view = View { competition, statuses: earlier }
+  finding.row_date is some(played)
+    and fan.gave_up_before(id, played)
+    and fan.would_protect(id, view.team(competition.home(at)), view.team(competition.away(at)))
+}
+
+pub fn next_status(
+  competition: Competition,
+  fan: Fan,
+  earlier: [Status],
+  found: Finding?,
+) -> Status {
   if reason_to_close(competition, fan, earlier) is some(closed) { return closed }
-  if found is some(score) { :shown(score) } else { :awaited }
+  finding = found else return :awaited
+  if is_too_late(competition, fan, earlier, finding) { :awaited } else { :shown(finding.score) }
 }
 
 pub spec fn has_right_status(
   competition: Competition,
   fan: Fan,
-  results: Results,
+  results: Findings,
   statuses: [Status],
   at: Int,
 ) -> Bool {
@@ -41,7 +64,7 @@ pub spec fn has_right_status(
 pub spec fn is_screening(
   competition: Competition,
   fan: Fan,
-  results: Results,
+  results: Findings,
   statuses: [Status],
 ) -> Bool {
   statuses.size == competition.matches.size
@@ -49,12 +72,17 @@ pub spec fn is_screening(
 }
 
 // Returns each match's status.
-pub fn screen(competition: Competition, fan: Fan, results: Results) -> List<Status> {
+pub fn screen(competition: Competition, fan: Fan, results: Findings) -> List<Status> {
   claim is_screening(competition, fan, results, result)
 
   // A score that's shown is that match's own.
   claim every at, fixture in competition.matches {
-    if result[at] is :shown(score) { results.get(fixture.id) == score }
+    if result[at] is :shown(score) { results.get(fixture.id)?.score == score }
+  }
+
+  // Giving up never lets out a row that's dated after the last day that it covers.
+  claim every at in 0..result.size {
+    if result[at] is :shown(_) { not is_withheld(competition, fan, results, result, at) }
   }
 
   // What the fan wants to watch is protected, unless they've seen that it won't be played, and
@@ -75,14 +103,15 @@ pub fn screen(competition: Competition, fan: Fan, results: Results) -> List<Stat
   claim keeps_secrets(competition, result)
 
   // Any other match is open, once there's nothing left for it to reveal. That's one that the fan is
-  // done with, or one between teams that they don't follow.
+  // done with, or one between teams that they don't follow. Only a late row is kept back.
   claim every at, fixture in competition.matches {
     if not is_wanted(competition, fan, result, at) and every earlier in 0..at {
       if reveals(competition, at, earlier) { result[earlier].is_settled() }
     } {
       result[at] is :not_needed
         or result[at] is :shown(_)
-        or (result[at] is :awaited and not results.has(fixture.id))
+        or (result[at] is :awaited
+          and (not results.has(fixture.id) or is_withheld(competition, fan, results, result, at)))
     }
   }
 
@@ -101,15 +130,39 @@ pub fn screen(competition: Competition, fan: Fan, results: Results) -> List<Stat
 // A mark decides. Without one, the fan wants every match but those that they know to be between
 // teams that they don't follow.
 spec fn is_wanted(competition: Competition, fan: Fan, statuses: [Status], at: Int) -> Bool {
+  match fan.marks.get(competition.matches[at].id) {
+    some(mark) => mark == :saved
+    none => is_wanted_unmarked(competition, fan, statuses, at)
+  }
+}
+
+spec fn is_wanted_unmarked(
+  competition: Competition,
+  fan: Fan,
+  statuses: [Status],
+  at: Int,
+) -> Bool {
   fixture = competition.matches[at]
   sides = competition.stages[fixture.stage].sides
   seen = View { competition, statuses: statuses[..at] }
-  match fan.marks.get(fixture.id) {
-    some(mark) => mark == :saved
-    none => fan.following.size == 0
-      or may_be_followed(fan, seen, sides[fixture.home])
-      or may_be_followed(fan, seen, sides[fixture.away])
-  }
+  fan.following.size == 0
+    or may_be_followed(fan, seen, sides[fixture.home])
+    or may_be_followed(fan, seen, sides[fixture.away])
+}
+
+// The fan would want the match but for giving up, which doesn't cover the date of its row.
+pub spec fn is_withheld(
+  competition: Competition,
+  fan: Fan,
+  results: Findings,
+  statuses: [Status],
+  at: Int,
+) -> Bool {
+  id = competition.matches[at].id
+  played = results.get(id)?.row_date else return false
+  if fan.last_days.get(id) is some(day) and played <= day { return false }
+  fan.marks.get(id) == :given_up
+    and (fan.once_saved.has(id) or is_wanted_unmarked(competition, fan, statuses, at))
 }
 
 spec fn may_be_followed(fan: Fan, seen: View, side: Side) -> Bool {
@@ -122,7 +175,7 @@ spec fn may_be_followed(fan: Fan, seen: View, side: Side) -> Bool {
 pub proof fn a_followed_team_is_protected(
   competition: Competition,
   fan: Fan,
-  results: Results,
+  results: Findings,
   truth: [Status],
   at: Size,
   side: Side,
@@ -167,8 +220,8 @@ pub spec fn is_open(status: Status) -> Bool { status is :shown(_) | :awaited }
 pub spec fn agree_where_open(
   competition: Competition,
   statuses: [Status],
-  one: Results,
-  other: Results,
+  one: Findings,
+  other: Findings,
 ) -> Bool {
   every at, fixture in competition.matches {
     if at < statuses.size and is_open(statuses[at]) { one.get(fixture.id) == other.get(fixture.id) }
@@ -178,8 +231,8 @@ pub spec fn agree_where_open(
 pub proof fn closed_results_change_nothing(
   competition: Competition,
   fan: Fan,
-  one: Results,
-  other: Results,
+  one: Findings,
+  other: Findings,
 ) {
   claim if screen(competition, fan, one) returns first
       and screen(competition, fan, other) returns second {
@@ -197,7 +250,7 @@ pub proof fn closed_results_change_nothing(
 pub proof fn there_is_one_screening(
   competition: Competition,
   fan: Fan,
-  results: Results,
+  results: Findings,
   statuses: [Status],
 ) {
   claim if is_screening(competition, fan, results, statuses)
@@ -214,8 +267,8 @@ pub proof fn there_is_one_screening(
 proof fn same_so_far(
   competition: Competition,
   fan: Fan,
-  one: Results,
-  other: Results,
+  one: Findings,
+  other: Findings,
   first: [Status],
   second: [Status],
   count: Size,

@@ -268,7 +268,8 @@ test "however the fixtures move, a result counts only while its match is on a da
         }
 
         is_astray = known.row_day is some(day) and not is_row_for(day, known.date, other_date)
-        visible = if run.saved == leg or is_astray { none } else { known.ending }
+        is_late = known.row_day is some(day) and day > max(Int(run.today), known.date)
+        visible = if run.saved == leg or is_astray or is_late { none } else { known.ending }
         if visible is some(ending) {
           row = "{leg.name} {ending.score} B"
           shown.push(row)

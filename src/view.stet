@@ -11,7 +11,7 @@ import ./standings { Table, adds_up, is_in_order }
 
 pub type Status =
   | shown(Score)
-  | awaited     // The fan may see its result, but none has come in.
+  | awaited     // The fan is ready for its result, but none that they may see has come in.
   | not_needed  // Results that are shown have settled its tie without it.
   | protected   // The fan means to watch it.
   | held        // It isn't protected, but it would reveal a match that isn't settled.

@@ -24,7 +24,7 @@ spec fn agree_on_row(seen: View, full: [Status], at: Size, rows: [Row]) -> Bool 
 }
 
 spec fn is_untouched(placing: Placing, id: Str, by_id: Results, remembered: Scorelines) -> Bool {
-  placing.results.get(id) == by_id.get(id)
+  placing.results.get(id) == by_id.get(id).map(score => Finding { score })
     and placing.scorelines.get(id) == remembered.get(id)
     and not placing.fresh.has(id)
 }
@@ -54,7 +54,7 @@ spec fn is_placed_so_far(
 // fan has seen all that it depends on.
 proof fn watching_all_agrees(
   competition: Competition,
-  results: Results,
+  results: Findings,
   fan: Fan,
   seen: [Status],
   watcher: Fan,
@@ -101,7 +101,7 @@ proof fn same_row(competition: Competition, seen: [Status], full: [Status], at: 
 
 proof fn same_status(
   competition: Competition,
-  results: Results,
+  results: Findings,
   fan: Fan,
   seen: [Status],
   watcher: Fan,
@@ -115,7 +115,7 @@ proof fn same_status(
   require keeps_secrets(competition, seen),
     seen[at] is not (:protected | :held),
     fills_in(full[..at], seen[..at])
-  claim full[at] == seen[at]
+  claim seen[at] is :awaited or full[at] == seen[at]
 
   stage = competition.stages[competition.matches[at].stage]
   if stage.format is :tie(_) {
@@ -141,8 +141,8 @@ proof fn placed_alike_so_far(
 ) {
   require is_screening(competition, fan, first.results, seen), count <= seen.size
   require is_screening(competition, fan, second.results, other_seen)
-  require every id, score in one.by_id { first.results.get(id) == score }
-  require every id, score in other.by_id { second.results.get(id) == score }
+  require every id, score in one.by_id { first.results.get(id) == Finding { score } }
+  require every id, score in other.by_id { second.results.get(id) == Finding { score } }
   require are_open_matches_placed(
     first,
     View { competition, statuses: seen },
