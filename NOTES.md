@@ -1,7 +1,10 @@
 # Notes
 
 ## Open questions
-None.
+- Should an old name count as renamed even if the team in its place was there all along? The ticket
+  says so, and the program does. So if I rename Deal, with no alias for the old name, and in the same
+  edit give `Ashford v Deal`'s id to `Ashford v Cowes`, my mark stays with the id and can let that match
+  out. Rule 18 is read as being about changes that can be told from a new name.
 
 ## Rules that must always hold
 1. My roundup is exactly the same whichever way a protected match ended.
@@ -27,6 +30,7 @@ None.
 15. Among one run's rows, a match never takes one when another that's for it is nearer to its date.
 16. No row counts for a match that the file's present dates wouldn't give it to, older memories aside.
 17. Giving up never lets out a row that's dated after the last day that it covers.
+18. What I said of one match never lets out another that takes over its id with other sides.
 
 ## Other rules
 - A match that's watched or given up on out of turn is listed under "Waiting", without its score,
@@ -53,8 +57,11 @@ None.
   A mark from a memory that kept no such days counts as named on the next run.
 - A match that was saved until the fan gave up on it is one that would be protected but for that,
   whoever is playing. A late row that corrects one that was shown leaves its match with no result.
-- A result that's forgotten because its match has moved counts as withdrawn, if it had been shown. The
-  match's next result is new and not "(corrected)", even with the same score or in the same run.
+- A result that's forgotten because its match has moved or has other sides counts as withdrawn, if it
+  had been shown. The next result is new and not "(corrected)", even with the same score or in the same
+  run.
+- An id keeps its sides while it's out of the file. Other capitals are no change, and an old name that's
+  now an alias is that team's. A stage's new name is no change, but another place in it is one.
 - A result from a memory that kept no days counts as given on its own competition's next run, even if
   its match isn't in the file then.
 - `--watched` is refused for a match that isn't due yet, and `--give-up-through` for a future day.

@@ -99,6 +99,12 @@ result and the date that the match had then. A smaller change of date keeps it. 
   If they're last season's, give the new season a new title. Or, before any other run, run the command
   on the old dates with `--today` set to the day that the old season ended.
 
+If an id's home or away side isn't the one that it last had, it's a new match, even if they only changed
+places. Its mark and its result are forgotten. If you had saved it, each run is refused until you give
+that id to `--save`, `--watched` or `--give-up`. A name that's no longer any team's or stage's counts as
+renamed, which is no change, so rename in one run and renumber in another. A memory from an earlier
+version goes by the sides on its next run.
+
 ## The results file
 Each line is like `A1 2-1`, `S2 2-1 aet` or `F 1-1 aet pens 4-3`. The file may have just the fresh
 results, or all so far. A later line corrects an earlier one, and `A1 none` takes a result back.

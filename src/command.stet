@@ -1,6 +1,7 @@
 // What one run does to the memory, and what it has to say, apart from reading and writing files.
 import time
 import ./competition { Competition, has_distinct_ids }
+import ./lineups
 import ./memory {
   Memory, Season, agree_on_shown_days, has_no_stale_result, has_right_days, has_right_results,
   has_right_rows, is_outdated,
@@ -22,41 +23,46 @@ spec fn Command.season_in(self, memory: Memory) -> Season {
   memory.seasons.get(@competition.title) else Season {}
 }
 
+spec fn Command.taken_over(self, memory: Memory) -> Set<Text> {
+  lineups.taken_over(@season_in(memory).lineups, @competition)
+}
+
 // This takes the season as it was before the run's results were updated.
-fn Command.occasion(self, before: Season) -> Occasion {
+fn Command.occasion(self, before: Season, taken_over: Set<Text>) -> Occasion {
   claim result.today == @today
     and result.is_full == @is_full
     and identical(result.reported, before.reported)
   claim every id: Text {
     result.forgotten.has(id)
-      == (before.reported.has(id) and is_outdated(before, @competition.matches, id))
+      == (before.reported.has(id) and is_outdated(before, @competition.matches, taken_over, id))
   }
 
   Occasion {
     today: @today,
     reported: before.reported,
-    forgotten: before.outdated_reports(@competition.matches),
+    forgotten: before.outdated_reports(@competition.matches, taken_over),
     is_full: @is_full,
   }
 }
 
 // The results that a run works from: those given by id, and then the rows for the other matches.
 spec fn Command.placing(self, memory: Memory, entries: [Entry], rows: [Row]) -> Placing {
-  given = @season_in(memory).updated(entries, @competition.matches, @today)
+  given = @season_in(memory).updated(entries, @competition.matches, @taken_over(memory), @today)
   published.place(@competition, given.results, given.scorelines, rows)
 }
 
 pub fn Command.run(self, take memory: Memory, entries: [Entry], rows: [Row]) -> Outcome {
   spec before = @season_in(old memory)
+  spec new_ids = @taken_over(old memory)
 
   // It's refused just when the request is, and for that reason, so no result has a say in it.
-  spec asked = request.apply(@request, before.fan, @competition, @today)
+  spec asked = request.apply(@request, before.fan, @competition, new_ids, @today)
   claim if fails refusal { asked fails refusal }
 
   // The request and the results are added to what was remembered.
   claim if succeeds { identical(@season_in(result.memory).fan, asked) }
   claim if succeeds {
-    has_right_results(@season_in(result.memory), before, entries, @competition.matches)
+    has_right_results(@season_in(result.memory), before, entries, @competition.matches, new_ids)
   }
 
   // No result is left for a match that has moved past the days that it could have been meant for.
@@ -73,7 +79,9 @@ pub fn Command.run(self, take memory: Memory, entries: [Entry], rows: [Row]) -> 
   claim if succeeds {
     after = @season_in(result.memory)
     identical(after.scorelines, placing.scorelines)
-      and has_right_rows(after, before, entries, placing.fresh, @competition.matches, @today)
+      and has_right_rows(
+        after, before, entries, placing.fresh, @competition.matches, new_ids, @today,
+      )
   }
 
   // No row replaces a result that was given by id.
@@ -86,8 +94,16 @@ pub fn Command.run(self, take memory: Memory, entries: [Entry], rows: [Row]) -> 
   // The roundup is for the fan and the results that are now remembered, of both kinds.
   claim if succeeds {
     after = @season_in(result.memory)
-    made = roundup.make(@competition, after.fan, placing.results, @occasion(before))
+    made = roundup.make(@competition, after.fan, placing.results, @occasion(before, new_ids))
     result.text == made.text and identical(after.reported, made.reported)
+  }
+
+  // The next run goes by the sides that each id has now.
+  claim if succeeds {
+    identical(
+      @season_in(result.memory).lineups,
+      lineups.brought_up_to_date(before.lineups, @competition),
+    )
   }
 
   // Other competitions are left alone.
@@ -99,9 +115,11 @@ pub fn Command.run(self, take memory: Memory, entries: [Entry], rows: [Row]) -> 
   }
 
   edit season = memory.seasons.get_or_insert(@competition.title, Season {})
-  fan = request.apply(@request, season.fan, @competition, @today)
-  occasion = @occasion(season)
-  season = Season { ..season.updated(entries, @competition.matches, @today), fan }
+  taken_over = lineups.taken_over(season.lineups, @competition)
+  fan = request.apply(@request, season.fan, @competition, taken_over, @today)
+  occasion = @occasion(season, taken_over)
+  season = Season { ..season.updated(entries, @competition.matches, taken_over, @today), fan }
+  season.lineups = lineups.brought_up_to_date(season.lineups, @competition)
   placed = published.place(@competition, season.results, season.scorelines, rows)
   season.remember_rows(placed, @competition.matches, @today)
 
@@ -114,6 +132,7 @@ pub fn Command.run(self, take memory: Memory, entries: [Entry], rows: [Row]) -> 
 spec fn Command.are_alike(self, one: Memory, other: Memory) -> Bool {
   identical(@season_in(one).fan, @season_in(other).fan)
     and identical(@season_in(one).reported, @season_in(other).reported)
+    and identical(@season_in(one).lineups, @season_in(other).lineups)
 }
 
 // No result or row, whether it's remembered or fresh, has a say in whether a command is refused, or
@@ -177,11 +196,12 @@ pub proof fn runs_give_nothing_away(
   if command.run(one, entries, rows) returns first
       and command.run(other, other_entries, other_rows) returns _ {
     season = command.season_in(first.memory)
-    occasion = command.occasion(command.season_in(one))
+    occasion = command.occasion(command.season_in(one), command.taken_over(one))
     memory.only_shown_days_count(
       command.season_in(one),
       command.season_in(other),
       command.competition.matches,
+      command.taken_over(one),
     )
 
     roundup.gives_nothing_away(
@@ -233,6 +253,6 @@ pub proof fn lists_give_nothing_away(
 }
 
 spec fn Command.sources(self, memory: Memory, entries: [Entry], rows: [Row]) -> Sources {
-  given = @season_in(memory).updated(entries, @competition.matches, @today)
+  given = @season_in(memory).updated(entries, @competition.matches, @taken_over(memory), @today)
   Sources { by_id: given.results, remembered: given.scorelines, rows }
 }

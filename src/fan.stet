@@ -12,6 +12,12 @@ pub data Fan {
   once_saved: Set<Text> = Set(),
 }
 
+pub fn Fan.forget_mark(edit self, id: Str) {
+  _ = @marks.swap_remove(id)
+  _ = @last_days.swap_remove(id)
+  _ = @once_saved.swap_remove(id)
+}
+
 pub fn Fan.protects(self, id: Str, home: Text?, away: Text?) -> Bool {
   if @marks.get(id) is some(mark) { mark == :saved } else { @may_follow(home, away) }
 }

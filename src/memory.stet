@@ -5,6 +5,7 @@ import bytes { Bytes }
 import time
 import ./competition { Match, has_distinct_ids }
 import ./fan { Fan }
+import ./lineups { Lineups }
 import ./published { Placing, Scorelines }
 import ./results_file { Entry }
 import ./score { Score }
@@ -19,6 +20,7 @@ pub data Season {
   reported: Results = Map(),
   last_days: Map<Text, time.Date> = Map(),
   scorelines: Scorelines = Map(),
+  lineups: Lineups = Map(),
 }
 
 // Each competition is kept under its title, so a mark can't land on another's match of the same id.
@@ -44,31 +46,40 @@ pub fn Memory.encode(self) -> List<u8> {
   concat([signature, bytes.encode(self)])
 }
 
-// A match that has moved past its result's last day isn't the one that the result was given for.
-fn Season.has_moved_on(self, fixture: Match) -> Bool {
-  @last_days.get(fixture.id) is some(day) and fixture.kickoff.date > day
+// A match isn't the one that its id's result was given for if it has taken over that id, or has
+// moved past the result's last day.
+fn Season.is_new_match(self, fixture: Match, taken_over: Set<Text>) -> Bool {
+  taken_over.has(fixture.id)
+    or (@last_days.get(fixture.id) is some(day) and fixture.kickoff.date > day)
 }
 
 // Returns the ids of the reported results that `updated` is going to forget.
-pub fn Season.outdated_reports(self, matches: [Match]) -> Set<Text> {
+pub fn Season.outdated_reports(self, matches: [Match], taken_over: Set<Text>) -> Set<Text> {
   claim every id: Text {
-    result.has(id) == (@reported.has(id) and is_outdated(self, matches, id))
+    result.has(id) == (@reported.has(id) and is_outdated(self, matches, taken_over, id))
   }
 
-  outdated = matches.filter(fixture => @reported.has(fixture.id) and @has_moved_on(fixture))
+  outdated =
+    matches.filter(fixture => @reported.has(fixture.id) and @is_new_match(fixture, taken_over))
   Set.of(outdated.map(fixture => fixture.id))
 }
 
-// Forgets the results whose matches have moved on, and adds those that are given by id today.
-pub fn Season.updated(self, entries: [Entry], matches: [Match], today: time.Date) -> Season {
-  claim has_right_results(result, self, entries, matches)
+// Forgets the results whose ids have new matches, and adds those that are given by id today.
+pub fn Season.updated(
+  self,
+  entries: [Entry],
+  matches: [Match],
+  taken_over: Set<Text>,
+  today: time.Date,
+) -> Season {
+  claim has_right_results(result, self, entries, matches, taken_over)
   claim has_right_days(result, self, entries, matches, today)
   claim if has_distinct_ids(matches) { has_no_stale_result(result, matches) }
-  claim has_right_rows(result, self, entries, Set(), matches, today)
+  claim has_right_rows(result, self, entries, Set(), matches, taken_over, today)
   claim every id, line in result.scorelines { @scorelines.get(id) == line }
 
   var season = copy self
-  season.forget_outdated_results(matches)
+  season.forget_outdated_results(matches, taken_over)
   spec kept = season.results
   season.add_results(entries)
   prove every id: Text {
@@ -98,13 +109,13 @@ pub fn Season.remember_rows(edit self, placing: Placing, matches: [Match], today
   }
 }
 
-fn Season.forget_outdated_results(edit self, matches: [Match]) {
-  claim is_rid_of_outdated(self, old self, matches)
+fn Season.forget_outdated_results(edit self, matches: [Match], taken_over: Set<Text>) {
+  claim is_rid_of_outdated(self, old self, matches, taken_over)
 
   for done, fixture in matches {
-    invariant is_rid_of_outdated(self, old self, matches[..done])
+    invariant is_rid_of_outdated(self, old self, matches[..done], taken_over)
 
-    if @has_moved_on(fixture) {
+    if @is_new_match(fixture, taken_over) {
       _ = @results.swap_remove(fixture.id)
       _ = @scorelines.swap_remove(fixture.id)
       _ = @last_days.swap_remove(fixture.id)

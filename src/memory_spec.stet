@@ -11,9 +11,12 @@ spec fn is_given(entries: [Entry], id: Str) -> Bool {
   any entry in entries { entry.id == id }
 }
 
-pub spec fn is_outdated(season: Season, matches: [Match], id: Str) -> Bool {
-  season.last_days.get(id) is some(day)
-    and any fixture in matches { fixture.id == id and fixture.kickoff.date > day }
+pub spec fn is_outdated(season: Season, matches: [Match], taken_over: Set<Text>, id: Str) -> Bool {
+  any fixture in matches {
+    fixture.id == id
+      and (taken_over.has(id)
+        or (season.last_days.get(id) is some(day) and fixture.kickoff.date > day))
+  }
 }
 
 // Each match has its latest result, unless that was only remembered and is now outdated.
@@ -22,9 +25,10 @@ pub spec fn has_right_results(
   before: Season,
   entries: [Entry],
   matches: [Match],
+  taken_over: Set<Text>,
 ) -> Bool {
   every id: Text {
-    if is_outdated(before, matches, id) and not is_given(entries, id) {
+    if is_outdated(before, matches, taken_over, id) and not is_given(entries, id) {
       not after.results.has(id)
     } else {
       after.results.get(id) == latest_score(before.results, entries, id)
@@ -64,6 +68,7 @@ pub spec fn has_right_rows(
   entries: [Entry],
   fresh: Set<Text>,
   matches: [Match],
+  taken_over: Set<Text>,
   today: time.Date,
 ) -> Bool {
   every id: Text {
@@ -72,7 +77,7 @@ pub spec fn has_right_rows(
         and after.last_days.get(id) is some(day)
         and is_new_last_day(day, matches, id, today)
     } else if before.scorelines.has(id)
-        and not is_outdated(before, matches, id)
+        and not is_outdated(before, matches, taken_over, id)
         and not is_given(entries, id) {
       after.scorelines.has(id)
         and if before.last_days.has(id) { after.last_days.get(id) == before.last_days.get(id) }

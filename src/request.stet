@@ -22,6 +22,10 @@ spec fn gives_mark(marks: [(Text, Mark)], id: Str, mark: Mark) -> Bool {
   }
 }
 
+spec fn names_id(marks: [(Text, Mark)], id: Str) -> Bool {
+  any given in marks { given.0.lower_ascii() == id.lower_ascii() }
+}
+
 spec fn lets_go(marks: [(Text, Mark)], id: Str) -> Bool {
   gives_mark(marks, id, :watched) or gives_mark(marks, id, :given_up)
 }
@@ -50,14 +54,27 @@ spec fn names_team(typed: [Text], team: Str) -> Bool {
   any name in typed { name_key(name) == name_key(team) }
 }
 
-// Returns the fan as they are after the request.
-pub fn apply(request: Request, before: Fan, competition: Competition, today: time.Date) -> Fan {
+// Returns the fan as they are after the request. `taken_over` has the ids whose sides have changed.
+pub fn apply(
+  request: Request,
+  before: Fan,
+  competition: Competition,
+  taken_over: Set<Text>,
+  today: time.Date,
+) -> Fan {
   // A saved match stays saved until the fan names it as watched or given up on.
   claim if succeeds {
     every id: Text {
       if before.marks.get(id) == :saved and not lets_go(request.marks, id) {
         result.marks.get(id) == :saved
       }
+    }
+  }
+
+  // If a saved id has been taken over, nothing is accepted until the fan names it.
+  claim if succeeds {
+    every id in taken_over {
+      if before.marks.get(id) == :saved { names_id(request.marks, id) }
     }
   }
 
@@ -68,10 +85,11 @@ pub fn apply(request: Request, before: Fan, competition: Competition, today: tim
     }
   }
 
-  // The fan is only done with a match once they say so, by its id or by its date.
+  // The fan is only done with a match once they say so, by its id or by its date. What they said of
+  // the last match to have an id doesn't count.
   claim if succeeds {
     every id: Text {
-      if is_done_with(result, id) and not is_done_with(before, id) {
+      if is_done_with(result, id) and (taken_over.has(id) or not is_done_with(before, id)) {
         lets_go(request.marks, id)
           or (request.give_up_through is some(last_day) and is_dated_by(competition, id, last_day))
       }
@@ -117,6 +135,7 @@ pub fn apply(request: Request, before: Fan, competition: Competition, today: tim
   }
 
   var fan = copy before
+  drop_taken_over_marks(edit fan, taken_over, request.marks)
   set_marks(edit fan, request.marks, competition, today)
   if request.give_up_through is some(last_day) {
     if last_day > today { fail Refusal { reason: "--give-up-through is after today" } }
@@ -127,6 +146,23 @@ pub fn apply(request: Request, before: Fan, competition: Competition, today: tim
   set_following(edit fan, request, competition)
   check_nothing_is_renamed(fan, competition)
   fan
+}
+
+// The match that was saved may have another id now, so the fan has to say what becomes of this one.
+// Its mark is left for `set_marks` to replace.
+fn drop_taken_over_marks(edit fan: Fan, taken_over: Set<Text>, marks: [(Text, Mark)]) {
+  named = Set.of(marks.map(given => given.0.lower_ascii()))
+  unnamed =
+    taken_over.keys().filter(id => fan.marks.get(id) == :saved and not named.has(id.lower_ascii()))
+  if not unnamed.is_empty() {
+    fail Refusal {
+      reason: "you saved {unnamed.join(", ")}, whose sides have changed. Use --save, --watched or --give-up for what's there now, and in the same command --save any new id",
+    }
+  }
+
+  for id in taken_over {
+    if fan.marks.get(id) != :saved { fan.forget_mark(id) }
+  }
 }
 
 fn set_marks(edit fan: Fan, marks: [(Text, Mark)], competition: Competition, today: time.Date) {
@@ -247,9 +283,7 @@ fn drop_postponed_marks(edit fan: Fan, competition: Competition, today: time.Dat
 
     date = fixture.kickoff.date
     if date > fan.last_days.get_or_insert(fixture.id, max(date, today)) {
-      _ = fan.marks.swap_remove(fixture.id)
-      _ = fan.last_days.swap_remove(fixture.id)
-      _ = fan.once_saved.swap_remove(fixture.id)
+      fan.forget_mark(fixture.id)
     }
   }
 }

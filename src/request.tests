@@ -1,7 +1,7 @@
 import ./samples { january }
 
 fn after(request: Request, before: Fan = Fan {}) -> Fan {
-  apply(request, before, samples.cup(), january(9))
+  apply(request, before, samples.cup(), Set(), january(9))
 }
 
 fn refusal(request: Request, before: Fan = Fan {}) -> Text {
@@ -121,7 +121,7 @@ test "however the fixtures move, a match is let go only while it's on a day that
       meant_up_to[Int(game)] = max(today, dates[Int(game)])
     }
 
-    fan = apply(request, fan, league, january(today))
+    fan = apply(request, fan, league, Set(), january(today))
     for at, game in Pair.all {
       meant_up_to[at] = max(meant_up_to[at], run.last_day else 0)
       if dates[at] > meant_up_to[at] { meant_up_to[at] = 0 }

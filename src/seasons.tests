@@ -182,6 +182,25 @@ test "a row from a memory that kept no dates stays, until a list gives it again"
   })
 }
 
+test "a memory that kept no sides goes by those on its next run" with scenarios {
+  turned = short_league.replace("A v B", "B v A").replace("B v C", "C v B")
+  with_tool(() => {
+    write_old_memory(undated_memory)
+    expect roundup(turned, "--today 2027-01-20 --all").contains("B 1-3 A")
+
+    write_file("league", short_league)
+    expect run_command("league --today 2027-01-20").stderr.contains("you saved L2, whose sides")
+    expect roundup(short_league, "--today 2027-01-20 --give-up L2").ends_with("""
+      Watch in this order
+        1.  L1  Sat 2027-01-02  L  A v B
+
+      Waiting
+        L2  Sat 2027-01-02  L  B v C  no result yet
+
+      """)
+  })
+}
+
 type Leg = home | away
 type Day = Int where 1 <= it <= 5
 
