@@ -151,6 +151,17 @@ pub fn apply(
 // The match that was saved may have another id now, so the fan has to say what becomes of this one.
 // Its mark is left for `set_marks` to replace.
 fn drop_taken_over_marks(edit fan: Fan, taken_over: Set<Text>, marks: [(Text, Mark)]) {
+  claim if succeeds {
+    every id: Text {
+      if taken_over.has(id) and (old fan).marks.get(id) != :saved {
+        not fan.marks.has(id)
+      } else {
+        fan.marks.get(id) == (old fan).marks.get(id)
+          and fan.last_days.get(id) == (old fan).last_days.get(id)
+      }
+    }
+  }
+
   named = Set.of(marks.map(given => given.0.lower_ascii()))
   unnamed =
     taken_over.keys().filter(id => fan.marks.get(id) == :saved and not named.has(id.lower_ascii()))

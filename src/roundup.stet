@@ -7,7 +7,7 @@ import ./backlog
 import ./competition { Competition, League, Match, Stage, has_distinct_ids }
 import ./fan { Fan }
 import ./reveals { between, revealed_by }
-import ./screen { Findings, Results, agree_where_open }
+import ./screen { Findings, Results, agree_where_open, lacks_only_withheld }
 import ./view { Status, View }
 import ./wording { are_match_cells, starts_with_table }
 
@@ -87,6 +87,23 @@ pub proof fn protected_results_change_nothing(
   }
 
   gives_nothing_away(competition, fan, one, other, occasion)
+}
+
+// A row that's dated after the days that the fan gave up on might as well not have come in.
+pub proof fn late_rows_change_nothing(
+  competition: Competition,
+  fan: Fan,
+  one: Findings,
+  other: Findings,
+  occasion: Occasion,
+) {
+  claim if screen.screen(competition, fan, one) returns statuses
+      and make(competition, fan, one, occasion) returns first
+      and make(competition, fan, other, occasion) returns second {
+    if lacks_only_withheld(competition, fan, statuses, one, other) { identical(first, second) }
+  }
+
+  screen.withheld_rows_change_nothing(competition, fan, one, other)
 }
 
 spec fn is_protected(competition: Competition, statuses: [Status], id: Str) -> Bool {

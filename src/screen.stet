@@ -247,6 +247,36 @@ pub proof fn closed_results_change_nothing(
   }
 }
 
+// The second set of results is the first, less any of the rows that are kept back as too late.
+pub spec fn lacks_only_withheld(
+  competition: Competition,
+  fan: Fan,
+  statuses: [Status],
+  one: Findings,
+  other: Findings,
+) -> Bool {
+  statuses.size == competition.matches.size and every at, fixture in competition.matches {
+    one.get(fixture.id) == other.get(fixture.id)
+      or (is_withheld(competition, fan, one, statuses, at) and not other.has(fixture.id))
+  }
+}
+
+pub proof fn withheld_rows_change_nothing(
+  competition: Competition,
+  fan: Fan,
+  one: Findings,
+  other: Findings,
+) {
+  claim if screen(competition, fan, one) returns first
+      and screen(competition, fan, other) returns second {
+    if lacks_only_withheld(competition, fan, first, one, other) { first == second }
+  }
+
+  if screen(competition, fan, one) returns first {
+    there_is_one_screening(competition, fan, other, first)
+  }
+}
+
 pub proof fn there_is_one_screening(
   competition: Competition,
   fan: Fan,
