@@ -56,3 +56,14 @@ cmp expected out
 sed -e 's,^01/01/2027,30/12/2026,' -e 's,^02/01/2027,04/01/2027,' list > moved
 spread --memory moved-rows --published moved > out
 cmp expected out
+
+# Those rows are checked again from memory. Half of them are dated after the 2nd, and are kept back.
+early() { "$PROGRAM" "$1" --today 2027-01-05 --memory early --all "$2" "$3" > out; }
+early spread --published moved
+early spread --give-up-through 2027-01-02
+test "$(grep -c 'no result yet' out)" = 19900
+
+# With every league match's sides turned round, all of them are new, and are protected again.
+awk '/^L/ { home = $3; $3 = $5; $5 = home } { print }' spread > turned
+early turned --save L1-2
+test "$(grep -cE '^ +[0-9]+\. ' out)" = 39800
