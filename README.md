@@ -93,7 +93,8 @@ you gave up on the old date.
 
 Results are remembered under the competition's title, and you can keep that from season to season.
 A result is forgotten when its match's date moves past both the day on which you last gave that
-result and the date that the match had then. A smaller change of date keeps it. There are two limits:
+result and the date that the match had then. A smaller change of date keeps it, though a list's row
+may be withdrawn. There are two limits:
 - If you feed in last season's results file again, nothing can tell it from this season's.
 - A memory from an earlier version has no such days, so its results count as given on the next run.
   If they're last season's, give the new season a new title. Or, before any other run, run the command
@@ -198,12 +199,18 @@ can still be shown a score that you were saving. For example:
 - The one exception is a game whose tie you've seen a side win, so that the games that are left
   couldn't change the winner.
 - No other match is protected. Each is let out with its own score, once that has come in and you've
-  seen the matches that it reveals. So if you follow a team, you're shown the other teams' results.
+  seen the matches that it reveals, unless its row is too late. So if you follow a team, you're shown
+  the other teams' results.
+- A row is too late if it's dated after the last day that your giving up covers, and you would be
+  protected from its match otherwise. It's never let out, and the roundup is just as it is with no
+  result for that match. Remembering that a match was saved before you gave up on it is only tested.
 - `--save` saves a match, and it stays saved until you name it in `--watched` or `--give-up`. You're
   only done with a match once you name it, or give up through its date. A team is followed from when
   you name it in `--follow` until you name it in `--unfollow`.
 - If you gave up on a match by its date, and the file then moves it past the days that you've given
   up through, you're no longer done with it, unless you name it.
+- Once an id is found to have other sides, you're only done with it if you say so again. If you had
+  saved it, the run is refused unless you name it. Finding such ids is only tested.
 
 **Rows go to the right matches.**
 - A match only takes a row that's within two days of it and has its two teams, and each gets its own
@@ -218,6 +225,8 @@ can still be shown a score that you were saving. For example:
   Neither takes a row that's off its own date and within two days of the other.
 - A remembered row doesn't count while its match is known to have another team in it. A name that's no
   longer in the competition file is taken to be the old name of the team that's there now.
+- Nor does it count while the file's dates wouldn't give a row of its date to that match, unless it's
+  from an earlier version's memory.
 - No row replaces a result that you gave by id.
 
 **What's printed is right.**
@@ -233,7 +242,8 @@ can still be shown a score that you were saving. For example:
 - In all three, a side that comes from an earlier stage is named only once the results that you can
   see say which team it is, and it's given that team's name.
 - A result is forgotten once its match is dated after both the day on which it was last given and
-  the date that the match had then. Any other is remembered until it's corrected or you take it back.
+  the date that the match had then, or once its id is found to have other sides. Any other is
+  remembered until it's corrected or you take it back.
 - The roundup is made from the memory that was read, less what's forgotten, and with this run's
   options and results added. It's only printed once the file's update has succeeded, and the new
   memory is in a form that reads back the same. Other competitions in it are left alone.
@@ -242,7 +252,8 @@ can still be shown a score that you were saving. For example:
 - Reading the competition file, except that its ids are proved to differ. Splitting a file into
   lines, and refusing malformed ones.
 - Reading aliases, and a list's lines, columns and fields. That includes that a broken row spoils no
-  other.
+  other. Which spellings count as one name, there and in the options.
+- Noting each id's sides, and telling other sides from a new name.
 - Finding the matches that a row can't tell apart, which keeps a hidden match's row from going to an
   earlier one that day between the same teams. That a remembered row still counts once its teams have
   changed places or been renamed.
