@@ -102,8 +102,6 @@ fn Calendar.has_meeting_near(self, pairing: Pairing, day: Int) -> Bool {
   claim result == any key in @meetings { key.1 == pairing and (key.0 - day).abs() <= 2 }
 
   for near in day - max_days_out..day + max_days_out + 1 {
-    invariant every key in @meetings { key.1 != pairing or not day - 2 <= key.0 < near }
-
     if @meetings.has((near, pairing)) { return true }
   }
 

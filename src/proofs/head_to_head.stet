@@ -191,11 +191,6 @@ proof fn tiebreak_is_ignored(contest: Contest, group: [Int], side: Int, other: I
   spec plain = head_to_head_contest(contest.side_count, contest.games, contest.points)
   claim is_above_among(contest, group, side, other) == is_above_among(plain, group, side, other)
 
-  filter_same(
-    group,
-    member => record_among(contest, group, member) == record_among(contest, group, side),
-    member => record_among(plain, group, member) == record_among(plain, group, side),
-  )
   still_level = group.filter(
     member => record_among(contest, group, member) == record_among(contest, group, side)
   )
