@@ -100,11 +100,11 @@ may be withdrawn. There are two limits:
   If they're last season's, give the new season a new title. Or, before any other run, run the command
   on the old dates with `--today` set to the day that the old season ended.
 
-If an id's home or away side isn't the one that it last had, it's a new match, even if they only changed
-places. Its mark and its result are forgotten. If you had saved it, each run is refused until you give
-that id to `--save`, `--watched` or `--give-up`. A name that's no longer any team's or stage's counts as
-renamed, which is no change, so rename in one run and renumber in another. A memory from an earlier
-version goes by the sides on its next run.
+If an id's home or away side isn't the one that it last had, it's a new match, even if they only
+changed places. Its mark and its result are forgotten. If you had saved it, each run is refused until
+you give that id to `--save`, `--watched` or `--give-up`. A name that's no longer any team's or
+stage's counts as renamed, which is no change, so rename in one run and renumber in another. A memory
+from an earlier version goes by the sides on its next run.
 
 ## The results file
 Each line is like `A1 2-1`, `S2 2-1 aet` or `F 1-1 aet pens 4-3`. The file may have just the fresh
@@ -152,10 +152,10 @@ list of a whole cup is enough, and you needn't give it again as you catch up. Th
 - A row can't tell apart two matches on one date if they have the same two sides, or if one reveals
   the other, even by way of others. Neither takes a row, so give their results by id.
 
-Giving up covers the days up to `--give-up-through`'s date. With `--give-up`, it covers those up to today,
-or to the match's date if that's later. If a match would be protected but for that, and its row is dated
-after those days, it's listed as "no result yet". Its score is shown once you mark it as watched, or give
-up again so as to cover the row's date, and you needn't give the list again.
+Giving up covers the days up to `--give-up-through`'s date. With `--give-up`, it covers those up to
+today, or to the match's date if that's later. If a match would be protected but for that, and its row
+is dated after those days, it's listed as "no result yet". Its score is shown once you mark it as
+watched, or give up again so as to cover the row's date, and you needn't give the list again.
 
 Results files are taken first, and then the lists in the order given. Of one run's rows for a match,
 the nearest to its date counts, whichever list it's in, and of two that are equally near, the later in
