@@ -1,36 +1,29 @@
 # Notes
 
-## Open questions
-- Should an old name count as renamed even if the team in its place was there all along? The ticket
-  says so, and the program does. So if I rename Deal, with no alias for the old name, and in the same
-  edit give `Ashford v Deal`'s id to `Ashford v Cowes`, my mark stays with the id and can let that match
-  out. Rule 18 is read as being about changes that can be told from a new name.
-
 ## Rules that must always hold
-1. My roundup is exactly the same whichever way a protected match ended.
-2. A match that I've saved, or haven't yet watched or given up on, stays protected. If I follow
-   teams, that covers their matches and the ones that I've saved.
+1. Nothing about a match that I may not see has a say in my roundup, including a table's order and who
+   is named as going through. That goes for its score, the teams in a list's row for it, and whether it
+   has a result at all. Nor has it a say in standard error or the exit code, if my files are well formed
+   and can be read and written.
+2. A match that I've saved, or haven't yet watched or given up on, stays protected. If I follow teams,
+   that covers their matches and the ones that I've saved. A saved match stays saved until I name it,
+   and a match is only dropped as not needed once I've seen a side win its tie.
 3. I'm never shown a result that gives away one that I may not see.
 4. The viewing order never puts a match ahead of one whose result it reveals, and leaves out no
    protected match that's due.
 5. Tables add up exactly from the results that I'm allowed to see.
 6. What I've told the program is remembered, all of it or none of it.
-7. A match that I've saved stays saved until I name it.
-8. A match is only dropped as not needed once I've seen a side win its tie.
-9. If my files are well formed, and can be read and written, standard error and the exit code are the
-   same whichever way a protected match ended.
-10. No result that's hidden from me has a say in a table's order, or in who is named as going through.
-11. I'm never shown a remembered result for a match that has moved past the days that it could have
-    been meant for.
-12. A row's score goes only to a match within two days of its date, between its two teams, each with
-    its own goals.
-13. What a list says of a match that I may not see, be it the score, the teams or nothing at all, has
-    no say in the roundup, standard error or the exit code.
-14. No row replaces a result that I gave by id.
-15. Among one run's rows, a match never takes one when another that's for it is nearer to its date.
-16. No row counts for a match that the file's present dates wouldn't give it to, older memories aside.
-17. Giving up never lets out a row that's dated after the last day that it covers.
-18. What I said of one match never lets out another that takes over its id with other sides.
+7. I'm never shown a remembered result for a match that has moved past the days that it could have been
+   meant for.
+8. A row's score goes only to a match between its two teams, each with its own goals, and only while the
+   file's present dates would give it to that match, which is then within two days of it. A row from a
+   memory that kept no dates is held to its teams alone. Among one run's rows, a match never takes one
+   when another that's for it is nearer to its date.
+9. No row replaces a result that I gave by id.
+10. Giving up never lets out a row that's dated after the last day that it covers.
+11. What I said of one match never lets out another that takes over its id with other sides. The limit
+    is that an old name that has left the file counts as renamed, whichever team is in its place, so
+    that side hasn't changed.
 
 ## Other rules
 - A match that's watched or given up on out of turn is listed under "Waiting", without its score,
