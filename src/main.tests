@@ -1,25 +1,21 @@
 // These tests run the real main on a simulated machine.
 import server/scenarios {
-  CommandResult, check_all_or_nothing, check_concurrent, read_file, read_file_bytes, run_command,
-  start_command, write_file,
+  check_all_or_nothing, check_concurrent, read_file, read_file_bytes, run_command, start_command,
+  write_file,
 }
+import ./runs/tool { refused, with_tool }
 import ./samples
 
 const list = "date,home,away,score\n2027-01-01,Ashford,Brill,4-4\n2027-01-02,Brill,Cowes,5-5"
 
-fn with_tool(scene: fn()) {
-  files = [("cup", samples.cup_file), ("results", samples.all_results), ("list", list)]
-  scenarios.run(main, autostart: false, files: files.map(x => (x.0, x.1.bytes)), scene)
+fn cup_files() -> List<(Str, Str)> {
+  [("cup", samples.cup_file), ("results", samples.all_results), ("list", list)]
 }
 
 const cup = "cup --today 2027-01-31"
 
-fn refused(message: Str) -> CommandResult {
-  CommandResult { exit_code: 1, stderr: "scores: {message}\n" }
-}
-
 test "results and marks are remembered from one run to the next" with scenarios {
-  with_tool(() => {
+  with_tool(cup_files(), () => {
     expect run_command("{cup} --results results").stdout.contains("No new results")
     expect run_command("{cup} --watched A1").stdout.contains("Ashford 1-0 Brill")
 
@@ -31,7 +27,7 @@ test "results and marks are remembered from one run to the next" with scenarios 
 }
 
 test "results can come from standard input, and be corrected or taken back" with scenarios {
-  with_tool(() => {
+  with_tool(cup_files(), () => {
     expect run_command("{cup} -r - -w A1,A2", input: "A1 5-0\nA1 4-0").stdout
       .contains("Ashford 4-0")
     expect run_command("{cup} -r -", input: "A1 3-0").stdout.contains("3-0 Brill  (corrected)")
@@ -40,7 +36,7 @@ test "results can come from standard input, and be corrected or taken back" with
 }
 
 test "a mark in one competition doesn't touch another's match of the same id" with scenarios {
-  with_tool(() => {
+  with_tool(cup_files(), () => {
     write_file("other", samples.cup_file.replace("competition: Cup", "competition: Shield"))
     _ = run_command("{cup} -r results -w A1")
     expect run_command("other --today 2027-01-31 -r results").stdout.contains("No new results")
@@ -49,7 +45,7 @@ test "a mark in one competition doesn't touch another's match of the same id" wi
 }
 
 test "a refused command says why, and changes nothing" with scenarios {
-  with_tool(() => {
+  with_tool(cup_files(), () => {
     _ = run_command(cup)
     before = read_file_bytes("scores.memory")
     expect run_command("{cup} -r results -w A1,Z") == refused("the competition has no match `Z`")
@@ -66,7 +62,7 @@ test "a refused command says why, and changes nothing" with scenarios {
 }
 
 test "a file that isn't a memory is left alone" with scenarios {
-  with_tool(() => {
+  with_tool(cup_files(), () => {
     expect run_command("{cup} --memory cup")
       == refused("the memory file is damaged, or isn't one. It hasn't been changed")
     expect read_file("cup") == samples.cup_file
@@ -74,7 +70,7 @@ test "a file that isn't a memory is left alone" with scenarios {
 }
 
 test "the marks are kept if the roundup can't be printed" with scenarios {
-  with_tool(() => {
+  with_tool(cup_files(), () => {
     process = start_command("{cup} -r results -w A1")
     process.close_output()
     expect process.wait_for_exit(1m) == 3
@@ -93,18 +89,21 @@ test "two commands at once act as if one ran after the other" (
   first: Concurrent,
   second: Concurrent,
 ) with scenarios {
-  with_tool(() => check_concurrent("{cup} {first.arguments}", "{cup} {second.arguments}"))
+  with_tool(
+    cup_files(),
+    () => check_concurrent("{cup} {first.arguments}", "{cup} {second.arguments}"),
+  )
 }
 
 test "whatever fails, the memory is the old one or the new one" with scenarios {
-  with_tool(() => {
+  with_tool(cup_files(), () => {
     _ = run_command("{cup} -w A1")
     check_all_or_nothing("{cup} -r results -w A2", reads: ["{cup} --all"])
   })
 }
 
 test "a saved match stays hidden through later commands that don't name it" with scenarios {
-  with_tool(() => {
+  with_tool(cup_files(), () => {
     _ = run_command("{cup} -r results --save a2")
     for options in [
       "--follow Deal",
@@ -122,7 +121,7 @@ test "a saved match stays hidden through later commands that don't name it" with
 }
 
 test "a followed team is remembered, and protected all the way to the final" with scenarios {
-  with_tool(() => {
+  with_tool(cup_files(), () => {
     _ = run_command("{cup} --follow Ashford")
 
     first = run_command("{cup} -r results").stdout
@@ -151,7 +150,7 @@ test "standard error and the exit code are the same however the protected matche
     ("--follow", 2),
   )
 
-  with_tool(() => {
+  with_tool(cup_files(), () => {
     outcomes = [samples.all_results, other_results, ""].map(results => {
       own = "{cup} --memory memory-{results.size}"
       fresh = run_command("{own} -r - {options}", input: results)
@@ -165,14 +164,14 @@ test "standard error and the exit code are the same however the protected matche
 }
 
 test "without --today, the backlog goes by the clock" with scenarios {
-  with_tool(() => {
+  with_tool(cup_files(), () => {
     roundup = run_command("cup").stdout
     expect roundup.starts_with("Cup, as of Mon 2027-03-01\n") and roundup.contains("9.  F ")
   })
 }
 
 test "a match that's postponed past the day that was given up through is protected" with scenarios {
-  with_tool(() => {
+  with_tool(cup_files(), () => {
     _ = run_command("cup --today 2027-01-05 --give-up-through 2027-01-05")
     write_file("cup", samples.cup_file.replace("A3 2027-01-03", "A3 2027-01-08"))
 
@@ -183,7 +182,7 @@ test "a match that's postponed past the day that was given up through is protect
 }
 
 test "last season's marks don't let out this season's results" with scenarios {
-  with_tool(() => {
+  with_tool(cup_files(), () => {
     _ = run_command("{cup} -r results -w A1 -g A2")
     write_file("cup", samples.cup_file.replace("2027", "2028"))
 
@@ -194,7 +193,7 @@ test "last season's marks don't let out this season's results" with scenarios {
 
 test "a slip in the final's line doesn't show a followed team's result" with scenarios {
   slip = each("17.30 winner of Semi", "Winner Semi")
-  with_tool(() => {
+  with_tool(cup_files(), () => {
     write_file("cup", samples.cup_file.replace("winner of Semi", slip))
     outcome = run_command("{cup} -r results --follow Ashford")
     expect not outcome.stdout.contains("3-2")
@@ -203,7 +202,7 @@ test "a slip in the final's line doesn't show a followed team's result" with sce
 }
 
 test "results that are given in two files aren't half forgotten" with scenarios {
-  with_tool(() => {
+  with_tool(cup_files(), () => {
     write_file("saturday", "A1 1-0")
     write_file("sunday", "A2 2-0")
 
@@ -218,7 +217,7 @@ type Sheet = first | second | third
 test "results that are split among files count as those files would, one after another" (
   lines: [(Sheet, Bool); 4],
 ) with scenarios {
-  with_tool(() => {
+  with_tool(cup_files(), () => {
     var options = "", joined = ""
     for sheet in Sheet.all {
       var text = ""
@@ -248,7 +247,7 @@ test "a place that's spelled out doesn't show a followed team's play-off" with s
     P 2027-01-05 {each("fifth in League", "League’s winner")} v Ely
     """
 
-  with_tool(() => {
+  with_tool(cup_files(), () => {
     write_file("cup", file)
     outcome = run_command("cup --today 2027-01-08 --follow Ashford -r -", input: "L1 1-0\nP 0-3")
     expect outcome.stdout == ""

@@ -1,6 +1,6 @@
 // Runs the real command on published lists.
 import server/scenarios { CommandResult, read_file_bytes, run_command, write_file }
-import ./main
+import ./tool { roundup, with_tool }
 
 const cup = """
   competition: Harbour Cup
@@ -14,16 +14,6 @@ const cup = """
   knockout: Final
   F 2027-01-16 1st in Group A v winner of Semi-final
   """
-
-fn with_tool(scene: fn()) {
-  scenarios.run(main.main, autostart: false, files: [("cup.txt", cup.bytes)], scene)
-}
-
-fn roundup(arguments: Str, input: Str = "") -> Text {
-  outcome = run_command(arguments, input: input)
-  expect outcome.exit_code == 0 and outcome.stderr == ""
-  outcome.stdout
-}
 
 test "a publisher's list is taken as it comes" with scenarios {
   league = """
@@ -50,7 +40,7 @@ test "a publisher's list is taken as it comes" with scenarios {
     "",
   ]
 
-  with_tool(() => {
+  with_tool([("cup.txt", cup)], () => {
     write_file("league.txt", league)
     write_file("list.csv", lines.join("\r\n"))
     expect roundup(
@@ -113,7 +103,7 @@ test "one list of a whole cup is enough, and needn't be given again" with scenar
     Ashford,2-1,Brill,2027-01-02
     """
 
-  with_tool(() => {
+  with_tool([("cup.txt", cup)], () => {
     write_file("list.csv", list)
     expect roundup("cup.txt --today 2027-01-17 --watched A1 --published list.csv") == after_opener
     expect roundup("cup.txt --today 2027-01-17 --watched A2,A3,S,F") == """
@@ -154,7 +144,7 @@ test "other rows for the hidden matches, even broken ones, change nothing" with 
     "Ashford,\u{1b}[2J",
   ]
 
-  with_tool(() => {
+  with_tool([("cup.txt", cup)], () => {
     write_file("list.csv", lines.join("\n"))
     expect roundup("cup.txt --today 2027-01-17 --watched A1 --published list.csv") == after_opener
   })
@@ -181,7 +171,7 @@ test "a row corrects a row, but not a result by id until that's taken back" with
     2027-01-05,Brill,Cowes,4,0
     """
 
-  with_tool(() => {
+  with_tool([("cup.txt", cup)], () => {
     write_file("list.csv", list)
     write_file("mine.txt", "S 1-1 pens 4-2\nA3 0-0\n")
     expect roundup(
@@ -252,7 +242,7 @@ test "neither match of a double-header takes a row" with scenarios {
     2027-01-03,Brill,Cowes,0-1
     """
 
-  with_tool(() => {
+  with_tool([("cup.txt", cup)], () => {
     write_file("ball.txt", ball)
     expect roundup("ball.txt --today 2027-01-04 --watched P1,P3,P4 --published -", list) == """
       Winter Ball, as of Mon 2027-01-04
@@ -280,7 +270,7 @@ test "neither match of a double-header takes a row" with scenarios {
 
 test "a list that lacks a column is refused without being quoted, and changes nothing"
     with scenarios {
-  with_tool(() => {
+  with_tool([("cup.txt", cup)], () => {
     write_file("list.csv", "Ashford,Brill,2-1\nBrill,Cowes,3-0\n")
     expect run_command("cup.txt --today 2027-01-17 --published list.csv --watched A1")
       == CommandResult { exit_code: 1, stderr: "scores: the published list has no date column\n" }
@@ -292,7 +282,7 @@ test "a list that lacks a column is refused without being quoted, and changes no
 
 test "a final's row isn't shown for a team that a correction puts there" with scenarios {
   rows = "date,home,away,score\n2027-01-13,Brill,Deal,1-0\n2027-01-16,Brill,Ashford,3-1"
-  with_tool(() => {
+  with_tool([("cup.txt", cup)], () => {
     write_file("group", "A1 2-1\nA2 3-0\nA3 1-1")
     command = "cup.txt --today 2027-01-17 --give-up-through 2027-01-17"
     expect roundup("{command} -r group --published -", rows).contains("Ashford 1-3 Brill")
@@ -315,7 +305,7 @@ test "a team takes its rows and can be followed, whichever spaces its name has" 
     2027-01-06,FC Basel,Young  Boys,0-1
     """
 
-  with_tool(() => {
+  with_tool([("cup.txt", cup)], () => {
     write_file("cup.txt", swiss)
     expect roundup(
       "cup.txt --today 2027-01-08 --follow 'FC\u{a0}Basel' --watched S,F --published -",
@@ -363,7 +353,7 @@ fn spaced_roundups(memory: Str, gaps: [Gap; 8]) -> List<Text> {
 
 test "wherever a name is read, any run of spaces in it is as good as one" (gaps: [Gap; 8])
     with scenarios {
-  with_tool(() => {
+  with_tool([("cup.txt", cup)], () => {
     plain = spaced_roundups("plain", [Gap.plain; 8])
     expect plain[1].contains("FC Basel 2-1 Young Boys")
     expect spaced_roundups("drawn", gaps) == plain

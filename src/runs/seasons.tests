@@ -1,7 +1,7 @@
 // Runs the real command on a league whose dates change between runs.
 import codec
 import server/scenarios { run_command, write_file }
-import ./main
+import ./tool { roundup_for, with_tool }
 
 const last_season = """
   competition: Town League
@@ -15,36 +15,27 @@ const last_season = """
 
 fn this_season() -> Text { last_season.replace("2026", "2027") }
 
-fn roundup(file: Str, options: Str, results: Str = "") -> Text {
-  write_file("league", file)
-  outcome = run_command("league -r - {options}", input: results)
-  expect outcome.exit_code == 0 and outcome.stderr == ""
-  outcome.stdout
-}
-
 fn play_last_season() -> Text {
   options = "--today 2026-01-18 --follow Ashford --watched L1,L3"
-  roundup(last_season, options, "L1 1-0\nL2 2-2\nL3 0-3")
+  roundup_for(last_season, options, "L1 1-0\nL2 2-2\nL3 0-3")
 }
 
-fn with_tool(scene: fn()) { scenarios.run(main.main, autostart: false, scene) }
-
 test "last season's results are withdrawn, and aren't shown as this season's" with scenarios {
-  with_tool(() => {
+  with_tool([], () => {
     _ = play_last_season()
 
-    first = roundup(this_season(), "--today 2027-01-08")
+    first = roundup_for(this_season(), "--today 2027-01-08")
     expect first.contains("No new results")
       and first.contains("1  Brill    0  0  0  0  0  0   0    0")
-    expect not roundup(this_season(), "--today 2027-01-08").contains("Pts")
-    expect not roundup(this_season(), "--today 2027-01-08 --all").contains("Brill 2-2 Cowes")
-    expect roundup(this_season(), "--today 2027-01-10", "L2 1-0").contains("Brill 1-0 Cowes\n")
+    expect not roundup_for(this_season(), "--today 2027-01-08").contains("Pts")
+    expect not roundup_for(this_season(), "--today 2027-01-08 --all").contains("Brill 2-2 Cowes")
+    expect roundup_for(this_season(), "--today 2027-01-10", "L2 1-0").contains("Brill 1-0 Cowes\n")
   })
 }
 
 test "this season's result is new though last season's was the same, and a small move keeps it"
     with scenarios {
-  with_tool(() => {
+  with_tool([], () => {
     expect play_last_season() == """
       Town League, as of Sun 2026-01-18
 
@@ -63,7 +54,7 @@ test "this season's result is new though last season's was the same, and a small
 
       """
 
-    expect roundup(this_season(), "--today 2027-01-08 --watched L1", "L1 1-0") == """
+    expect roundup_for(this_season(), "--today 2027-01-08 --watched L1", "L1 1-0") == """
       Town League, as of Fri 2027-01-08
 
       New results
@@ -83,7 +74,7 @@ test "this season's result is new though last season's was the same, and a small
       """
 
     moved = this_season().replace("2027-01-03", "2027-01-05")
-    expect roundup(moved, "--today 2027-01-11 --all") == """
+    expect roundup_for(moved, "--today 2027-01-11 --all") == """
       Town League, as of Mon 2027-01-11
 
       Results
@@ -122,33 +113,33 @@ fn write_old_memory(hex: Str = old_memory) {
 }
 
 fn is_l2_shown_on(date: Str) -> Bool {
-  roundup(last_season.replace("2026-01-10", date), "--today 2026-03-01 --all")
+  roundup_for(last_season.replace("2026-01-10", date), "--today 2026-03-01 --all")
     .contains("Brill 2-2 Cowes")
 }
 
 test "a result from a memory that kept no days counts as given on the next run" with scenarios {
-  with_tool(() => {
+  with_tool([], () => {
     write_old_memory()
-    expect roundup(last_season, "--today 2026-02-01").contains("No new results")
+    expect roundup_for(last_season, "--today 2026-02-01").contains("No new results")
     expect is_l2_shown_on("2026-02-01")
     expect not is_l2_shown_on("2026-02-02") and not is_l2_shown_on("2026-01-10")
   })
 }
 
 test "a result from an older memory counts as given by id" with scenarios {
-  with_tool(() => {
+  with_tool([], () => {
     write_old_memory()
     write_file("list", "date,home,away,score\n2026-01-10,Brill,Cowes,5-0")
     options = "--today 2026-02-01 --all --published list"
-    expect roundup(last_season, options).contains("Brill 2-2 Cowes")
-    expect roundup(last_season, options, "L2 none").contains("Brill 5-0 Cowes")
+    expect roundup_for(last_season, options).contains("Brill 2-2 Cowes")
+    expect roundup_for(last_season, options, "L2 none").contains("Brill 5-0 Cowes")
   })
 }
 
 test "a result is forgotten though its match was out of the file for a while" with scenarios {
-  with_tool(() => {
+  with_tool([], () => {
     if each(false, true) { write_old_memory() } else { _ = play_last_season() }
-    _ = roundup(last_season.replace("L2", "# L2"), "--today 2026-02-01")
+    _ = roundup_for(last_season.replace("L2", "# L2"), "--today 2026-02-01")
     expect not is_l2_shown_on("2026-02-02")
   })
 }
@@ -171,26 +162,27 @@ const undated_memory = """
   """
 
 test "a row from a memory that kept no dates stays, until a list gives it again" with scenarios {
-  with_tool(() => {
+  with_tool([], () => {
     write_old_memory(undated_memory)
     earlier = short_league.replace("L1 2027-01-02", "L1 2026-12-20")
-    expect roundup(each(short_league, earlier), "--today 2027-01-20 --all").contains("A 3-1 B")
+    expect roundup_for(each(short_league, earlier), "--today 2027-01-20 --all").contains("A 3-1 B")
 
     write_file("list", "date,home,away,score\n2027-01-02,A,B,3-1")
-    expect roundup(short_league, "--today 2027-01-20 --all --published list").contains("A 3-1 B")
-    expect roundup(earlier, "--today 2027-01-20 --all").contains("A v B  no result yet")
+    expect roundup_for(short_league, "--today 2027-01-20 --all --published list")
+      .contains("A 3-1 B")
+    expect roundup_for(earlier, "--today 2027-01-20 --all").contains("A v B  no result yet")
   })
 }
 
 test "a memory that kept no sides goes by those on its next run" with scenarios {
   turned = short_league.replace("A v B", "B v A").replace("B v C", "C v B")
-  with_tool(() => {
+  with_tool([], () => {
     write_old_memory(undated_memory)
-    expect roundup(turned, "--today 2027-01-20 --all").contains("B 1-3 A")
+    expect roundup_for(turned, "--today 2027-01-20 --all").contains("B 1-3 A")
 
     write_file("league", short_league)
     expect run_command("league --today 2027-01-20").stderr.contains("you saved L2, whose sides")
-    expect roundup(short_league, "--today 2027-01-20 --give-up L2").ends_with("""
+    expect roundup_for(short_league, "--today 2027-01-20 --give-up L2").ends_with("""
       Watch in this order
         1.  L1  Sat 2027-01-02  L  A v B
 
@@ -246,7 +238,7 @@ fn scores_in(text: Str) -> List<Text> {
 test "however the fixtures move, a result counts only while its match is on a day that it was meant for" (
   runs: [Run; 6],
 ) with scenarios {
-  with_tool(() => {
+  with_tool([], () => {
     var legs = [Known { date: 1 }, Known { date: 3 }]
     for run in runs {
       if run.moved is some((leg, day)) { legs[Int(leg)].date = day }
@@ -302,10 +294,10 @@ test "however the fixtures move, a result counts only while its match is on a da
         known.seen = visible
       }
 
-      text = roundup(file, options, results)
+      text = roundup_for(file, options, results)
       expect scores_in(text) == news
       expect text.contains("Pts") == (is_withdrawn or not news.is_empty())
-      expect scores_in(roundup(file, "{options} --all")) == shown
+      expect scores_in(roundup_for(file, "{options} --all")) == shown
     }
   })
 }

@@ -1,14 +1,6 @@
 // Runs the real command on competitions whose ids are given to other matches between runs.
 import server/scenarios { run_command, write_file }
-import ./main
-
-fn with_tool(scene: fn()) { scenarios.run(main.main, autostart: false, scene) }
-
-fn roundup(arguments: Str, input: Str = "") -> Text {
-  outcome = run_command(arguments, input: input)
-  expect outcome.exit_code == 0 and outcome.stderr == ""
-  outcome.stdout
-}
+import ./tool { roundup, with_tool }
 
 test "swapping two ids doesn't show a saved match, and a renamed team is no change" with scenarios {
   before = """
@@ -41,7 +33,7 @@ test "swapping two ids doesn't show a saved match, and a renamed team is no chan
     2027-01-16,Deal,Ashford,3-1
     """
 
-  with_tool(() => {
+  with_tool([], () => {
     write_file("old.txt", before)
     write_file("new.txt", after)
     write_file("list.csv", list)
@@ -134,7 +126,7 @@ fn file_of(matches: Map<Fixture, Known>, renamings: Int) -> Text {
 test "however ids are swapped, what's said or given for one match never counts for another" (
   runs: [Run; 6],
 ) with scenarios {
-  with_tool(() => {
+  with_tool([], () => {
     var matches = Map.of(Fixture.all, fixture => (fixture, Known { id: "M{Int(fixture)}" }))
     var renamings = 0
     for run in runs {

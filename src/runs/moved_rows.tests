@@ -1,6 +1,6 @@
 // Runs the real command on lists whose rows are a day or two out.
 import server/scenarios { run_command, write_file }
-import ./main
+import ./tool { roundup, with_tool }
 
 const league = """
   competition: Coast League
@@ -14,16 +14,6 @@ const league = """
   L6 2027-01-16 15:00 Ashford v Deal
   """
 
-fn with_tool(scene: fn()) {
-  scenarios.run(main.main, autostart: false, files: [("league.txt", league.bytes)], scene)
-}
-
-fn roundup(arguments: Str) -> Text {
-  outcome = run_command(arguments)
-  expect outcome.exit_code == 0 and outcome.stderr == ""
-  outcome.stdout
-}
-
 test "a match takes a row that's up to two days out, and keeps its own date" with scenarios {
   list = """
     Date,HomeTeam,AwayTeam,FTHG,FTAG
@@ -35,7 +25,7 @@ test "a match takes a row that's up to two days out, and keeps its own date" wit
     17/01/2027,Ashford,Deal,3,2
     """
 
-  with_tool(() => {
+  with_tool([("league.txt", league)], () => {
     write_file("list.csv", list)
     expect roundup(
       "league.txt --today 2027-01-20 --follow Ashford --watched L1,L4 --published list.csv"
@@ -113,7 +103,7 @@ test "the nearest row with a score counts in any list, and corrects a past run's
     2027-01-17,Ashford,Deal,3-2
     """
 
-  with_tool(() => {
+  with_tool([("league.txt", league)], () => {
     write_file("one.csv", one)
     write_file("two.csv", two)
     expect roundup(
@@ -184,7 +174,7 @@ test "each round of a cup takes a row that's out, and stays hidden until it's wa
     19/02/2027,Ashford,Brill,2-0
     """
 
-  with_tool(() => {
+  with_tool([("league.txt", league)], () => {
     write_file("cup.txt", cup)
     write_file("list.csv", list)
     expect roundup("cup.txt --today 2027-03-02 --watched S1 --published list.csv") == """
@@ -228,7 +218,7 @@ test "a game that's been watched doesn't show the score of the next one" with sc
     G3 2027-01-06 Ashford v Brill
     """
 
-  with_tool(() => {
+  with_tool([("league.txt", league)], () => {
     write_file("series.txt", series)
     write_file("list.csv", "date,home,away,score\n2027-01-0{each(3, 4)},Brill,Ashford,7-0")
     command = "series.txt --today 2027-01-05 --watched G1"
@@ -266,7 +256,7 @@ test "a row that's near two legs goes to neither, and only to one once its date 
     .replace("L2 2027-01-03", "L2 2027-01-02")
     .replace("S1 2027-01-02", "S1 2027-01-04")
 
-  with_tool(() => {
+  with_tool([("league.txt", league)], () => {
     write_file("cup.txt", close_meetings)
     write_file("list.csv", list)
     write_file("mine.txt", "T1 2-0\n")
@@ -337,7 +327,7 @@ test "giving up through Sunday doesn't show Monday's score, until the fan lets i
     2027-01-04,Ashford,Brill,1-0
     """
 
-  with_tool(() => {
+  with_tool([("league.txt", league)], () => {
     write_file("league.txt", file)
     write_file("list.csv", list)
     expect roundup(
@@ -383,7 +373,7 @@ test "whatever the fan says, giving up only lets out a row that's dated on a day
   row_day: RowDay,
   turns: [Turn; 4],
 ) with scenarios {
-  with_tool(() => {
+  with_tool([("league.txt", league)], () => {
     write_file("league.txt", league.replace("L1 2027-01-02", "L1 2027-01-03"))
     write_file("list.csv", "date,home,away,score\n2027-01-0{row_day},Ashford,Brill,7-0")
     write_file("mine.txt", "L1 7-0")

@@ -1,8 +1,8 @@
 // Plays out whole tournaments, and compares what the real command prints with a plain model of
 // the rules. The model knows just this one competition, and calls none of the program's code.
 import time
-import server/scenarios { run_command, write_file }
-import ./main
+import server/scenarios { write_file }
+import ./tool { roundup, with_tool }
 
 const competition_file = """
   competition: Model
@@ -209,35 +209,27 @@ fn Viewer.allowed(self, world: World) -> List<Id> {
   allowed
 }
 
-fn run(memory: Str, feed: Feed, options: Str) -> Text {
-  outcome = run_command(
-    "cup --today 2027-02-01 --memory {memory} {feed.option} -{options}",
-    input: feed.text,
-  )
-  expect outcome.exit_code == 0 and outcome.stderr == ""
-  outcome.stdout
+// Returns the roundup from a run that's given this feed.
+fn Feed.give(self, memory: Str, options: Str) -> Text {
+  roundup("cup --today 2027-02-01 --memory {memory} {@option} -{options}", @text)
 }
 
 // Returns the lines under a heading, with one space between their words.
-fn section(roundup: Str, heading: Str) -> List<Text> {
-  body = roundup.cut_text("\n{heading}\n").1 else return []
+fn section(text: Str, heading: Str) -> List<Text> {
+  body = text.cut_text("\n{heading}\n").1 else return []
   body.cut_text("\n\n").0.lines().map(line => line.words().list().join(" "))
-}
-
-fn with_tool(scene: fn()) {
-  scenarios.run(main.main, autostart: false, files: [("cup", competition_file.bytes)], scene)
 }
 
 test "the results, the table and the backlog match the model" (luck: [Luck; 10], steps: [Step; 2])
     with scenarios {
   world = play(luck)
-  with_tool(() => {
+  with_tool([("cup", competition_file)], () => {
     var viewer = Viewer {}
     for step in steps {
-      roundup = run("memory", by_id(world), viewer.take_step(step) + " --all")
+      text = by_id(world).give("memory", viewer.take_step(step) + " --all")
       allowed = viewer.allowed(world)
 
-      results = section(roundup, "Results")
+      results = section(text, "Results")
       expect results.map(line => line.cut(' ').0) == allowed.map(id => id.name)
       for at, id in allowed {
         game = world[id]
@@ -251,11 +243,11 @@ test "the results, the table and the backlog match the model" (luck: [Luck; 10],
         row = tally(team, games)
         difference = "{if row.scored > row.conceded { "+" } else { "" }}{row.scored - row.conceded}"
         cells = "{row.won + row.drawn + row.lost} {row.won} {row.drawn} {row.lost} {row.scored} {row.conceded}"
-        expect section(roundup, "Group")
+        expect section(text, "Group")
           .any(line => line.ends_with("{team.title()} {cells} {difference} {row.points()}"))
       }
 
-      order = section(roundup, "Watch in this order")
+      order = section(text, "Watch in this order")
         .filter_map(line => Id.from_name(try line.words().get(1)))
       for turn, id in order {
         expect not allowed.has(id) and not order[turn..].any(later => id.reveals(later))
@@ -288,9 +280,9 @@ test "two worlds that differ only in what's hidden print the same roundups" (
   }
 
   other_world = play(mixed)
-  with_tool(() => {
+  with_tool([("cup", competition_file)], () => {
     for options in commands + [" --all"] {
-      expect run("one", by_id(world), options) == run("other", by_id(other_world), options)
+      expect by_id(world).give("one", options) == by_id(other_world).give("other", options)
     }
   })
 }
@@ -301,12 +293,12 @@ test "a list that's given once prints what the same results would by id" (
   steps: [Step; 3],
 ) with scenarios {
   world = play(luck)
-  with_tool(() => {
+  with_tool([("cup", competition_file)], () => {
     var viewer = Viewer {}
     for at, step in steps {
       options = viewer.take_step(step)
       given = if at == 0 { world } else { World() }
-      expect run("rows", as_list(given, printings), options) == run("ids", by_id(given), options)
+      expect as_list(given, printings).give("rows", options) == by_id(given).give("ids", options)
     }
   })
 }
@@ -345,9 +337,9 @@ test "with matches five days apart, rows that are out print what the same result
   world = play(luck)
   var viewer = Viewer {}
   options = viewer.take_step(step)
-  with_tool(() => {
+  with_tool([("cup", competition_file)], () => {
     spread_out(5)
-    expect run("rows", moved_list(world, moves, 5), options) == run("ids", by_id(world), options)
+    expect moved_list(world, moves, 5).give("rows", options) == by_id(world).give("ids", options)
   })
 }
 
@@ -362,10 +354,10 @@ test "with matches three days apart, a hidden match's row has no say on whicheve
   options = viewer.take_step(step)
   allowed = viewer.allowed(world)
   seen.retain((id, _) => allowed.has(id))
-  with_tool(() => {
+  with_tool([("cup", competition_file)], () => {
     spread_out(3)
-    expect run("one", moved_list(world, moves, 3), options)
-      == run("other", moved_list(seen, moves, 3), options)
+    expect moved_list(world, moves, 3).give("one", options)
+      == moved_list(seen, moves, 3).give("other", options)
   })
 }
 
@@ -385,10 +377,10 @@ test "two lists that differ only in what's hidden print the same roundups" (
     for id in viewer.allowed(world) { other_world[id] = world[id] }
   }
 
-  with_tool(() => {
+  with_tool([("cup", competition_file)], () => {
     for options in commands + [" --all"] {
-      expect run("one", as_list(world, printings), options)
-        == run("other", as_list(other_world, printings), options)
+      expect as_list(world, printings).give("one", options)
+        == as_list(other_world, printings).give("other", options)
     }
   })
 }
