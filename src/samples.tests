@@ -27,6 +27,19 @@ pub const cup_file = """
     F 2027-01-20 winner of Semi v winner of Play-off
   """
 
+// A league whose teams each meet once, on three Saturdays.
+pub const league_file = """
+  competition: Coast League
+  league: Coast League
+  teams: Ashford, Brill, Cowes, Deal
+  L1 2027-01-02 15:00 Ashford v Brill
+  L2 2027-01-02 15:00 Cowes v Deal
+  L3 2027-01-09 15:00 Deal v Brill
+  L4 2027-01-09 15:00 Cowes v Ashford
+  L5 2027-01-16 15:00 Brill v Cowes
+  L6 2027-01-16 15:00 Ashford v Deal
+  """
+
 pub fn read(file: Str) -> Competition {
   competition_file.read(file) catch e { panic("line {e.number}: {e.problem}") }
 }

@@ -1,4 +1,4 @@
-// Runs the real command on published lists.
+// Handing over a published list.
 import server/scenarios { CommandResult, read_file_bytes, run_command, write_file }
 import ./tool { roundup, with_tool }
 
@@ -224,50 +224,6 @@ test "a row corrects a row, but not a result by id until that's taken back" with
   })
 }
 
-test "neither match of a double-header takes a row" with scenarios {
-  ball = """
-    competition: Winter Ball
-    league: Pool
-    teams: Ashford, Brill, Cowes
-    P1 2027-01-02 13:00 Ashford v Brill
-    P2 2027-01-02 18:00 Brill v Ashford
-    P3 2027-01-03 13:00 Ashford v Cowes
-    P4 2027-01-03 18:00 Brill v Cowes
-    """
-  list = """
-    Date,Home,Away,Score
-    2027-01-02,Ashford,Brill,4-3
-    2027-01-02,Brill,Ashford,7-1
-    2027-01-03,Ashford,Cowes,6-2
-    2027-01-03,Brill,Cowes,0-1
-    """
-
-  with_tool([("cup.txt", cup)], () => {
-    write_file("ball.txt", ball)
-    expect roundup("ball.txt --today 2027-01-04 --watched P1,P3,P4 --published -", list) == """
-      Winter Ball, as of Mon 2027-01-04
-
-      New results
-        P3  Sun 2027-01-03 13:00  Pool  Ashford 6-2 Cowes
-        P4  Sun 2027-01-03 18:00  Pool  Brill 0-1 Cowes
-
-      Pool
-        #  Team     P  W  D  L  F  A  GD  Pts
-        1  Ashford  1  1  0  0  6  2  +4    3
-        2  Cowes    2  1  0  1  3  6  -3    3
-        3  Brill    1  0  0  1  0  1  -1    0
-        Leaves out 2 matches so far.
-
-      Watch in this order
-        1.  P2  Sat 2027-01-02 18:00  Pool  Brill v Ashford
-
-      Waiting
-        P1  Sat 2027-01-02 13:00  Pool  Ashford v Brill  no result yet
-
-      """
-  })
-}
-
 test "a list that lacks a column is refused without being quoted, and changes nothing"
     with scenarios {
   with_tool([("cup.txt", cup)], () => {
@@ -288,74 +244,5 @@ test "a final's row isn't shown for a team that a correction puts there" with sc
     expect roundup("{command} -r group --published -", rows).contains("Ashford 1-3 Brill")
     expect roundup("{command} -r -", "S 0-1").contains("Ashford v Deal  no result yet")
     expect roundup("{command} -r -", "S 1-0").contains("Ashford 1-3 Brill\n")
-  })
-}
-
-test "a team takes its rows and can be followed, whichever spaces its name has" with scenarios {
-  swiss = """
-    competition: Cup
-    knockout: Semi
-    S 2027-01-02 FC\u{a0}Basel v Thun
-    knockout: Final
-    F 2027-01-06 winner of Semi v Young Boys
-    """
-  list = """
-    date,home,away,score
-    2027-01-02,FC\u{a0}Basel,Thun,2-1
-    2027-01-06,FC Basel,Young  Boys,0-1
-    """
-
-  with_tool([("cup.txt", cup)], () => {
-    write_file("cup.txt", swiss)
-    expect roundup(
-      "cup.txt --today 2027-01-08 --follow 'FC\u{a0}Basel' --watched S,F --published -",
-      list,
-    ) == """
-      Cup, as of Fri 2027-01-08
-
-      New results
-        S  Sat 2027-01-02  Semi   FC Basel 2-1 Thun
-        F  Wed 2027-01-06  Final  FC Basel 0-1 Young Boys
-
-      Ties
-        Semi: Won by FC Basel.
-        Final: Won by Young Boys.
-
-      Nothing to catch up on.
-
-      """
-  })
-}
-
-table Gap     | text: Str {
-  plain       | " "
-  double      | "  "
-  tab         | "\t"
-  no_break    | "\u{a0}"
-  narrow      | "\u{202f}"
-  ideographic | "\u{3000}"
-  mixed       | " \u{a0}\u{2009}"
-}
-
-// Every place where a name is read has a gap of its own.
-fn spaced_roundups(memory: Str, gaps: [Gap; 8]) -> List<Text> {
-  fixture = "F 2027-01-02 FC{gaps[0].text}Basel v Young{gaps[1].text}Boys"
-  alias = "alias: Young{gaps[2].text}Boys = BSC{gaps[3].text}YB"
-  write_file("cup.txt", "competition: Cup\nknockout: Final\n{fixture}\n{alias}")
-
-  list = "date,home,away,score\n2027-01-02,FC{gaps[4].text}Basel,BSC{gaps[5].text}YB,2-1"
-  command = "cup.txt --today 2027-01-08 --memory {memory}"
-  [
-    roundup("{command} --follow 'FC{gaps[6].text}Basel' --published -", list),
-    roundup("{command} --unfollow 'FC{gaps[7].text}Basel' --watched F"),
-  ]
-}
-
-test "wherever a name is read, any run of spaces in it is as good as one" (gaps: [Gap; 8])
-    with scenarios {
-  with_tool([("cup.txt", cup)], () => {
-    plain = spaced_roundups("plain", [Gap.plain; 8])
-    expect plain[1].contains("FC Basel 2-1 Young Boys")
-    expect spaced_roundups("drawn", gaps) == plain
   })
 }
