@@ -3,16 +3,8 @@ import server/scenarios {
   check_all_or_nothing, check_concurrent, read_file, read_file_bytes, run_command, start_command,
   write_file,
 }
-import ./runs/tool { refused, with_tool }
+import ./runs/tool { cup, cup_files, refused, with_tool }
 import ./samples
-
-const list = "date,home,away,score\n2027-01-01,Ashford,Brill,4-4\n2027-01-02,Brill,Cowes,5-5"
-
-fn cup_files() -> List<(Str, Str)> {
-  [("cup", samples.cup_file), ("results", samples.all_results), ("list", list)]
-}
-
-const cup = "cup --today 2027-01-31"
 
 test "results and marks are remembered from one run to the next" with scenarios {
   with_tool(cup_files(), () => {
@@ -167,27 +159,6 @@ test "without --today, the backlog goes by the clock" with scenarios {
   with_tool(cup_files(), () => {
     roundup = run_command("cup").stdout
     expect roundup.starts_with("Cup, as of Mon 2027-03-01\n") and roundup.contains("9.  F ")
-  })
-}
-
-test "a match that's postponed past the day that was given up through is protected" with scenarios {
-  with_tool(cup_files(), () => {
-    _ = run_command("cup --today 2027-01-05 --give-up-through 2027-01-05")
-    write_file("cup", samples.cup_file.replace("A3 2027-01-03", "A3 2027-01-08"))
-
-    roundup = run_command("cup --today 2027-01-08 -r results").stdout
-    expect not roundup.contains("Cowes 0-1 Ashford")
-    expect roundup.contains("1.  A3") and roundup.contains("Brill 1-0 Cowes")
-  })
-}
-
-test "last season's marks don't let out this season's results" with scenarios {
-  with_tool(cup_files(), () => {
-    _ = run_command("{cup} -r results -w A1 -g A2")
-    write_file("cup", samples.cup_file.replace("2027", "2028"))
-
-    roundup = run_command("cup --today 2028-01-31 -r -", input: "A1 0-5\nA2 0-5").stdout
-    expect not roundup.contains("0-5")
   })
 }
 

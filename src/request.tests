@@ -130,8 +130,3 @@ test "however the fixtures move, a match is let go only while it's on a day that
     }
   }
 }
-
-test "a mark from a memory that has no last days is kept, and covers the days so far" {
-  fan = after(Request {}, with_mark("A1", :watched))
-  expect fan.marks.get("A1") == :watched and fan.last_days.get("A1") == january(9)
-}

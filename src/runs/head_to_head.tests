@@ -1,4 +1,4 @@
-// Runs the real command on groups that go by head-to-head.
+// Groups that go by head-to-head.
 import server/scenarios
 import ./tool { roundup_for, with_tool }
 

@@ -1,4 +1,4 @@
-// Runs the real command on competitions whose ids are given to other matches between runs.
+// Ids that are given to other matches between runs.
 import server/scenarios { run_command, write_file }
 import ./tool { roundup, with_tool }
 

@@ -2,6 +2,7 @@
 // folder has those tests for one subject.
 import server/scenarios { CommandResult, run_command, write_file }
 import ../main
+import ../samples
 
 // Each file is a name and its text.
 pub fn with_tool(files: [(Str, Str)], scene: fn()) {
@@ -23,4 +24,13 @@ pub fn roundup_for(competition: Str, options: Str, results: Str = "") -> Text {
 
 pub fn refused(message: Str) -> CommandResult {
   CommandResult { exit_code: 1, stderr: "scores: {message}\n" }
+}
+
+// Most options in a test of the sample cup come after these.
+pub const cup = "cup --today 2027-01-31"
+
+const cup_list = "date,home,away,score\n2027-01-01,Ashford,Brill,4-4\n2027-01-02,Brill,Cowes,5-5"
+
+pub fn cup_files() -> List<(Str, Str)> {
+  [("cup", samples.cup_file), ("results", samples.all_results), ("list", cup_list)]
 }
