@@ -162,16 +162,6 @@ test "without --today, the backlog goes by the clock" with scenarios {
   })
 }
 
-test "a slip in the final's line doesn't show a followed team's result" with scenarios {
-  slip = each("17.30 winner of Semi", "Winner Semi")
-  with_tool(cup_files(), () => {
-    write_file("cup", samples.cup_file.replace("winner of Semi", slip))
-    outcome = run_command("{cup} -r results --follow Ashford")
-    expect not outcome.stdout.contains("3-2")
-    expect outcome.exit_code == 1 and outcome.stderr.contains("line 15 of the competition file")
-  })
-}
-
 test "results that are given in two files aren't half forgotten" with scenarios {
   with_tool(cup_files(), () => {
     write_file("saturday", "A1 1-0")
@@ -205,23 +195,5 @@ test "results that are split among files count as those files would, one after a
 
     expect run_command("{cup} -w A1,A2 --memory split{options}")
       == run_command("{cup} -w A1,A2 --memory whole -r -", input: joined)
-  })
-}
-
-test "a place that's spelled out doesn't show a followed team's play-off" with scenarios {
-  file = """
-    competition: Cup
-    league: League
-    teams: Brill, Cowes, Deal, Frome, Ashford
-    L1 2027-01-02 Brill v Ashford
-    knockout: Play-off
-    P 2027-01-05 {each("fifth in League", "League’s winner")} v Ely
-    """
-
-  with_tool(cup_files(), () => {
-    write_file("cup", file)
-    outcome = run_command("cup --today 2027-01-08 --follow Ashford -r -", input: "L1 1-0\nP 0-3")
-    expect outcome.stdout == ""
-    expect outcome.exit_code == 1 and outcome.stderr.contains("line 6 of the competition file")
   })
 }

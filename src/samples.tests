@@ -44,6 +44,12 @@ pub fn read(file: Str) -> Competition {
   competition_file.read(file) catch e { panic("line {e.number}: {e.problem}") }
 }
 
+// Returns what's wrong with a competition file, or "" if nothing is.
+pub fn problem(file: Str) -> Text {
+  _ = competition_file.read(file) catch e { return "{e.number}: {e.problem}" }
+  ""
+}
+
 pub fn cup() -> Competition { read(cup_file) }
 
 pub fn ids(competition: Competition, matches: [Size]) -> Text {
