@@ -117,3 +117,97 @@ test "whatever the fan says, giving up only lets out a row that's dated on a day
     }
   })
 }
+
+test "a match that was saved and then given up on keeps back its late row, whoever plays"
+    with scenarios {
+  file = """
+    competition: Cup
+    knockout: Semi 1
+    S1 2027-01-02 Ashford v Brill
+    knockout: Semi 2
+    S2 2027-01-02 Cowes v Deal
+    knockout: Final
+    F 2027-01-09 winner of Semi 1 v winner of Semi 2
+    """
+  renamed = """
+    competition: Cup
+    knockout: Semi 1
+    S1 2027-01-02 Ashford v Brill
+    knockout: Second semi
+    S2 2027-01-02 Cowes v Deal Town
+    knockout: Final
+    F 2027-01-09 winner of Semi 1 v winner of Second semi
+    """
+  list = """
+    date,home,away,score
+    2027-01-02,Ashford,Brill,1-0
+    2027-01-04,Cowes,Deal,0-2
+    """
+
+  with_tool([("cup.txt", file), ("renamed.txt", renamed), ("list.csv", list)], () => {
+    expect roundup("cup.txt --today 2027-01-02 --follow Ashford --save S2") == """
+      Cup, as of Sat 2027-01-02
+
+      No new results to show.
+
+      Watch in this order
+        1.  S1  Sat 2027-01-02  Semi 1  Ashford v Brill
+        2.  S2  Sat 2027-01-02  Semi 2  Cowes v Deal
+
+      Coming up
+        F  Sat 2027-01-09  Final  winner of Semi 1 v winner of Semi 2
+
+      """
+
+    expect roundup("cup.txt --today 2027-01-03 --give-up S2") == """
+      Cup, as of Sun 2027-01-03
+
+      No new results to show.
+
+      Watch in this order
+        1.  S1  Sat 2027-01-02  Semi 1  Ashford v Brill
+
+      Waiting
+        S2  Sat 2027-01-02  Semi 2  Cowes v Deal  no result yet
+
+      Coming up
+        F  Sat 2027-01-09  Final  winner of Semi 1 v winner of Semi 2
+
+      """
+
+    expect roundup("cup.txt --today 2027-01-05 --watched S1 --published list.csv") == """
+      Cup, as of Tue 2027-01-05
+
+      New results
+        S1  Sat 2027-01-02  Semi 1  Ashford 1-0 Brill
+
+      Ties
+        Semi 1: Won by Ashford.
+
+      Nothing to catch up on.
+
+      Waiting
+        S2  Sat 2027-01-02  Semi 2  Cowes v Deal  no result yet
+
+      Coming up
+        F  Sat 2027-01-09  Final  Ashford v winner of Semi 2
+
+      """
+
+    expect roundup("renamed.txt --today 2027-01-05 --give-up-through 2027-01-04") == """
+      Cup, as of Tue 2027-01-05
+
+      New results
+        S2  Sat 2027-01-02  Second semi  Cowes 0-2 Deal Town
+
+      Ties
+        Second semi: Won by Deal Town.
+
+      Nothing to catch up on.
+
+      Coming up
+        F  Sat 2027-01-09  Final  Ashford v Deal Town
+
+      """
+  })
+}
