@@ -135,6 +135,7 @@ pub fn apply(
   }
 
   var fan = copy before
+  fan.date_older_marks(competition.matches, today)
   drop_taken_over_marks(edit fan, taken_over, request.marks)
   set_marks(edit fan, request.marks, competition, today)
   if request.give_up_through is some(last_day) {
@@ -142,7 +143,7 @@ pub fn apply(
     give_up_through(edit fan, last_day, competition)
   }
 
-  drop_postponed_marks(edit fan, competition, today)
+  drop_postponed_marks(edit fan, competition)
   set_following(edit fan, request, competition)
   check_nothing_is_renamed(fan, competition)
   fan
@@ -208,30 +209,28 @@ fn set_marks(edit fan: Fan, marks: [(Text, Mark)], competition: Competition, tod
 
     // Giving up is how a fan lets go of a saved match that has left the competition.
     if mark == :given_up and find_gone(fan, typed, ids, positions) is some(gone) {
-      _ = fan.marks.swap_remove(gone)
+      fan.forget_mark(gone)
       continue
     }
 
-    at = positions.get(typed.lower_ascii())
-      else fail Refusal { reason: "the competition has no match `{typed}`" }
-    id = competition.matches[at].id
-    if given.get_or_insert(at, mark) != mark {
-      fail Refusal { reason: "{id} is marked in two ways" }
-    }
+    at = find_match(typed, positions)
+    fixture = competition.matches[at]
+    check_for_slip(fixture.id, mark, given.get_or_insert(at, mark), due[at] < backlog.end_of(today))
+    fan.set_mark(fixture, mark, today)
+  }
+}
 
-    // This would be a slip of the finger, and the match would be spoiled once it was played.
-    if mark == :watched and due[at] >= backlog.end_of(today) {
-      fail Refusal { reason: "{id} can't have been watched, since it hasn't been played yet" }
-    }
+fn find_match(typed: Str, positions: Map<Text, Size>) -> Size {
+  positions.get(typed.lower_ascii())
+    else fail Refusal { reason: "the competition has no match `{typed}`" }
+}
 
-    if mark != :given_up {
-      _ = fan.once_saved.swap_remove(id)
-    } else if fan.marks.get(id) == :saved {
-      _ = fan.once_saved.add(id)
-    }
-
-    fan.marks[id] = mark
-    _ = fan.last_days.swap_remove(id)
+// Refuses a mark that looks like a slip of the finger, since it could spoil its match. `first_mark`
+// is the first that this request gave the match.
+fn check_for_slip(id: Str, mark: Mark, first_mark: Mark, is_due: Bool) {
+  if mark != first_mark { fail Refusal { reason: "{id} is marked in two ways" } }
+  if mark == :watched and not is_due {
+    fail Refusal { reason: "{id} can't have been watched, since it hasn't been played yet" }
   }
 }
 
@@ -249,7 +248,6 @@ fn find_gone(fan: Fan, typed: Str, ids: Set<Text>, positions: Map<Text, Size>) -
   none
 }
 
-// This leaves alone the matches that have a mark, so one that's saved stays saved.
 fn give_up_through(edit fan: Fan, last_day: time.Date, competition: Competition) {
   claim every id: Text {
     fan.marks.get(id) == (old fan).marks.get(id)
@@ -263,26 +261,17 @@ fn give_up_through(edit fan: Fan, last_day: time.Date, competition: Competition)
   }
 
   for fixture in competition.matches {
-    if fixture.kickoff.date > last_day { continue }
-    if not fan.marks.has(fixture.id) {
-      fan.marks[fixture.id] = :given_up
-      fan.last_days[fixture.id] = last_day
-    } else if fan.last_days.get(fixture.id) is some(day) and day < last_day {
-      fan.last_days[fixture.id] = last_day
-    }
+    if fixture.kickoff.date <= last_day { fan.give_up_through(fixture.id, last_day) }
   }
 }
 
-// A match keeps its mark and any last day, or else the fan was done with it and now it has no mark.
+// A match keeps its mark and its last day, or else the fan was done with it and now it has no mark.
 spec fn keeps_or_drops(fan: Fan, before: Fan, id: Str) -> Bool {
   if is_done_with(before, id) and not fan.marks.has(id) { return true }
-  fan.marks.get(id) == before.marks.get(id)
-    and if before.last_days.has(id) { fan.last_days.get(id) == before.last_days.get(id) }
+  fan.marks.get(id) == before.marks.get(id) and fan.last_days.get(id) == before.last_days.get(id)
 }
 
-// A match that has moved past its last day isn't the one that the fan was done with. A mark has no
-// last day yet if the match has just been named, or if the memory is from before those were kept.
-fn drop_postponed_marks(edit fan: Fan, competition: Competition, today: time.Date) {
+fn drop_postponed_marks(edit fan: Fan, competition: Competition) {
   claim is_done_in_time(fan, competition.matches)
   claim every id: Text { keeps_or_drops(fan, old fan, id) }
 
@@ -290,12 +279,7 @@ fn drop_postponed_marks(edit fan: Fan, competition: Competition, today: time.Dat
     invariant is_done_in_time(fan, competition.matches[..done])
     invariant every id: Text { keeps_or_drops(fan, old fan, id) }
 
-    if fan.marks.get(fixture.id) is not some(:watched | :given_up) { continue }
-
-    date = fixture.kickoff.date
-    if date > fan.last_days.get_or_insert(fixture.id, max(date, today)) {
-      fan.forget_mark(fixture.id)
-    }
+    if fan.is_postponed(fixture) { fan.forget_mark(fixture.id) }
   }
 }
 
