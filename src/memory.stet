@@ -81,7 +81,9 @@ pub fn Season.updated(
   var season = copy self
   season.forget_outdated_results(matches, taken_over)
   spec kept = season.results
-  season.add_results(entries)
+  days = Map.of(matches, fixture => (fixture.id, fixture.last_day_meant(today)))
+  season.date_older_results(days, today)
+  season.add_results(entries, days, today)
   prove every id: Text {
     latest_score(kept, entries, id)
       == if is_given(entries, id) { latest_score(@results, entries, id) } else { kept.get(id) }
@@ -89,7 +91,6 @@ pub fn Season.updated(
     only_what_is_given_changes(kept, @results, entries, id)
   }
 
-  season.fill_in_last_days(matches, today)
   season
 }
 
@@ -105,7 +106,7 @@ pub fn Season.remember_rows(edit self, placing: Placing, matches: [Match], today
 
   @scorelines = placing.scorelines
   for fixture in matches {
-    if placing.fresh.has(fixture.id) { @last_days[fixture.id] = max(fixture.kickoff.date, today) }
+    if placing.fresh.has(fixture.id) { @last_days[fixture.id] = fixture.last_day_meant(today) }
   }
 }
 
@@ -115,38 +116,47 @@ fn Season.forget_outdated_results(edit self, matches: [Match], taken_over: Set<T
   for done, fixture in matches {
     invariant is_rid_of_outdated(self, old self, matches[..done], taken_over)
 
-    if @is_new_match(fixture, taken_over) {
-      _ = @results.swap_remove(fixture.id)
-      _ = @scorelines.swap_remove(fixture.id)
-      _ = @last_days.swap_remove(fixture.id)
-    }
+    if @is_new_match(fixture, taken_over) { @forget_result(fixture.id) }
   }
 }
 
-// A result has no last day yet if it has just been given, or if the memory is from before those
-// were kept.
-fn Season.fill_in_last_days(edit self, matches: [Match], today: time.Date) {
-  claim every id, _ in @results { @last_days.has(id) }
-  claim only_adds_days(self, old self, matches, today)
-
-  for done, fixture in matches {
-    invariant every earlier in matches[..done] {
-      if @results.has(earlier.id) { @last_days.has(earlier.id) }
-    }
-
-    if @results.has(fixture.id) {
-      _ = @last_days.get_or_insert(fixture.id, max(fixture.kickoff.date, today))
-    }
-  }
-
-  // A match that isn't in the file now may come back, in a later season.
-  for id, _ in @results { _ = @last_days.get_or_insert(id, today) }
+fn Season.forget_result(edit self, id: Str) {
+  _ = @results.swap_remove(id)
+  _ = @scorelines.swap_remove(id)
+  _ = @last_days.swap_remove(id)
 }
 
-fn Season.add_results(edit self, entries: [Entry]) {
+// The last day that's meant by a result that's given today. `days` has those of the file's matches.
+// A match that isn't in the file now may come back, in a later season.
+fn last_day_for(id: Str, days: Map<Text, time.Date>, today: time.Date) -> time.Date {
+  days.get(id) else today
+}
+
+// The earliest memories kept no last days, so their results count as given today.
+fn Season.date_older_results(edit self, days: Map<Text, time.Date>, today: time.Date) {
+  claim every id: Text {
+    @last_days.get(id)
+      == if @results.has(id) and not (old @last_days).has(id) {
+        last_day_for(id, days, today)
+      } else {
+        (old @last_days).get(id)
+      }
+  }
+
+  for id, _ in @results {
+    if not @last_days.has(id) { @last_days[id] = last_day_for(id, days, today) }
+  }
+}
+
+fn Season.add_results(edit self, entries: [Entry], days: Map<Text, time.Date>, today: time.Date) {
   claim every id: Text { @results.get(id) == latest_score(old @results, entries, id) }
   claim every id: Text {
-    @last_days.get(id) == if is_given(entries, id) { none } else { (old @last_days).get(id) }
+    @last_days.get(id)
+      == if is_given(entries, id) {
+        @results.get(id).map(_ => last_day_for(id, days, today))
+      } else {
+        (old @last_days).get(id)
+      }
   }
 
   claim every id: Text {
@@ -154,11 +164,10 @@ fn Season.add_results(edit self, entries: [Entry]) {
   }
 
   for entry in entries {
-    _ = @scorelines.swap_remove(entry.id)
-    _ = @last_days.swap_remove(entry.id)
-    match entry.score {
-      some(score) => @results[entry.id] = score
-      none => _ = @results.swap_remove(entry.id)
+    @forget_result(entry.id)
+    if entry.score is some(score) {
+      @results[entry.id] = score
+      @last_days[entry.id] = last_day_for(entry.id, days, today)
     }
   }
 }

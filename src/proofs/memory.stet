@@ -18,15 +18,6 @@ spec fn is_rid_of_outdated(
   }
 }
 
-spec fn only_adds_days(after: Season, before: Season, matches: [Match], today: time.Date) -> Bool {
-  every id: Text {
-    after.last_days.get(id) == before.last_days.get(id)
-      or (not before.last_days.has(id)
-        and after.last_days.get(id) is some(day)
-        and is_new_last_day(day, matches, id, today))
-  }
-}
-
 proof fn only_what_is_given_changes(one: Results, other: Results, entries: [Entry], id: Str) {
   claim latest_score(one, entries, id)
     == if is_given(entries, id) { latest_score(other, entries, id) } else { one.get(id) }
