@@ -6,7 +6,6 @@ import ./competition { Competition, Match, has_distinct_ids }
 import ./fan { Fan, Mark }
 import ./lines { name_key }
 import ./published_file { Row }
-import ./reveals { stages_revealed_by }
 import ./rivals { Calendar, days_from, is_day_for, max_days_out, meets_again }
 import ./score { Score, is_swapped }
 import ./screen {
@@ -24,6 +23,11 @@ pub type Scorelines = Map<Text, Scoreline>
 // `results` has those given by id and those from rows, hidden or not. `scorelines` is what to
 // remember of the rows, and `fresh` has the ids of the matches that took one in this run.
 pub data Placing { results: Findings, scorelines: Scorelines, fresh: Set<Text> = Set() }
+
+fn Placing.give(edit self, id: Str, line: Scoreline) {
+  @results[id] = Finding { score: line.score, row_date: line.date }
+  @scorelines[id] = line
+}
 
 // Gives each match that has no result by id its nearest row in `rows`, or else a past run's.
 pub fn place(
@@ -67,7 +71,6 @@ pub fn place(
 
   listing = listing_of(rows)
   calendar = Calendar(competition)
-  indistinct = indistinct_matches(competition)
   fan = having_watched_all(competition)
 
   // A match's teams only depend on the matches before it, so the order of the rows doesn't matter.
@@ -91,17 +94,11 @@ pub fn place(
       view = View { competition, statuses }
       home = view.team(competition.home(at))
       away = view.team(competition.away(at))
-      fresh = if indistinct.has(at) {
-        none
-      } else {
-        look_up(rows, listing, calendar, view, at, home, away)
-      }
-
-      if fresh is not none { _ = placing.fresh.add(fixture.id) }
-      if (fresh else remembered.get(fixture.id)?.fitted(home, away, competition)) is some(line)
-          and (fresh is not none or line.fits_dates(calendar, indistinct, view, at)) {
-        placing.results[fixture.id] = Finding { score: line.score, row_date: line.date }
-        placing.scorelines[fixture.id] = line
+      if look_up(rows, listing, calendar, view, at, home, away) is some(fresh) {
+        placing.give(fixture.id, fresh)
+        _ = placing.fresh.add(fixture.id)
+      } else if recall(remembered, calendar, view, at, home, away) is some(kept) {
+        placing.give(fixture.id, kept)
       }
     }
 
@@ -265,6 +262,21 @@ fn look_up(
   none
 }
 
+// Returns a match's remembered row, if its teams and the file's dates would still give it that one.
+fn recall(
+  remembered: Scorelines,
+  calendar: Calendar,
+  view: View,
+  at: Size,
+  home: Text?,
+  away: Text?,
+) -> Scoreline? {
+  kept = try remembered.get(view.competition.matches[at].id)
+  line = try kept.fitted(home, away, view.competition)
+  if line.date is some(date) and not calendar.gives_day(view, at, date.day_number()) { return none }
+  line
+}
+
 // Returns a remembered row as its match has it now, or none if that's between other teams. A team
 // is none if its side isn't known.
 fn Scoreline.fitted(self, home: Text?, away: Text?, competition: Competition) -> Scoreline? {
@@ -295,58 +307,10 @@ fn Scoreline.fitted(self, home: Text?, away: Text?, competition: Competition) ->
   Scoreline { ..line, home: home else line.home, away: away else line.away }
 }
 
-// Says whether the file's dates would still give a remembered row to its match.
-fn Scoreline.fits_dates(
-  self,
-  calendar: Calendar,
-  indistinct: Set<Size>,
-  view: View,
-  at: Size,
-) -> Bool {
-  date = @date else return true
-  not indistinct.has(at) and calendar.gives_day(view, at, date.day_number())
-}
-
 // A remembered name that no team goes by any more has been changed in the competition file.
 fn is_another_team(team: Text?, remembered: Str, competition: Competition) -> Bool {
   team is some(name)
     and name != remembered
     and competition.spellings.get(name_key(remembered)) is some(owner)
     and owner != name
-}
-
-// Returns the matches that a row can't tell apart from another on the same date. This goes by the
-// calendar alone. If it went by who turned out to be playing, a hidden result would have a say.
-fn indistinct_matches(competition: Competition) -> Set<Size> {
-  matches = competition.matches[..]
-  var meetings = Map<(time.Date, Size, Size, Size), Int>()
-  for fixture in matches { meetings.increment(meeting(fixture)) }
-
-  // A tie's matches have the same sides, so that leaves those that reveal an earlier stage.
-  stage_days = Set.of(matches.map(fixture => (fixture.stage, fixture.kickoff.date)))
-  var found = Set<Size>(), revealed_days = Set<(Size, time.Date)>()
-  for at, fixture in reverse matches {
-    date = fixture.kickoff.date
-    if meetings[meeting(fixture)] > 1 or revealed_days.has((fixture.stage, date)) {
-      _ = found.add(at)
-    }
-
-    for stage in stages_revealed_by(competition, at) {
-      if not stage_days.has((stage, date)) { continue }
-      _ = found.add(at)
-      _ = revealed_days.add((stage, date))
-    }
-  }
-
-  found
-}
-
-// This is the same for two matches if they're on one date and have the same two sides.
-fn meeting(fixture: Match) -> (time.Date, Size, Size, Size) {
-  (
-    fixture.kickoff.date,
-    fixture.stage,
-    min(fixture.home, fixture.away),
-    max(fixture.home, fixture.away),
-  )
 }

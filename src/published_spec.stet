@@ -70,8 +70,8 @@ spec fn listed_line(view: View, at: Size, rows: [Row]) -> Scoreline? {
   Scoreline { home, away, score, date: row.date }
 }
 
-// The match has the nearest of these rows that's for it, unless it can't be told apart from
-// another. Failing that, it has the one that's remembered, if that still fits.
+// The match has the nearest of these rows that's for it. Failing that, it has the one that's
+// remembered, if that still fits.
 spec fn is_placed(
   placing: Placing,
   view: View,
@@ -81,10 +81,7 @@ spec fn is_placed(
 ) -> Bool {
   fixture = view.competition.matches.get(at) else return false
   (home, away) = teams_of(view, at)
-  listed = listed_line(view, at, rows)
-  if listed is some(line)
-      and indistinct_matches(view.competition) returns _
-      and not indistinct_matches(view.competition).has(at) {
+  if listed_line(view, at, rows) is some(line) {
     return placing.fresh.has(fixture.id) and has_line(placing, fixture.id, line)
   }
 
@@ -103,8 +100,6 @@ spec fn is_placed(
 spec fn is_dated_for(view: View, at: Size, line: Scoreline) -> Bool {
   date = line.date else return true
   is_day_for(view, at, date.day_number())
-    and indistinct_matches(view.competition) returns _
-    and not indistinct_matches(view.competition).has(at)
 }
 
 spec fn has_line(placing: Placing, id: Str, line: Scoreline) -> Bool {

@@ -1,12 +1,13 @@
-// A row that isn't on a match's date may be for another meeting of its teams, which is the match's
-// rival for that row. Days are counted by their numbers, so months and years make no difference.
+// Decides, by its date, whether a row between a match's teams is that match's. It may be for
+// another meeting of theirs, which is the match's rival for that row. Days are counted by their
+// numbers, so months and years make no difference.
 //
 // This only goes by the calendar and by results that the match itself reveals. If it went by who
 // turned out to play later on, or by the other rows, a hidden match would have a say.
 part rivals_spec
 
 import ./competition { Competition, Match }
-import ./reveals { comes_by_way_of, stages_behind }
+import ./reveals { comes_by_way_of, stages_behind, stages_revealed_by }
 import ./view { View, Visit, came_through }
 
 // The furthest that a row's date may be from its match's.
@@ -22,8 +23,13 @@ fn Pairing.new(stage: Size, one: Size, other: Size) -> Pairing {
 fn pairing_of(fixture: Match) -> Pairing { Pairing(fixture.stage, fixture.home, fixture.away) }
 
 // `meetings` has the days on which each pairing has a match. `rematches` has the days on which two
-// of a stage's teams may meet again in a later one.
-pub type Calendar { meetings: Set<(Int, Pairing)>, rematches: Set<(Int, Size)> }
+// of a stage's teams may meet again in a later one. `indistinct` has the matches that have a rival
+// on their own day, and so take no row at all.
+pub type Calendar {
+  meetings: Set<(Int, Pairing)>,
+  rematches: Set<(Int, Size)>,
+  indistinct: Set<Size>,
+}
 
 pub fn Calendar.new(competition: Competition) -> Calendar {
   claim result.is_of(competition)
@@ -37,7 +43,35 @@ pub fn Calendar.new(competition: Competition) -> Calendar {
     rematches.extend(rematched_stages(competition, at).map(stage => (fixture.day(), stage)))
   }
 
-  Calendar { meetings, rematches }
+  Calendar { meetings, rematches, indistinct: indistinct_matches(competition) }
+}
+
+// Returns the matches that a row can't tell apart from another on the same day. This goes by the
+// calendar alone, and by no result.
+pub fn indistinct_matches(competition: Competition) -> Set<Size> {
+  matches = competition.matches[..]
+  var meeting_counts = Map<(Int, Pairing), Int>()
+  for fixture in matches {
+    meeting_counts.increment((fixture.day(), pairing_of(fixture)))
+  }
+
+  // A tie's matches have the same sides, so that leaves those that reveal an earlier stage.
+  stage_days = Set.of(matches.map(fixture => (fixture.day(), fixture.stage)))
+  var found = Set<Size>(), revealed_days = Set<(Int, Size)>()
+  for at, fixture in reverse matches {
+    day = fixture.day()
+    if meeting_counts[(day, pairing_of(fixture))] > 1 or revealed_days.has((day, fixture.stage)) {
+      _ = found.add(at)
+    }
+
+    for stage in stages_revealed_by(competition, at) {
+      if not stage_days.has((day, stage)) { continue }
+      _ = found.add(at)
+      _ = revealed_days.add((day, stage))
+    }
+  }
+
+  found
 }
 
 // Returns the earlier stages that both of a match's sides come by way of.
@@ -54,6 +88,8 @@ fn rematched_stages(competition: Competition, at: Size) -> List<Size> {
 pub fn Calendar.gives_day(self, view: View, at: Size, day: Int) -> Bool {
   claim if @is_of(view.competition) { result == is_day_for(view, at, day) }
 
+  if @indistinct.has(at) { return false }
+
   days_out = (day - view.competition.matches[at].day()).abs()
   days_out == 0
     or (days_out <= max_days_out
@@ -69,11 +105,7 @@ fn Calendar.has_rival_in_stage(self, competition: Competition, at: Size, day: In
   }
 
   fixture = competition.matches[at]
-  for near in day - max_days_out..day + max_days_out + 1 {
-    if near != fixture.day() and @meetings.has((near, pairing_of(fixture))) { return true }
-  }
-
-  false
+  any_day_near(day, near => near != fixture.day() and @meetings.has((near, pairing_of(fixture))))
 }
 
 fn Calendar.has_later_rival(self, competition: Competition, at: Size, day: Int) -> Bool {
@@ -82,11 +114,7 @@ fn Calendar.has_later_rival(self, competition: Competition, at: Size, day: Int) 
     result == any rival in competition.matches { is_later_rival(competition, fixture, rival, day) }
   }
 
-  for near in day - max_days_out..day + max_days_out + 1 {
-    if @rematches.has((near, competition.matches[at].stage)) { return true }
-  }
-
-  false
+  any_day_near(day, near => @rematches.has((near, competition.matches[at].stage)))
 }
 
 fn Calendar.has_earlier_rival(self, view: View, at: Size, day: Int) -> Bool {
@@ -101,8 +129,13 @@ fn Calendar.has_earlier_rival(self, view: View, at: Size, day: Int) -> Bool {
 fn Calendar.has_meeting_near(self, pairing: Pairing, day: Int) -> Bool {
   claim result == any key in @meetings { key.1 == pairing and (key.0 - day).abs() <= 2 }
 
+  any_day_near(day, near => @meetings.has((near, pairing)))
+}
+
+// Says whether a test passes for any day that a row of this day could be meant for.
+fn any_day_near(day: Int, passes: fn(Int) -> Bool) -> Bool {
   for near in day - max_days_out..day + max_days_out + 1 {
-    if @meetings.has((near, pairing)) { return true }
+    if passes(near) { return true }
   }
 
   false

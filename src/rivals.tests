@@ -1,4 +1,5 @@
-import ./samples { findings_of }
+import ./reveals { between, revealed_by }
+import ./samples { cup_with, dated, findings_of }
 import ./screen
 
 // Returns how many days out a row may be for a match, once the cup's results have all been seen.
@@ -58,4 +59,41 @@ test "teams are followed through the rounds between two meetings" {
     + "knockout: Final\nF 2027-01-04 2nd in Group v winner of Semi"
   expect free_days(file, "A1") == [-2, -1, 0] and free_days(file, "F") == [0, 1, 2]
   expect free_days(file.replace("F 2027-01-04", "F 2027-01-13"), "S2") == [0, 1, 2]
+}
+
+fn indistinct_ids(file: Str) -> Text {
+  competition = samples.read(file)
+  samples.ids(competition, indistinct_matches(competition).keys().sorted())
+}
+
+test "matches on one date can be told apart, unless they share their sides or one reveals the other" {
+  expect indistinct_ids(samples.cup_file) == ""
+  expect indistinct_ids(cup_with("A2", "01-01")) == ""
+    and indistinct_ids(cup_with("S1", "01-11")) == ""
+  expect indistinct_ids(cup_with("P3", "01-11")) == "P2 P3"
+  expect indistinct_ids(cup_with("S1", "01-03")) == "A3 S1"
+  expect indistinct_ids(cup_with("F", "01-02")) == "A2 F"
+}
+
+fn gives_away(competition: Competition, later: Size, earlier: Size) -> Bool {
+  revealed_by(competition, later).any(at => at == earlier or gives_away(competition, at, earlier))
+}
+
+type Day = Int where 1 <= it <= 6
+
+test "whatever the dates, the matches that can't be told apart are those that the rule gives" (
+  drawn: [Day; 10],
+) {
+  var days = drawn.map(day => Int(day))
+  days[3..5].sort()
+  competition = dated(days)
+  all = between(0, days.size)
+  expect indistinct_matches(competition).keys().sorted() == all.filter(one => all.any(other => {
+    sides = [competition.home(other), competition.away(other)]
+    one != other
+      and days[one] == days[other]
+      and ((sides.has(competition.home(one)) and sides.has(competition.away(one)))
+        or gives_away(competition, one, other)
+        or gives_away(competition, other, one))
+  }))
 }

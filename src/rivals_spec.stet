@@ -5,11 +5,17 @@ pub spec fn days_from(fixture: Match, day: Int) -> Int {
   (day - fixture.kickoff.date.day_number()).abs()
 }
 
-// A row on a match's own date is its own. So is one within two days, unless a rival is too.
+// A match that can't be told apart from another has no day. For any other, a row on its own date is
+// its own. So is one within two days, unless a rival is too.
 pub spec fn is_day_for(view: View, at: Size, day: Int) -> Bool {
   fixture = view.competition.matches.get(at) else return false
-  days_from(fixture, day) == 0
-    or (days_from(fixture, day) <= 2 and not has_rival(view, fixture, day))
+  is_distinct(view.competition, at)
+    and (days_from(fixture, day) == 0
+      or (days_from(fixture, day) <= 2 and not has_rival(view, fixture, day)))
+}
+
+spec fn is_distinct(competition: Competition, at: Size) -> Bool {
+  indistinct_matches(competition) returns _ and not indistinct_matches(competition).has(at)
 }
 
 spec fn has_rival(view: View, fixture: Match, day: Int) -> Bool {
@@ -62,6 +68,7 @@ spec fn may_be_rematch(competition: Competition, fixture: Match, stage: Int) -> 
 pub spec fn Calendar.is_of(self, competition: Competition) -> Bool {
   lists_meetings(@meetings, competition.matches)
     and lists_rematches(@rematches, competition, competition.matches.size)
+    and every at: Size { @indistinct.has(at) == not is_distinct(competition, at) }
 }
 
 spec fn lists_meetings(meetings: Set<(Int, Pairing)>, matches: [Match]) -> Bool {

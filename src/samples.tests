@@ -78,3 +78,41 @@ pub fn written(score: Score) -> Text {
   if score.shootout is some(kicks) { text.add(" pens {kicks.home}-{kicks.away}") }
   text
 }
+
+// Returns the sample cup with one match moved to a date such as 01-31.
+pub fn cup_with(id: Str, date: Str) -> Text {
+  (before, some(after)) = cup_file.cut_text("{id} 2027-") else panic("that's a match")
+  "{before}{id} 2027-{date}{after[date.size..]}"
+}
+
+// The plate has matches that reveal two stages, one stage and none.
+const undated = """
+  competition: C
+  league: Group
+    teams: A, B, C
+    G1 DATE A v B
+    G2 DATE B v A
+    G3 DATE B v C
+  two legs: Semi
+    S1 DATE 1st in Group v D
+    S2 DATE D v 1st in Group
+  knockout: Other
+    O DATE E v F
+  league: Plate
+    teams: loser of Semi, loser of Other, G, H
+    P1 DATE loser of Semi v loser of Other
+    P2 DATE loser of Other v G
+    P3 DATE G v H
+  knockout: Final
+    F DATE 1st in Plate v 2nd in Group
+  """
+
+// Returns `undated` with its matches on these days of January.
+pub fn dated(days: [Int]) -> Competition {
+  var file = ""
+  for at, piece in undated.split_text("DATE").list() {
+    file.add(if at < days.size { "{piece}{january(days[at])}" } else { piece })
+  }
+
+  read(file)
+}
