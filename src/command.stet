@@ -3,8 +3,8 @@ import time
 import ./competition { Competition, has_distinct_ids }
 import ./lineups
 import ./memory {
-  Memory, Season, agree_on_shown_days, has_no_stale_result, has_right_days, has_right_results,
-  has_right_rows, is_outdated,
+  Memory, Season, Update, agree_on_shown_days, has_no_stale_result, has_right_days,
+  has_right_results, has_right_rows,
 }
 import ./published { Placing, Sources, say_the_same_where_open }
 import ./published_file { Row }
@@ -23,46 +23,42 @@ spec fn Command.season_in(self, memory: Memory) -> Season {
   memory.seasons.get(@competition.title) else Season {}
 }
 
-spec fn Command.taken_over(self, memory: Memory) -> Set<Text> {
-  lineups.taken_over(@season_in(memory).lineups, @competition)
+spec fn Command.update(self, memory: Memory, entries: [Entry]) -> Update {
+  @season_in(memory).updated(entries, @competition, @today)
 }
 
-// This takes the season as it was before the run's results were updated.
-fn Command.occasion(self, before: Season, taken_over: Set<Text>) -> Occasion {
+fn Command.occasion(self, update: Update) -> Occasion {
   claim result.today == @today
     and result.is_full == @is_full
-    and identical(result.reported, before.reported)
-  claim every id: Text {
-    result.forgotten.has(id)
-      == (before.reported.has(id) and is_outdated(before, @competition.matches, taken_over, id))
-  }
+    and identical(result.reported, update.season.reported)
+    and identical(result.forgotten, update.forgotten)
 
   Occasion {
     today: @today,
-    reported: before.reported,
-    forgotten: before.outdated_reports(@competition.matches, taken_over),
+    reported: update.season.reported,
+    forgotten: update.forgotten,
     is_full: @is_full,
   }
 }
 
 // The results that a run works from: those given by id, and then the rows for the other matches.
 spec fn Command.placing(self, memory: Memory, entries: [Entry], rows: [Row]) -> Placing {
-  given = @season_in(memory).updated(entries, @competition.matches, @taken_over(memory), @today)
+  given = @update(memory, entries).season
   published.place(@competition, given.results, given.scorelines, rows)
 }
 
 pub fn Command.run(self, take memory: Memory, entries: [Entry], rows: [Row]) -> Outcome {
   spec before = @season_in(old memory)
-  spec new_ids = @taken_over(old memory)
 
   // It's refused just when the request is, and for that reason, so no result has a say in it.
-  spec asked = request.apply(@request, before.fan, @competition, new_ids, @today)
+  spec taken_over = lineups.taken_over(before.lineups, @competition)
+  spec asked = request.apply(@request, before.fan, @competition, taken_over, @today)
   claim if fails refusal { asked fails refusal }
 
   // The request and the results are added to what was remembered.
   claim if succeeds { identical(@season_in(result.memory).fan, asked) }
   claim if succeeds {
-    has_right_results(@season_in(result.memory), before, entries, @competition.matches, new_ids)
+    has_right_results(@season_in(result.memory), before, entries, @competition)
   }
 
   // No result is left for a match that has moved past the days that it could have been meant for.
@@ -79,9 +75,7 @@ pub fn Command.run(self, take memory: Memory, entries: [Entry], rows: [Row]) -> 
   claim if succeeds {
     after = @season_in(result.memory)
     identical(after.scorelines, placing.scorelines)
-      and has_right_rows(
-        after, before, entries, placing.fresh, @competition.matches, new_ids, @today,
-      )
+      and has_right_rows(after, before, entries, placing.fresh, @competition, @today)
   }
 
   // No row replaces a result that was given by id.
@@ -94,7 +88,12 @@ pub fn Command.run(self, take memory: Memory, entries: [Entry], rows: [Row]) -> 
   // The roundup is for the fan and the results that are now remembered, of both kinds.
   claim if succeeds {
     after = @season_in(result.memory)
-    made = roundup.make(@competition, after.fan, placing.results, @occasion(before, new_ids))
+    made = roundup.make(
+      @competition,
+      after.fan,
+      placing.results,
+      @occasion(@update(old memory, entries)),
+    )
     result.text == made.text and identical(after.reported, made.reported)
   }
 
@@ -115,11 +114,10 @@ pub fn Command.run(self, take memory: Memory, entries: [Entry], rows: [Row]) -> 
   }
 
   edit season = memory.seasons.get_or_insert(@competition.title, Season {})
-  taken_over = lineups.taken_over(season.lineups, @competition)
-  fan = request.apply(@request, season.fan, @competition, taken_over, @today)
-  occasion = @occasion(season, taken_over)
-  season = Season { ..season.updated(entries, @competition.matches, taken_over, @today), fan }
-  season.lineups = lineups.brought_up_to_date(season.lineups, @competition)
+  update = season.updated(entries, @competition, @today)
+  fan = request.apply(@request, season.fan, @competition, update.taken_over, @today)
+  occasion = @occasion(update)
+  season = Season { ..update.season, fan }
   placed = published.place(@competition, season.results, season.scorelines, rows)
   season.remember_rows(placed, @competition.matches, @today)
 
@@ -196,12 +194,14 @@ pub proof fn runs_give_nothing_away(
   if command.run(one, entries, rows) returns first
       and command.run(other, other_entries, other_rows) returns _ {
     season = command.season_in(first.memory)
-    occasion = command.occasion(command.season_in(one), command.taken_over(one))
+    occasion = command.occasion(command.update(one, entries))
     memory.only_shown_days_count(
       command.season_in(one),
+      entries,
       command.season_in(other),
-      command.competition.matches,
-      command.taken_over(one),
+      other_entries,
+      command.competition,
+      command.today,
     )
 
     roundup.gives_nothing_away(
@@ -253,6 +253,6 @@ pub proof fn lists_give_nothing_away(
 }
 
 spec fn Command.sources(self, memory: Memory, entries: [Entry], rows: [Row]) -> Sources {
-  given = @season_in(memory).updated(entries, @competition.matches, @taken_over(memory), @today)
+  given = @update(memory, entries).season
   Sources { by_id: given.results, remembered: given.scorelines, rows }
 }

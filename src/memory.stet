@@ -3,7 +3,7 @@ part memory_spec, proofs/memory
 
 import bytes { Bytes }
 import time
-import ./competition { Match, has_distinct_ids }
+import ./competition { Competition, Match, has_distinct_ids }
 import ./fan { Fan }
 import ./lineups { Lineups }
 import ./published { Placing, Scorelines }
@@ -46,42 +46,42 @@ pub fn Memory.encode(self) -> List<u8> {
   concat([signature, bytes.encode(self)])
 }
 
-// A match isn't the one that its id's result was given for if it has taken over that id, or has
-// moved past the result's last day.
-fn Season.is_new_match(self, fixture: Match, taken_over: Set<Text>) -> Bool {
-  taken_over.has(fixture.id)
-    or (@last_days.get(fixture.id) is some(day) and fixture.kickoff.date > day)
-}
+// `taken_over` has the ids whose sides have changed, and `forgotten` has those whose results had
+// been reported and are now forgotten.
+pub data Update { season: Season, taken_over: Set<Text>, forgotten: Set<Text> }
 
-// Returns the ids of the reported results that `updated` is going to forget.
-pub fn Season.outdated_reports(self, matches: [Match], taken_over: Set<Text>) -> Set<Text> {
-  claim every id: Text {
-    result.has(id) == (@reported.has(id) and is_outdated(self, matches, taken_over, id))
-  }
-
-  outdated =
-    matches.filter(fixture => @reported.has(fixture.id) and @is_new_match(fixture, taken_over))
-  Set.of(outdated.map(fixture => fixture.id))
-}
-
-// Forgets the results whose ids have new matches, and adds those that are given by id today.
+// Fits a season to the competition file as it is now, by forgetting the results whose ids have new
+// matches, and adds those that are given by id today.
 pub fn Season.updated(
   self,
   entries: [Entry],
-  matches: [Match],
-  taken_over: Set<Text>,
+  competition: Competition,
   today: time.Date,
-) -> Season {
-  claim has_right_results(result, self, entries, matches, taken_over)
-  claim has_right_days(result, self, entries, matches, today)
-  claim if has_distinct_ids(matches) { has_no_stale_result(result, matches) }
-  claim has_right_rows(result, self, entries, Set(), matches, taken_over, today)
-  claim every id, line in result.scorelines { @scorelines.get(id) == line }
+) -> Update {
+  claim has_right_results(result.season, self, entries, competition)
+  claim has_right_days(result.season, self, entries, competition.matches, today)
+  claim if has_distinct_ids(competition.matches) {
+    has_no_stale_result(result.season, competition.matches)
+  }
 
+  claim has_right_rows(result.season, self, entries, Set(), competition, today)
+  claim every id, line in result.season.scorelines { @scorelines.get(id) == line }
+
+  claim identical(result.taken_over, lineups.taken_over(@lineups, competition))
+  claim identical(result.season.lineups, lineups.brought_up_to_date(@lineups, competition))
+  claim identical(result.season.reported, @reported)
+  claim every id: Text {
+    result.forgotten.has(id) == (@reported.has(id) and is_outdated(self, competition, id))
+  }
+
+  taken_over = lineups.taken_over(@lineups, competition)
+  outdated = @outdated_ids(competition.matches, taken_over)
   var season = copy self
-  season.forget_outdated_results(matches, taken_over)
+  season.forget_results(outdated)
+  season.lineups = lineups.brought_up_to_date(season.lineups, competition)
+
   spec kept = season.results
-  days = Map.of(matches, fixture => (fixture.id, fixture.last_day_meant(today)))
+  days = Map.of(competition.matches, fixture => (fixture.id, fixture.last_day_meant(today)))
   season.date_older_results(days, today)
   season.add_results(entries, days, today)
   prove every id: Text {
@@ -91,7 +91,7 @@ pub fn Season.updated(
     only_what_is_given_changes(kept, @results, entries, id)
   }
 
-  season
+  Update { season, taken_over, forgotten: @reported_among(outdated) }
 }
 
 pub fn Season.remember_rows(edit self, placing: Placing, matches: [Match], today: time.Date) {
@@ -110,14 +110,33 @@ pub fn Season.remember_rows(edit self, placing: Placing, matches: [Match], today
   }
 }
 
-fn Season.forget_outdated_results(edit self, matches: [Match], taken_over: Set<Text>) {
-  claim is_rid_of_outdated(self, old self, matches, taken_over)
+// A match isn't the one that its id's result was given for if it has taken over that id, or has
+// moved past the result's last day.
+fn Season.outdated_ids(self, matches: [Match], taken_over: Set<Text>) -> Set<Text> {
+  outdated = matches.filter(fixture => {
+    taken_over.has(fixture.id)
+      or (@last_days.get(fixture.id) is some(day) and fixture.kickoff.date > day)
+  })
 
-  for done, fixture in matches {
-    invariant is_rid_of_outdated(self, old self, matches[..done], taken_over)
+  Set.of(outdated.map(fixture => fixture.id))
+}
 
-    if @is_new_match(fixture, taken_over) { @forget_result(fixture.id) }
+fn Season.reported_among(self, ids: Set<Text>) -> Set<Text> {
+  Set.of(@reported.keys().filter(id => ids.has(id)))
+}
+
+fn Season.forget_results(edit self, ids: Set<Text>) {
+  claim every id: Text {
+    if ids.has(id) {
+      not @results.has(id) and not @scorelines.has(id) and not @last_days.has(id)
+    } else {
+      @results.get(id) == (old @results).get(id)
+        and @scorelines.get(id) == (old @scorelines).get(id)
+        and @last_days.get(id) == (old @last_days).get(id)
+    }
   }
+
+  for id in ids { @forget_result(id) }
 }
 
 fn Season.forget_result(edit self, id: Str) {

@@ -11,10 +11,11 @@ spec fn is_given(entries: [Entry], id: Str) -> Bool {
   any entry in entries { entry.id == id }
 }
 
-pub spec fn is_outdated(season: Season, matches: [Match], taken_over: Set<Text>, id: Str) -> Bool {
-  any fixture in matches {
+// The id has other sides than it had, or its match has moved past its result's last day.
+spec fn is_outdated(season: Season, competition: Competition, id: Str) -> Bool {
+  any fixture in competition.matches {
     fixture.id == id
-      and (taken_over.has(id)
+      and (lineups.taken_over(season.lineups, competition).has(id)
         or (season.last_days.get(id) is some(day) and fixture.kickoff.date > day))
   }
 }
@@ -24,11 +25,10 @@ pub spec fn has_right_results(
   after: Season,
   before: Season,
   entries: [Entry],
-  matches: [Match],
-  taken_over: Set<Text>,
+  competition: Competition,
 ) -> Bool {
   every id: Text {
-    if is_outdated(before, matches, taken_over, id) and not is_given(entries, id) {
+    if is_outdated(before, competition, id) and not is_given(entries, id) {
       not after.results.has(id)
     } else {
       after.results.get(id) == latest_score(before.results, entries, id)
@@ -67,17 +67,16 @@ pub spec fn has_right_rows(
   before: Season,
   entries: [Entry],
   fresh: Set<Text>,
-  matches: [Match],
-  taken_over: Set<Text>,
+  competition: Competition,
   today: time.Date,
 ) -> Bool {
   every id: Text {
     if fresh.has(id) {
       after.scorelines.has(id)
         and after.last_days.get(id) is some(day)
-        and is_new_last_day(day, matches, id, today)
+        and is_new_last_day(day, competition.matches, id, today)
     } else if before.scorelines.has(id)
-        and not is_outdated(before, matches, taken_over, id)
+        and not is_outdated(before, competition, id)
         and not is_given(entries, id) {
       after.scorelines.has(id)
         and if before.last_days.has(id) { after.last_days.get(id) == before.last_days.get(id) }

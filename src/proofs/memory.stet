@@ -1,23 +1,6 @@
 // Why forgetting results and then adding others does what memory_spec.stet describes.
 part of memory
 
-spec fn is_rid_of_outdated(
-  after: Season,
-  before: Season,
-  matches: [Match],
-  taken_over: Set<Text>,
-) -> Bool {
-  every id: Text {
-    if is_outdated(before, matches, taken_over, id) {
-      not after.results.has(id) and not after.scorelines.has(id) and not after.last_days.has(id)
-    } else {
-      after.results.get(id) == before.results.get(id)
-        and after.scorelines.get(id) == before.scorelines.get(id)
-        and after.last_days.get(id) == before.last_days.get(id)
-    }
-  }
-}
-
 proof fn only_what_is_given_changes(one: Results, other: Results, entries: [Entry], id: Str) {
   claim latest_score(one, entries, id)
     == if is_given(entries, id) { latest_score(other, entries, id) } else { one.get(id) }
@@ -27,19 +10,23 @@ proof fn only_what_is_given_changes(one: Results, other: Results, entries: [Entr
 // withdrawn.
 pub proof fn only_shown_days_count(
   one: Season,
+  entries: [Entry],
   other: Season,
-  matches: [Match],
-  taken_over: Set<Text>,
+  other_entries: [Entry],
+  competition: Competition,
+  today: time.Date,
 ) {
-  require identical(one.reported, other.reported), agree_on_shown_days(one, other)
+  require identical(one.reported, other.reported), identical(one.lineups, other.lineups)
+  require agree_on_shown_days(one, other)
   claim identical(
-    one.outdated_reports(matches, taken_over),
-    other.outdated_reports(matches, taken_over),
+    one.updated(entries, competition, today).forgotten,
+    other.updated(other_entries, competition, today).forgotten,
   )
 
+  taken_over = lineups.taken_over(one.lineups, competition)
   filter_same(
-    matches,
-    fixture => one.reported.has(fixture.id) and one.is_new_match(fixture, taken_over),
-    fixture => other.reported.has(fixture.id) and other.is_new_match(fixture, taken_over),
+    one.reported.keys(),
+    id => one.outdated_ids(competition.matches, taken_over).has(id),
+    id => other.outdated_ids(competition.matches, taken_over).has(id),
   )
 }
