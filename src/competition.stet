@@ -45,7 +45,7 @@ pub fn Match.day(self) -> Int { @kickoff.date.day_number() }
 // What's said of a match today can be meant for any day up to today, or up to the match's own date.
 pub fn Match.last_day_meant(self, today: time.Date) -> time.Date { max(@kickoff.date, today) }
 
-// `spellings` gives the team for each name that a published list may use, by its `name_key`.
+// `spellings` gives the team for each name that a published list may use, by its `spelling_key`.
 pub data Competition {
   title: Text,
   stages: List<Stage>,

@@ -5,18 +5,23 @@ import ./competition {
   Competition, Format, Kickoff, League, Match, Points, Ranking, Side, Stage, has_distinct_ids,
 }
 import ./knockout { Tie, has_right_size }
-import ./lines { BadLine, Line }
+import ./lines { BadLine, Line, spelling_key }
 
 // The line that opens a stage, and the lines below it.
 data Section { heading: Line, name: Text, format: Format, body: List<Line> }
 
+// The stage that a side is entered in, and its position among that stage's sides.
+data Entrant { stage: Size, side: Size }
+
+// `stage_positions` and `entered` find a stage by its `spelling_key`, and a side by its `side_key`.
 // `stage_words` has the `spaced_words` of each stage's name.
 type Reader {
   stages: List<Stage> = [],
+  stage_positions: Map<Text, Size> = Map(),
   stage_words: List<Text> = [],
   matches: List<Match> = [],
   id_keys: Set<Text> = Set(),
-  entered: Set<Side> = Set(),
+  entered: Map<Side, Entrant> = Map(),
 }
   claim has_distinct_ids(@matches)
   claim every fixture in @matches { @id_keys.has(fixture.id.lower_ascii()) }
@@ -39,16 +44,16 @@ pub fn read(file: Str) -> Competition {
 
 // An `alias:` line belongs to no stage, and may come before its team is entered.
 fn read_spellings(all: [Line], teams: [Text]) -> Map<Text, Text> {
-  own_names = Map.of(teams, team => (unicode.name_key(team), team))
+  own_names = Map.of(teams, team => (spelling_key(team), team))
   var spellings = copy own_names
   for line in all {
     alias = setting(line, "alias") else continue
     (name, some(others)) = alias.cut_last('=') else fail line.bad(expected_alias)
     team =
-      own_names.get(unicode.name_key(name)) else fail line.bad("this team isn't in the competition")
+      own_names.get(spelling_key(name)) else fail line.bad("this team isn't in the competition")
     for other in others.split(',') {
       if other.is_blank() { fail line.bad(expected_alias) }
-      if spellings.get_or_insert(unicode.name_key(other), team) != team {
+      if spellings.get_or_insert(spelling_key(other), team) != team {
         fail line.bad("a spelling here belongs to another team")
       }
     }
@@ -108,14 +113,12 @@ fn Reader.add_stage(edit self, section: Section) {
     fail heading.bad("a side that comes from an earlier stage has no match in this one")
   }
 
+  @stage_positions[spelling_key(stage.name)] = @stages.size
   @stage_words.push(spaced_words(stage.name))
   @stages.push(stage)
 }
 
-fn Reader.find_stage(self, name: Str) -> Size? {
-  key = unicode.name_key(name)
-  @stages.find_where(stage => unicode.name_key(stage.name) == key)
-}
+fn Reader.find_stage(self, name: Str) -> Size? { @stage_positions.get(spelling_key(name)) }
 
 fn Reader.read_league(edit self, edit stage: Stage, body: [Line]) {
   var league = League {}
@@ -128,9 +131,9 @@ fn Reader.read_league(edit self, edit stage: Stage, body: [Line]) {
       league.ranking = Ranking.all.first_where(ranking => ranking.wording == wording)
         else fail line.bad("expected `ranking: head-to-head` or `ranking: goal difference`")
     } else if setting(line, "tiebreak") is some(names) {
-      for name in names.split(',') { league.tiebreak.push(@find_side(stage, name, line)) }
+      for name in names.split(',') { league.tiebreak.push(@find_side(name, line)) }
     } else {
-      @add_match(stage, read_fixture(line), line)
+      @add_match(read_fixture(line), line)
     }
   }
 
@@ -150,7 +153,7 @@ fn Reader.read_tie(edit self, edit stage: Stage, tie: Tie, body: [Line]) {
       for name in [fixture.home, fixture.away] { @enter(edit stage, @read_side(line, name), line) }
     }
 
-    @add_match(stage, fixture, line)
+    @add_match(fixture, line)
     if index > 0 {
       [before, this] = @matches.last_items(2) else panic("this isn't the tie's first match")
       if this.kickoff.instant() < before.kickoff.instant() {
@@ -227,7 +230,7 @@ fn has_place_word(words: Str) -> Bool {
 
 // Turns `Semi-final (1)` into ` semi final 1 `, so that a search for it finds only whole words.
 fn spaced_words(name: Str) -> Text {
-  words = unicode.split_where(unicode.name_key(name), c => {
+  words = unicode.split_where(spelling_key(name), c => {
     c.is_space() or unicode.is_punctuation_or_symbol(c)
   })
 
@@ -236,7 +239,7 @@ fn spaced_words(name: Str) -> Text {
 
 // Sides are the same if their keys are, however they're capitalized.
 fn side_key(side: Side) -> Side {
-  if side is :team(name) { :team(unicode.name_key(name)) } else { side }
+  if side is :team(name) { :team(spelling_key(name)) } else { side }
 }
 
 // A team is named in one stage only. Its name in a later one would show that it got through.
@@ -247,12 +250,14 @@ fn Reader.enter(edit self, edit stage: Stage, side: Side, line: Line) {
     )
   }
 
-  if not @entered.add(side_key(side)) {
+  key = side_key(side)
+  if @entered.has(key) {
     fail line.bad(
       "a side here is already entered. For a later stage, write `winner of STAGE` or `1st in STAGE`"
     )
   }
 
+  @entered[key] = Entrant { stage: @stages.size, side: stage.sides.size }
   stage.sides.push(side)
 }
 
@@ -289,16 +294,20 @@ fn cut_time(text: Str) -> (time.TimeOfDay?, Str)? {
   (clock, rest)
 }
 
-fn Reader.add_match(edit self, stage: Stage, fixture: Fixture, line: Line) {
-  home = @find_side(stage, fixture.home, line)
-  away = @find_side(stage, fixture.away, line)
+fn Reader.add_match(edit self, fixture: Fixture, line: Line) {
+  home = @find_side(fixture.home, line)
+  away = @find_side(fixture.away, line)
   if home == away { fail line.bad("a side can't play itself") }
   if not @id_keys.add(fixture.id.lower_ascii()) { fail line.bad("another match has this id") }
   @matches.push(Match { id: fixture.id, stage: @stages.size, kickoff: fixture.kickoff, home, away })
 }
 
-fn Reader.find_side(self, stage: Stage, text: Str, line: Line) -> Size {
-  key = side_key(@read_side(line, text))
-  stage.sides.find_where(side => side_key(side) == key)
-    else fail line.bad("a side here isn't in this stage")
+// Returns a side's position in the stage that's being read.
+fn Reader.find_side(self, text: Str, line: Line) -> Size {
+  if @entered.get(side_key(@read_side(line, text))) is some(entrant)
+      and entrant.stage == @stages.size {
+    return entrant.side
+  }
+
+  fail line.bad("a side here isn't in this stage")
 }

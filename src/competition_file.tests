@@ -115,6 +115,11 @@ test "a team that's named again in a later stage is refused, and isn't named in 
     and not refusal.contains("Ashford")
 }
 
+test "a match can't have a side that's entered in another stage" {
+  plate = played_group + "league: Plate\nteams: Cowes, Deal\n"
+  expect problem(plate + "P 2027-01-09 Cowes v Brill") == "8: a side here isn't in this stage"
+}
+
 test "a reference has to be to a place in an earlier stage" {
   final = played_group + "knockout: Final\nF 2027-01-09 Cowes v "
   expect problem(final + "winner of Final") == "7: no earlier stage has this name"

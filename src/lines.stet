@@ -10,9 +10,9 @@ pub fn Line.bad(self, problem: Str) -> BadLine { BadLine { number: @number, prob
 
 pub fn single_spaced(text: Str) -> Text { unicode.words(text).join(" ") }
 
-// Returns a key for a name from a list or an option. `meaningful` has already seen to the spaces in
-// a file's lines, so there `unicode.name_key` gives the same key.
-pub fn name_key(name: Str) -> Text { unicode.name_key(single_spaced(name)) }
+// Two spellings of a team's or a stage's name are the same name if they have the same key, wherever
+// each was read. So capitals don't count, and nor does the kind or number of spaces between words.
+pub fn spelling_key(name: Str) -> Text { unicode.name_key(single_spaced(name)) }
 
 // Returns the lines that aren't blank or comments, with one space between their words.
 pub fn meaningful(file: Str) -> List<Line> {

@@ -1,7 +1,7 @@
 // Notes which sides each id has, so that a match that takes over an id isn't taken for the last
 // one.
 import ./competition { Competition, Side }
-import ./lines { name_key }
+import ./lines { spelling_key }
 
 // A side as the file has it. A stage goes by its name, since its position may change.
 pub type Written = team(Text) | placed(stage: Text, place: Size, is_in_league: Bool)
@@ -35,7 +35,7 @@ pub fn brought_up_to_date(take lineups: Lineups, competition: Competition) -> Li
 
 // Returns the ids that have other sides than they last had.
 pub fn taken_over(lineups: Lineups, competition: Competition) -> Set<Text> {
-  stage_names = Map.of(competition.stages, stage => (name_key(stage.name), stage.name))
+  stage_names = Map.of(competition.stages, stage => (spelling_key(stage.name), stage.name))
   var ids = Set<Text>()
   for at, fixture in competition.matches {
     last = lineups.get(fixture.id) else continue
@@ -59,12 +59,12 @@ fn is_same_side(
   if last == now { return true }
   match last {
     :team(name) => {
-      owner = teams.get(name_key(name)) else return true
+      owner = teams.get(spelling_key(name)) else return true
       now == :team(owner)
     }
     :placed(stage, place, is_in_league) => {
       :placed(new_name, _, _) = now else return false
-      now == :placed(stages.get(name_key(stage)) else new_name, place, is_in_league)
+      now == :placed(stages.get(spelling_key(stage)) else new_name, place, is_in_league)
     }
   }
 }

@@ -4,7 +4,7 @@ part published_spec, proofs/published
 import time
 import ./competition { Competition, Match, has_distinct_ids }
 import ./fan { Fan, Mark }
-import ./lines { name_key }
+import ./lines { spelling_key }
 import ./published_file { Row }
 import ./rivals { Calendar, days_from, is_day_for, max_days_out, meets_again }
 import ./score { Score, is_swapped }
@@ -311,6 +311,6 @@ fn Scoreline.fitted(self, home: Text?, away: Text?, competition: Competition) ->
 fn is_another_team(team: Text?, remembered: Str, competition: Competition) -> Bool {
   team is some(name)
     and name != remembered
-    and competition.spellings.get(name_key(remembered)) is some(owner)
+    and competition.spellings.get(spelling_key(remembered)) is some(owner)
     and owner != name
 }

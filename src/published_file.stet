@@ -7,7 +7,7 @@ import csv
 import time
 import unicode
 import ./competition { Competition }
-import ./lines { name_key, single_spaced }
+import ./lines { spelling_key, single_spaced }
 import ./score { Score }
 
 // The teams have the competition's own names, and are in the list's order.
@@ -84,8 +84,8 @@ fn read_row(line: Str, columns: Columns, competition: Competition) -> Row? {
   fields = fields_of(line)
   Row {
     date: try read_date(try fields.get(columns.date)),
-    home: try competition.spellings.get(name_key(try fields.get(columns.home))),
-    away: try competition.spellings.get(name_key(try fields.get(columns.away))),
+    home: try competition.spellings.get(spelling_key(try fields.get(columns.home))),
+    away: try competition.spellings.get(spelling_key(try fields.get(columns.away))),
     score: try match columns.score {
       :whole(at) => read_score(try fields.get(at))
       :apart(home, away) => read_goals(try fields.get(home), try fields.get(away))

@@ -109,7 +109,7 @@ spec fn has_line(placing: Placing, id: Str, line: Scoreline) -> Bool {
 
 // The old name is this team's, or is no longer any team's.
 spec fn is_same_team(team: Text, old_name: Text, competition: Competition) -> Bool {
-  team == old_name or (competition.spellings.get(name_key(old_name)) else team) == team
+  team == old_name or (competition.spellings.get(spelling_key(old_name)) else team) == team
 }
 
 spec fn is_same_result(line: Scoreline, kept: Scoreline, competition: Competition) -> Bool {

@@ -4,7 +4,7 @@ import time
 import ./backlog
 import ./competition { Competition, Match }
 import ./fan { Fan, Mark }
-import ./lines { name_key }
+import ./lines { spelling_key }
 
 pub data Request {
   marks: List<(Text, Mark)> = [],
@@ -51,7 +51,7 @@ spec fn is_dated_by(competition: Competition, id: Str, last_day: time.Date) -> B
 }
 
 spec fn names_team(typed: [Text], team: Str) -> Bool {
-  any name in typed { name_key(name) == name_key(team) }
+  any name in typed { spelling_key(name) == spelling_key(team) }
 }
 
 // Returns the fan as they are after the request. `taken_over` has the ids whose sides have changed.
@@ -297,8 +297,8 @@ fn set_following(edit fan: Fan, request: Request, competition: Competition) {
 }
 
 fn find_name(names: [Text], typed: Str) -> Size? {
-  key = name_key(typed)
-  names.find_where(name => name_key(name) == key)
+  key = spelling_key(typed)
+  names.find_where(name => spelling_key(name) == key)
 }
 
 // If the competition file renamed a followed team or a saved match, it would lose its protection.
