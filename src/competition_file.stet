@@ -14,11 +14,11 @@ data Section { heading: Line, name: Text, format: Format, body: List<Line> }
 data Entrant { stage: Size, side: Size }
 
 // `stage_positions` and `entered` find a stage by its `spelling_key`, and a side by its `side_key`.
-// `stage_words` has the `spaced_words` of each stage's name.
+// `stage_names` is kept ready for searching, since each team's name is searched for all of them.
 type Reader {
   stages: List<Stage> = [],
   stage_positions: Map<Text, Size> = Map(),
-  stage_words: List<Text> = [],
+  stage_names: List<SoughtName> = [],
   matches: List<Match> = [],
   id_keys: Set<Text> = Set(),
   entered: Map<Side, Entrant> = Map(),
@@ -114,7 +114,7 @@ fn Reader.add_stage(edit self, section: Section) {
   }
 
   @stage_positions[spelling_key(stage.name)] = @stages.size
-  @stage_words.push(spaced_words(stage.name))
+  @stage_names.push(sought_name(stage.name))
   @stages.push(stage)
 }
 
@@ -204,17 +204,26 @@ fn read_ordinal(word: Str) -> Int? {
   digits.to_int()
 }
 
-// Says whether a name has an earlier stage's in it, or is like `S1 winner`, with a match and a
-// place. Taken for a team, it would no longer reveal that stage, and a followed team would be lost
-// track of.
-fn Reader.is_mistyped_reference(self, name: Str) -> Bool {
-  words = spaced_words(name)
-  for at, own in @stage_words {
-    // A stage whose name is just a symbol has no words to look for.
-    is_named = if own.is_blank() { name.contains(@stages[at].name) } else { words.contains(own) }
-    if is_named { return true }
-  }
+// A stage's name is looked for by its `spaced_words`, or as it's written if it has only symbols.
+type SoughtName = words(Text) | symbols(Text)
 
+fn sought_name(name: Str) -> SoughtName {
+  words = spaced_words(name)
+  if words.is_blank() { :symbols(name) } else { :words(words) }
+}
+
+// Says whether a name is like `fifth in League`.
+fn Reader.names_earlier_stage(self, name: Str) -> Bool {
+  words = spaced_words(name)
+  @stage_names.any(sought => match sought {
+    :words(stage_words) => words.contains(stage_words)
+    :symbols(written) => name.contains(written)
+  })
+}
+
+// Says whether a name is like `S1 winner`, with an earlier match's id and a word for a place.
+fn Reader.names_match_and_place(self, name: Str) -> Bool {
+  words = spaced_words(name)
   has_place_word(words) and @matches.any(fixture => {
     (before, some(after)) = words.cut_text(spaced_words(fixture.id)) else return false
     has_place_word(before) or has_place_word(after)
@@ -244,7 +253,9 @@ fn side_key(side: Side) -> Side {
 
 // A team is named in one stage only. Its name in a later one would show that it got through.
 fn Reader.enter(edit self, edit stage: Stage, side: Side, line: Line) {
-  if side is :team(name) and @is_mistyped_reference(name) {
+  // If a mistyped place were taken for a team, it would no longer reveal its stage, and a followed
+  // team would be lost track of.
+  if side is :team(name) and (@names_earlier_stage(name) or @names_match_and_place(name)) {
     fail line.bad(
       "a side here looks like a place in an earlier stage. Write just `winner of STAGE`, `loser of STAGE` or `1st in STAGE`, and any time as 19:45. If it's a real team, give that stage another name"
     )
