@@ -7,11 +7,11 @@ import ./memory {
   has_right_results, has_right_rows,
 }
 import ./published { Placing, Sources, say_the_same_where_open }
-import ./published_file { Row }
+import ./published_file { ListedRow }
 import ./request { Request }
-import ./results_file { Entry }
+import ./results_file { ResultLine }
 import ./roundup { Occasion }
-import ./screen { Finding, agree_where_open }
+import ./screen { DatedScore, agree_where_open }
 import ./view { View }
 
 // All that a run is given, except for results and rows.
@@ -23,8 +23,8 @@ spec fn Command.season_in(self, memory: Memory) -> Season {
   memory.seasons.get(@competition.title) else Season {}
 }
 
-spec fn Command.update(self, memory: Memory, entries: [Entry]) -> Update {
-  @season_in(memory).updated(entries, @competition, @today)
+spec fn Command.update(self, memory: Memory, result_lines: [ResultLine]) -> Update {
+  @season_in(memory).updated(result_lines, @competition, @today)
 }
 
 fn Command.occasion(self, update: Update) -> Occasion {
@@ -42,12 +42,22 @@ fn Command.occasion(self, update: Update) -> Occasion {
 }
 
 // The results that a run works from: those given by id, and then the rows for the other matches.
-spec fn Command.placing(self, memory: Memory, entries: [Entry], rows: [Row]) -> Placing {
-  given = @update(memory, entries).season
-  published.place(@competition, given.results, given.scorelines, rows)
+spec fn Command.placing(
+  self,
+  memory: Memory,
+  result_lines: [ResultLine],
+  rows: [ListedRow],
+) -> Placing {
+  given = @update(memory, result_lines).season
+  published.place(@competition, given.results, given.placed_rows, rows)
 }
 
-pub fn Command.run(self, take memory: Memory, entries: [Entry], rows: [Row]) -> Outcome {
+pub fn Command.run(
+  self,
+  take memory: Memory,
+  result_lines: [ResultLine],
+  rows: [ListedRow],
+) -> Outcome {
   spec before = @season_in(old memory)
 
   // It's refused just when the request is, and for that reason, so no result has a say in it.
@@ -58,12 +68,12 @@ pub fn Command.run(self, take memory: Memory, entries: [Entry], rows: [Row]) -> 
   // The request and the results are added to what was remembered.
   claim if succeeds { identical(@season_in(result.memory).fan, asked) }
   claim if succeeds {
-    has_right_results(@season_in(result.memory), before, entries, @competition)
+    has_right_results(@season_in(result.memory), before, result_lines, @competition)
   }
 
   // No result is left for a match that has moved past the days that it could have been meant for.
   claim if succeeds {
-    has_right_days(@season_in(result.memory), before, entries, @competition.matches, @today)
+    has_right_days(@season_in(result.memory), before, result_lines, @competition.matches, @today)
   }
 
   claim if succeeds and has_distinct_ids(@competition.matches) {
@@ -71,17 +81,17 @@ pub fn Command.run(self, take memory: Memory, entries: [Entry], rows: [Row]) -> 
   }
 
   // The rows that matches have taken are remembered, and forgotten by the same rule.
-  spec placing = @placing(old memory, entries, rows)
+  spec placing = @placing(old memory, result_lines, rows)
   claim if succeeds {
     after = @season_in(result.memory)
-    identical(after.scorelines, placing.scorelines)
-      and has_right_rows(after, before, entries, placing.fresh, @competition, @today)
+    identical(after.placed_rows, placing.placed_rows)
+      and has_right_rows(after, before, result_lines, placing.fresh, @competition, @today)
   }
 
   // No row replaces a result that was given by id.
   claim if succeeds {
     every id, score in @season_in(result.memory).results {
-      placing.results.get(id) == Finding { score }
+      placing.results.get(id) == DatedScore { score }
     }
   }
 
@@ -92,7 +102,7 @@ pub fn Command.run(self, take memory: Memory, entries: [Entry], rows: [Row]) -> 
       @competition,
       after.fan,
       placing.results,
-      @occasion(@update(old memory, entries)),
+      @occasion(@update(old memory, result_lines)),
     )
     result.text == made.text and identical(after.reported, made.reported)
   }
@@ -114,11 +124,11 @@ pub fn Command.run(self, take memory: Memory, entries: [Entry], rows: [Row]) -> 
   }
 
   edit season = memory.seasons.get_or_insert(@competition.title, Season {})
-  update = season.updated(entries, @competition, @today)
+  update = season.updated(result_lines, @competition, @today)
   fan = request.apply(@request, season.fan, @competition, update.taken_over, @today)
   occasion = @occasion(update)
   season = Season { ..update.season, fan }
-  placed = published.place(@competition, season.results, season.scorelines, rows)
+  placed = published.place(@competition, season.results, season.placed_rows, rows)
   season.remember_rows(placed, @competition.matches, @today)
 
   made = roundup.make(@competition, season.fan, placed.results, occasion)
@@ -138,16 +148,16 @@ spec fn Command.are_alike(self, one: Memory, other: Memory) -> Bool {
 pub proof fn refusals_give_nothing_away(
   command: Command,
   one: Memory,
-  entries: [Entry],
-  rows: [Row],
+  result_lines: [ResultLine],
+  rows: [ListedRow],
   other: Memory,
-  other_entries: [Entry],
-  other_rows: [Row],
+  other_lines: [ResultLine],
+  other_rows: [ListedRow],
 ) {
   require command.are_alike(one, other)
-  claim if command.run(one, entries, rows) fails refusal {
-    (if command.run(other, other_entries, other_rows) returns _ { false })
-      and if command.run(other, other_entries, other_rows) fails other_refusal {
+  claim if command.run(one, result_lines, rows) fails refusal {
+    (if command.run(other, other_lines, other_rows) returns _ { false })
+      and if command.run(other, other_lines, other_rows) fails other_refusal {
         other_refusal == refusal
       }
   }
@@ -159,24 +169,24 @@ pub proof fn refusals_give_nothing_away(
 pub proof fn runs_give_nothing_away(
   command: Command,
   one: Memory,
-  entries: [Entry],
-  rows: [Row],
+  result_lines: [ResultLine],
+  rows: [ListedRow],
   other: Memory,
-  other_entries: [Entry],
-  other_rows: [Row],
+  other_lines: [ResultLine],
+  other_rows: [ListedRow],
 ) {
   require command.are_alike(one, other)
   require agree_on_shown_days(command.season_in(one), command.season_in(other))
-  claim if command.run(one, entries, rows) returns first
-      and command.run(other, other_entries, other_rows) returns second {
+  claim if command.run(one, result_lines, rows) returns first
+      and command.run(other, other_lines, other_rows) returns second {
     season = command.season_in(first.memory)
-    results = command.placing(one, entries, rows).results
+    results = command.placing(one, result_lines, rows).results
     statuses = screen.screen(command.competition, season.fan, results)
     if agree_where_open(
       command.competition,
       statuses,
       results,
-      command.placing(other, other_entries, other_rows).results,
+      command.placing(other, other_lines, other_rows).results,
     ) {
       first.text == second.text
         and command.are_alike(first.memory, second.memory)
@@ -191,15 +201,15 @@ pub proof fn runs_give_nothing_away(
     }
   }
 
-  if command.run(one, entries, rows) returns first
-      and command.run(other, other_entries, other_rows) returns _ {
+  if command.run(one, result_lines, rows) returns first
+      and command.run(other, other_lines, other_rows) returns _ {
     season = command.season_in(first.memory)
-    occasion = command.occasion(command.update(one, entries))
+    occasion = command.occasion(command.update(one, result_lines))
     memory.only_shown_days_count(
       command.season_in(one),
-      entries,
+      result_lines,
       command.season_in(other),
-      other_entries,
+      other_lines,
       command.competition,
       command.today,
     )
@@ -207,8 +217,8 @@ pub proof fn runs_give_nothing_away(
     roundup.gives_nothing_away(
       command.competition,
       season.fan,
-      command.placing(one, entries, rows).results,
-      command.placing(other, other_entries, other_rows).results,
+      command.placing(one, result_lines, rows).results,
+      command.placing(other, other_lines, other_rows).results,
       occasion,
     )
   }
@@ -219,40 +229,46 @@ pub proof fn runs_give_nothing_away(
 pub proof fn lists_give_nothing_away(
   command: Command,
   one: Memory,
-  entries: [Entry],
-  rows: [Row],
+  result_lines: [ResultLine],
+  rows: [ListedRow],
   other: Memory,
-  other_entries: [Entry],
-  other_rows: [Row],
+  other_lines: [ResultLine],
+  other_rows: [ListedRow],
 ) {
   require command.are_alike(one, other), has_distinct_ids(command.competition.matches)
   require agree_on_shown_days(command.season_in(one), command.season_in(other))
-  claim if command.run(one, entries, rows) returns first
-      and command.run(other, other_entries, other_rows) returns second {
+  claim if command.run(one, result_lines, rows) returns first
+      and command.run(other, other_lines, other_rows) returns second {
     fan = command.season_in(first.memory).fan
-    statuses = screen.screen(command.competition, fan, command.placing(one, entries, rows).results)
+    statuses =
+      screen.screen(command.competition, fan, command.placing(one, result_lines, rows).results)
     if say_the_same_where_open(
       View { competition: command.competition, statuses },
-      command.sources(one, entries, rows),
-      command.sources(other, other_entries, other_rows),
+      command.sources(one, result_lines, rows),
+      command.sources(other, other_lines, other_rows),
     ) {
       first.text == second.text and command.are_alike(first.memory, second.memory)
     }
   }
 
-  runs_give_nothing_away(command, one, entries, rows, other, other_entries, other_rows)
-  if command.run(one, entries, rows) returns first
-      and command.run(other, other_entries, other_rows) returns _ {
+  runs_give_nothing_away(command, one, result_lines, rows, other, other_lines, other_rows)
+  if command.run(one, result_lines, rows) returns first
+      and command.run(other, other_lines, other_rows) returns _ {
     published.closed_rows_change_nothing(
       command.competition,
       command.season_in(first.memory).fan,
-      command.sources(one, entries, rows),
-      command.sources(other, other_entries, other_rows),
+      command.sources(one, result_lines, rows),
+      command.sources(other, other_lines, other_rows),
     )
   }
 }
 
-spec fn Command.sources(self, memory: Memory, entries: [Entry], rows: [Row]) -> Sources {
-  given = @update(memory, entries).season
-  Sources { by_id: given.results, remembered: given.scorelines, rows }
+spec fn Command.sources(
+  self,
+  memory: Memory,
+  result_lines: [ResultLine],
+  rows: [ListedRow],
+) -> Sources {
+  given = @update(memory, result_lines).season
+  Sources { by_id: given.results, remembered: given.placed_rows, rows }
 }

@@ -10,9 +10,9 @@ import ./competition_file
 import ./fan { Mark }
 import ./lines { BadLine }
 import ./memory { Memory, NotAMemory }
-import ./published_file { Row }
+import ./published_file { ListedRow }
 import ./request { Refusal, Request }
-import ./results_file { Entry }
+import ./results_file { ResultLine }
 
 // Prints the results, tables and fixtures that give away nothing about the matches that you have
 // yet to watch, and an order in which to watch those. IDS is one or more match ids, as in A1,A2.
@@ -100,9 +100,9 @@ fn read_competition(path: Path) -> Competition {
   competition_file.read(io.read_text(path)) catch BadLine(bad) { fail bad_line("competition", bad) }
 }
 
-fn read_results(path: Path?, competition: Competition) -> List<Entry> {
+fn read_results(path: Path?, competition: Competition) -> List<ResultLine> {
   // This adds no test of its own on what the results are.
-  claim every results_file.read returned entries { succeeds and result == entries }
+  claim every results_file.read returned result_lines { succeeds and result == result_lines }
   claim if succeeds { results_file.read returned _ }
 
   // It's given all that was read.
@@ -115,7 +115,7 @@ fn read_results(path: Path?, competition: Competition) -> List<Entry> {
   results_file.read(text, competition) catch bad { fail bad_line("results", bad) }
 }
 
-fn read_all_results(files: [cli.FileOrDash], competition: Competition) -> List<Entry> {
+fn read_all_results(files: [cli.FileOrDash], competition: Competition) -> List<ResultLine> {
   // Each file is read in turn, and nothing that it gives is left out.
   claim before read_results(path, _) {
     files.get(read_results.calls.size) is some(file) and path == file.path()
@@ -123,15 +123,15 @@ fn read_all_results(files: [cli.FileOrDash], competition: Competition) -> List<E
 
   claim if succeeds {
     read_results.calls.size == files.size
-      and result == read_results.calls.flat_map(call => call.result else List<Entry>())
+      and result == read_results.calls.flat_map(call => call.result else List<ResultLine>())
   }
 
-  var entries = List<Entry>()
-  for file in files { entries += read_results(file.path(), competition) }
-  entries
+  var result_lines = List<ResultLine>()
+  for file in files { result_lines += read_results(file.path(), competition) }
+  result_lines
 }
 
-fn read_list(path: Path?, competition: Competition) -> List<Row> {
+fn read_list(path: Path?, competition: Competition) -> List<ListedRow> {
   // This adds no test of its own on what the list says, and it's given all that was read.
   claim every published_file.read returned rows { succeeds and result == rows }
   claim if succeeds { published_file.read returned _ }
@@ -145,7 +145,7 @@ fn read_list(path: Path?, competition: Competition) -> List<Row> {
   }
 }
 
-fn read_all_lists(files: [cli.FileOrDash], competition: Competition) -> List<Row> {
+fn read_all_lists(files: [cli.FileOrDash], competition: Competition) -> List<ListedRow> {
   // Each list is read in turn, and none of its rows is left out.
   claim before read_list(path, _) {
     files.get(read_list.calls.size) is some(file) and path == file.path()
@@ -153,10 +153,10 @@ fn read_all_lists(files: [cli.FileOrDash], competition: Competition) -> List<Row
 
   claim if succeeds {
     read_list.calls.size == files.size
-      and result == read_list.calls.flat_map(call => call.result else List<Row>())
+      and result == read_list.calls.flat_map(call => call.result else List<ListedRow>())
   }
 
-  var rows = List<Row>()
+  var rows = List<ListedRow>()
   for file in files { rows += read_list(file.path(), competition) }
   rows
 }
@@ -175,7 +175,7 @@ fn catch_up(options: Options) -> Text {
   claim fails == has_stopped()
 
   competition = read_competition(options.competition.path())
-  entries = read_all_results(options.results, competition)
+  result_lines = read_all_results(options.results, competition)
   rows = read_all_lists(options.published, competition)
   today = options.today else local_date()
   command = Command { competition, request: options.request(), today, is_full: options.all }
@@ -194,7 +194,7 @@ fn catch_up(options: Options) -> Text {
     // Nothing else stops it.
     claim if fails { memory.decode failed _ or Command.run failed _ }
 
-    outcome = command.run(memory.decode(saved), entries, rows)
+    outcome = command.run(memory.decode(saved), result_lines, rows)
     text = outcome.text
     outcome.memory.encode()
   })
@@ -213,7 +213,7 @@ fn report(exit_code: u8, message: Str) -> u8 {
 }
 
 // This is the command that the fan gave, with what was read from the files that it names.
-spec fn is_as_asked(command: Command, entries: [Entry], rows: [Row]) -> Bool {
+spec fn is_as_asked(command: Command, result_lines: [ResultLine], rows: [ListedRow]) -> Bool {
   any cli.read<Options>(_, _, _, _, _) returned options {
     command.request == options.request()
       and command.is_full == options.all
@@ -226,7 +226,7 @@ spec fn is_as_asked(command: Command, entries: [Entry], rows: [Row]) -> Bool {
         path == options.competition.path() and identical(found, command.competition)
       })
       and (any read_all_results(files, _) returned found {
-        identical(files, options.results) and found == entries
+        identical(files, options.results) and found == result_lines
       })
       and any read_all_lists(files, _) returned found {
         identical(files, options.published) and found == rows
@@ -258,8 +258,8 @@ spec fn has_stopped() -> Bool {
 
 fn main() -> u8 {
   // The fan's own command is run, on the memory that has just been read.
-  claim before Command.run(command, remembered, entries, rows) {
-    is_as_asked(command, entries, rows)
+  claim before Command.run(command, remembered, result_lines, rows) {
+    is_as_asked(command, result_lines, rows)
       and last memory.decode returned found
       and identical(found, remembered)
   }

@@ -6,12 +6,12 @@ import time
 import ./competition { Competition, Match, has_distinct_ids }
 import ./fan { Fan }
 import ./lineups { Lineups }
-import ./published { Placing, Scorelines }
-import ./results_file { Entry }
+import ./published { Placing, PlacedRows }
+import ./results_file { ResultLine }
 import ./score { Score }
 import ./screen { Results }
 
-// `results` were given by id and `scorelines` by the rows of lists, and both have the hidden ones
+// `results` were given by id and `placed_rows` by the rows of lists, and both have the hidden ones
 // too. `reported` is those that the last roundup could show. For each result of either kind,
 // `last_days` has the latest day that its match could have been meant to be on.
 pub data Season {
@@ -19,9 +19,12 @@ pub data Season {
   results: Results = Map(),
   reported: Results = Map(),
   last_days: Map<Text, time.Date> = Map(),
-  scorelines: Scorelines = Map(),
+  placed_rows: PlacedRows = Map(),
   lineups: Lineups = Map(),
 }
+
+// Memories have this field under its first name.
+pub Season is Bytes { placed_rows as "scorelines" }
 
 // Each competition is kept under its title, so a mark can't land on another's match of the same id.
 pub data Memory { seasons: Map<Text, Season> = Map() }
@@ -54,18 +57,18 @@ pub data Update { season: Season, taken_over: Set<Text>, forgotten: Set<Text> }
 // matches, and adds those that are given by id today.
 pub fn Season.updated(
   self,
-  entries: [Entry],
+  result_lines: [ResultLine],
   competition: Competition,
   today: time.Date,
 ) -> Update {
-  claim has_right_results(result.season, self, entries, competition)
-  claim has_right_days(result.season, self, entries, competition.matches, today)
+  claim has_right_results(result.season, self, result_lines, competition)
+  claim has_right_days(result.season, self, result_lines, competition.matches, today)
   claim if has_distinct_ids(competition.matches) {
     has_no_stale_result(result.season, competition.matches)
   }
 
-  claim has_right_rows(result.season, self, entries, Set(), competition, today)
-  claim every id, line in result.season.scorelines { @scorelines.get(id) == line }
+  claim has_right_rows(result.season, self, result_lines, Set(), competition, today)
+  claim every id, row in result.season.placed_rows { @placed_rows.get(id) == row }
 
   claim identical(result.taken_over, lineups.taken_over(@lineups, competition))
   claim identical(result.season.lineups, lineups.brought_up_to_date(@lineups, competition))
@@ -83,19 +86,23 @@ pub fn Season.updated(
   spec kept = season.results
   days = Map.of(competition.matches, fixture => (fixture.id, fixture.last_day_meant(today)))
   season.date_older_results(days, today)
-  season.add_results(entries, days, today)
+  season.add_results(result_lines, days, today)
   prove every id: Text {
-    latest_score(kept, entries, id)
-      == if is_given(entries, id) { latest_score(@results, entries, id) } else { kept.get(id) }
+    latest_score(kept, result_lines, id)
+      == if is_given(result_lines, id) {
+        latest_score(@results, result_lines, id)
+      } else {
+        kept.get(id)
+      }
   } by {
-    only_what_is_given_changes(kept, @results, entries, id)
+    only_what_is_given_changes(kept, @results, result_lines, id)
   }
 
   Update { season, taken_over, forgotten: @reported_among(outdated) }
 }
 
 pub fn Season.remember_rows(edit self, placing: Placing, matches: [Match], today: time.Date) {
-  claim identical(@scorelines, placing.scorelines)
+  claim identical(@placed_rows, placing.placed_rows)
   claim every id: Text {
     if placing.fresh.has(id) and any fixture in matches { fixture.id == id } {
       @last_days.get(id) is some(day) and is_new_last_day(day, matches, id, today)
@@ -104,7 +111,7 @@ pub fn Season.remember_rows(edit self, placing: Placing, matches: [Match], today
     }
   }
 
-  @scorelines = placing.scorelines
+  @placed_rows = placing.placed_rows
   for fixture in matches {
     if placing.fresh.has(fixture.id) { @last_days[fixture.id] = fixture.last_day_meant(today) }
   }
@@ -128,10 +135,10 @@ fn Season.reported_among(self, ids: Set<Text>) -> Set<Text> {
 fn Season.forget_results(edit self, ids: Set<Text>) {
   claim every id: Text {
     if ids.has(id) {
-      not @results.has(id) and not @scorelines.has(id) and not @last_days.has(id)
+      not @results.has(id) and not @placed_rows.has(id) and not @last_days.has(id)
     } else {
       @results.get(id) == (old @results).get(id)
-        and @scorelines.get(id) == (old @scorelines).get(id)
+        and @placed_rows.get(id) == (old @placed_rows).get(id)
         and @last_days.get(id) == (old @last_days).get(id)
     }
   }
@@ -141,7 +148,7 @@ fn Season.forget_results(edit self, ids: Set<Text>) {
 
 fn Season.forget_result(edit self, id: Str) {
   _ = @results.swap_remove(id)
-  _ = @scorelines.swap_remove(id)
+  _ = @placed_rows.swap_remove(id)
   _ = @last_days.swap_remove(id)
 }
 
@@ -167,11 +174,19 @@ fn Season.date_older_results(edit self, days: Map<Text, time.Date>, today: time.
   }
 }
 
-fn Season.add_results(edit self, entries: [Entry], days: Map<Text, time.Date>, today: time.Date) {
-  claim every id: Text { @results.get(id) == latest_score(old @results, entries, id) }
+fn Season.add_results(
+  edit self,
+  result_lines: [ResultLine],
+  days: Map<Text, time.Date>,
+  today: time.Date,
+) {
+  claim every id: Text {
+    @results.get(id) == latest_score(old @results, result_lines, id)
+  }
+
   claim every id: Text {
     @last_days.get(id)
-      == if is_given(entries, id) {
+      == if is_given(result_lines, id) {
         @results.get(id).map(_ => last_day_for(id, days, today))
       } else {
         (old @last_days).get(id)
@@ -179,14 +194,15 @@ fn Season.add_results(edit self, entries: [Entry], days: Map<Text, time.Date>, t
   }
 
   claim every id: Text {
-    @scorelines.get(id) == if is_given(entries, id) { none } else { (old @scorelines).get(id) }
+    @placed_rows.get(id)
+      == if is_given(result_lines, id) { none } else { (old @placed_rows).get(id) }
   }
 
-  for entry in entries {
-    @forget_result(entry.id)
-    if entry.score is some(score) {
-      @results[entry.id] = score
-      @last_days[entry.id] = last_day_for(entry.id, days, today)
+  for line in result_lines {
+    @forget_result(line.id)
+    if line.score is some(score) {
+      @results[line.id] = score
+      @last_days[line.id] = last_day_for(line.id, days, today)
     }
   }
 }

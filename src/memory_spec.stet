@@ -1,14 +1,18 @@
 // What a run has to do to a season's results. The claims on `updated` are in these terms.
 part of memory
 
-// A later entry for a match replaces an earlier one.
-spec fn latest_score(results: Results, entries: [Entry], id: Str) -> Score? {
-  entry = entries.last() else return results.get(id)
-  if entry.id == id { entry.score } else { latest_score(results, entries[..entries.size - 1], id) }
+// A later line for a match replaces an earlier one.
+spec fn latest_score(results: Results, result_lines: [ResultLine], id: Str) -> Score? {
+  line = result_lines.last() else return results.get(id)
+  if line.id == id {
+    line.score
+  } else {
+    latest_score(results, result_lines[..result_lines.size - 1], id)
+  }
 }
 
-spec fn is_given(entries: [Entry], id: Str) -> Bool {
-  any entry in entries { entry.id == id }
+spec fn is_given(result_lines: [ResultLine], id: Str) -> Bool {
+  any line in result_lines { line.id == id }
 }
 
 // The id has other sides than it had, or its match has moved past its result's last day.
@@ -24,14 +28,14 @@ spec fn is_outdated(season: Season, competition: Competition, id: Str) -> Bool {
 pub spec fn has_right_results(
   after: Season,
   before: Season,
-  entries: [Entry],
+  result_lines: [ResultLine],
   competition: Competition,
 ) -> Bool {
   every id: Text {
-    if is_outdated(before, competition, id) and not is_given(entries, id) {
+    if is_outdated(before, competition, id) and not is_given(result_lines, id) {
       not after.results.has(id)
     } else {
-      after.results.get(id) == latest_score(before.results, entries, id)
+      after.results.get(id) == latest_score(before.results, result_lines, id)
     }
   }
 }
@@ -46,13 +50,13 @@ spec fn is_new_last_day(day: time.Date, matches: [Match], id: Str, today: time.D
 pub spec fn has_right_days(
   after: Season,
   before: Season,
-  entries: [Entry],
+  result_lines: [ResultLine],
   matches: [Match],
   today: time.Date,
 ) -> Bool {
   every id, _ in after.results {
     after.last_days.get(id) is some(day)
-      and if is_given(entries, id) or not before.last_days.has(id) {
+      and if is_given(result_lines, id) or not before.last_days.has(id) {
         is_new_last_day(day, matches, id, today)
       } else {
         before.last_days.get(id) == day
@@ -65,23 +69,23 @@ pub spec fn has_right_days(
 pub spec fn has_right_rows(
   after: Season,
   before: Season,
-  entries: [Entry],
+  result_lines: [ResultLine],
   fresh: Set<Text>,
   competition: Competition,
   today: time.Date,
 ) -> Bool {
   every id: Text {
     if fresh.has(id) {
-      after.scorelines.has(id)
+      after.placed_rows.has(id)
         and after.last_days.get(id) is some(day)
         and is_new_last_day(day, competition.matches, id, today)
-    } else if before.scorelines.has(id)
+    } else if before.placed_rows.has(id)
         and not is_outdated(before, competition, id)
-        and not is_given(entries, id) {
-      after.scorelines.has(id)
+        and not is_given(result_lines, id) {
+      after.placed_rows.has(id)
         and if before.last_days.has(id) { after.last_days.get(id) == before.last_days.get(id) }
     } else {
-      not after.scorelines.has(id)
+      not after.placed_rows.has(id)
     }
   }
 }

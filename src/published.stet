@@ -5,45 +5,46 @@ import time
 import ./competition { Competition, Match, has_distinct_ids }
 import ./fan { Fan, Mark }
 import ./lines { spelling_key }
-import ./published_file { Row }
+import ./published_file { ListedRow }
 import ./rivals { Calendar, days_from, is_day_for, max_days_out, meets_again }
 import ./score { Score, is_swapped }
 import ./screen {
-  Finding, Findings, Results, agree_where_open, has_right_status, is_open, is_screening,
+  DatedScore, DatedScores, Results, agree_where_open, has_right_status, is_open, is_screening,
   keeps_secrets,
 }
 import ./view { Status, View, fills_in, known_team }
 
-// A row's result keeps its teams and its date, since a correction may put others in its match, or
-// move it. A row in a memory from before dates were kept has none.
-pub data Scoreline { home: Text, away: Text, score: Score, date: time.Date? = none }
+// A row that a match has taken, with the match's home team first. It keeps its teams and its date,
+// since a correction may put others in its match, or move it. A row in a memory from before dates
+// were kept has none.
+pub data PlacedRow { home: Text, away: Text, score: Score, date: time.Date? = none }
 
-pub type Scorelines = Map<Text, Scoreline>
+pub type PlacedRows = Map<Text, PlacedRow>
 
-// `results` has those given by id and those from rows, hidden or not. `scorelines` is what to
+// `results` has those given by id and those from rows, hidden or not. `placed_rows` is what to
 // remember of the rows, and `fresh` has the ids of the matches that took one in this run.
-pub data Placing { results: Findings, scorelines: Scorelines, fresh: Set<Text> = Set() }
+pub data Placing { results: DatedScores, placed_rows: PlacedRows, fresh: Set<Text> = Set() }
 
-fn Placing.give(edit self, id: Str, line: Scoreline) {
-  @results[id] = Finding { score: line.score, row_date: line.date }
-  @scorelines[id] = line
+fn Placing.give(edit self, id: Str, placed: PlacedRow) {
+  @results[id] = DatedScore { score: placed.score, row_date: placed.date }
+  @placed_rows[id] = placed
 }
 
 // Gives each match that has no result by id its nearest row in `rows`, or else a past run's.
 pub fn place(
   competition: Competition,
   by_id: Results,
-  remembered: Scorelines,
-  rows: [Row],
+  remembered: PlacedRows,
+  rows: [ListedRow],
 ) -> Placing {
   // No row replaces a result that was given by id.
   claim every id, score in by_id {
-    result.results.get(id) == Finding { score } and not result.fresh.has(id)
+    result.results.get(id) == DatedScore { score } and not result.fresh.has(id)
   }
 
-  // A row is only forgotten for another, and only a match that takes one gains a scoreline.
+  // A row is only forgotten for another, and only a match that takes one gains one.
   claim every id: Text {
-    result.scorelines.has(id) == (remembered.has(id) or result.fresh.has(id))
+    result.placed_rows.has(id) == (remembered.has(id) or result.fresh.has(id))
   }
 
   claim every id in result.fresh { competition.matches.any(fixture => fixture.id == id) }
@@ -66,7 +67,7 @@ pub fn place(
     }
   }
 
-  var placing = Placing { results: as_findings(by_id), scorelines: remembered }
+  var placing = Placing { results: as_dated_scores(by_id), placed_rows: remembered }
   if rows.is_empty() and remembered.is_empty() { return placing }
 
   listing = listing_of(rows)
@@ -79,11 +80,11 @@ pub fn place(
     invariant statuses.size == at
     invariant every id in placing.fresh { competition.matches.any(each => each.id == id) }
     invariant every id, score in by_id {
-      placing.results.get(id) == Finding { score } and not placing.fresh.has(id)
+      placing.results.get(id) == DatedScore { score } and not placing.fresh.has(id)
     }
 
     invariant every id: Text {
-      placing.scorelines.has(id) == (remembered.has(id) or placing.fresh.has(id))
+      placing.placed_rows.has(id) == (remembered.has(id) or placing.fresh.has(id))
     }
 
     invariant if has_distinct_ids(competition.matches) {
@@ -162,7 +163,7 @@ pub proof fn meetings_keep_their_rows(
   other_view: View,
   at: Size,
   other: Size,
-  row: Row,
+  row: ListedRow,
 ) {
   require identical(view.competition, other_view.competition)
 
@@ -175,14 +176,14 @@ pub proof fn meetings_keep_their_rows(
   claim days_out(row, view, at) == 0 or days_out(row, view, other) > 2
 }
 
-pub fn as_findings(by_id: Results) -> Findings {
+pub fn as_dated_scores(by_id: Results) -> DatedScores {
   claim every id: Text {
-    result.get(id) == by_id.get(id).map(score => Finding { score })
+    result.get(id) == by_id.get(id).map(score => DatedScore { score })
   }
 
-  var findings = Findings()
-  for id, score in by_id { findings[id] = Finding { score } }
-  findings
+  var scores = DatedScores()
+  for id, score in by_id { scores[id] = DatedScore { score } }
+  scores
 }
 
 fn having_watched_all(competition: Competition) -> Fan {
@@ -194,7 +195,7 @@ fn having_watched_all(competition: Competition) -> Fan {
 // The position of the last row for each day and two teams, in either order.
 type Listing = Map<(Int, Text, Text), Size>
 
-fn listing_of(rows: [Row]) -> Listing {
+fn listing_of(rows: [ListedRow]) -> Listing {
   claim is_listing_of(result, rows)
 
   var listing = Listing()
@@ -210,18 +211,18 @@ fn listing_of(rows: [Row]) -> Listing {
 
 // Returns what the nearest row for a match says, or the later of two that are equally near.
 fn look_up(
-  rows: [Row],
+  rows: [ListedRow],
   listing: Listing,
   calendar: Calendar,
   view: View,
   at: Size,
   home_team: Text?,
   away_team: Text?,
-) -> Scoreline? {
+) -> PlacedRow? {
   spec is_ready = is_listing_of(listing, rows)
     and calendar.is_of(view.competition)
     and teams_of(view, at) == (home_team, away_team)
-  claim if is_ready { result == listed_line(view, at, rows) }
+  claim if is_ready { result == listed_row(view, at, rows) }
 
   (some(home), some(away)) = (home_team, away_team) else return none
   own_day = view.competition.matches[at].day()
@@ -256,7 +257,7 @@ fn look_up(
     row = rows[found.max() else continue]
     prove if is_ready { nearest_row(view, at, rows) == found.max() }
     score = if row.home == home { row.score } else { row.score.swapped() }
-    return Scoreline { home, away, score, date: row.date }
+    return PlacedRow { home, away, score, date: row.date }
   }
 
   none
@@ -264,28 +265,31 @@ fn look_up(
 
 // Returns a match's remembered row, if its teams and the file's dates would still give it that one.
 fn recall(
-  remembered: Scorelines,
+  remembered: PlacedRows,
   calendar: Calendar,
   view: View,
   at: Size,
   home: Text?,
   away: Text?,
-) -> Scoreline? {
+) -> PlacedRow? {
   kept = try remembered.get(view.competition.matches[at].id)
-  line = try kept.fitted(home, away, view.competition)
-  if line.date is some(date) and not calendar.gives_day(view, at, date.day_number()) { return none }
-  line
+  placed = try kept.fitted(home, away, view.competition)
+  if placed.date is some(date) and not calendar.gives_day(view, at, date.day_number()) {
+    return none
+  }
+
+  placed
 }
 
 // Returns a remembered row as its match has it now, or none if that's between other teams. A team
 // is none if its side isn't known.
-fn Scoreline.fitted(self, home: Text?, away: Text?, competition: Competition) -> Scoreline? {
+fn PlacedRow.fitted(self, home: Text?, away: Text?, competition: Competition) -> PlacedRow? {
   // A team that's known has its own goals.
-  claim if result is some(line) {
-    (home is none or home == line.home)
-      and (away is none or away == line.away)
-      and is_same_result(line, self, competition)
-      and line.date == @date
+  claim if result is some(placed) {
+    (home is none or home == placed.home)
+      and (away is none or away == placed.away)
+      and is_same_result(placed, self, competition)
+      and placed.date == @date
   }
 
   // It's left as it is while its match has no other team in it.
@@ -293,18 +297,18 @@ fn Scoreline.fitted(self, home: Text?, away: Text?, competition: Competition) ->
     result == self
   }
 
-  line = if home == @away or away == @home {
-    Scoreline { ..self, home: @away, away: @home, score: @score.swapped() }
+  placed = if home == @away or away == @home {
+    PlacedRow { ..self, home: @away, away: @home, score: @score.swapped() }
   } else {
     self
   }
 
-  if is_another_team(home, line.home, competition)
-      or is_another_team(away, line.away, competition) {
+  if is_another_team(home, placed.home, competition)
+      or is_another_team(away, placed.away, competition) {
     return none
   }
 
-  Scoreline { ..line, home: home else line.home, away: away else line.away }
+  PlacedRow { ..placed, home: home else placed.home, away: away else placed.away }
 }
 
 // A remembered name that no team goes by any more has been changed in the competition file.

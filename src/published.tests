@@ -12,7 +12,7 @@ type SpreadDay = Int where 3 <= it <= 16
 data Fate { day: SpreadDay, is_home_win: Bool, moved: Move? }
 
 // A list's row, and the match that it's really about.
-data Report { row: Row, about: Size }
+data Report { row: ListedRow, about: Size }
 
 // `teams` has each match's two teams, in alphabetical order.
 data Story {
@@ -34,7 +34,7 @@ fn story_of(fates: [Fate]) -> Story {
     results[competition.matches[at].id] = if fate.is_home_win { win } else { win.swapped() }
   }
 
-  statuses = screen.screen(competition, having_watched_all(competition), as_findings(results))
+  statuses = screen.screen(competition, having_watched_all(competition), as_dated_scores(results))
   view = View { competition, statuses }
   var teams = List<List<Text>>(), list = List<Report>()
   for at, fate in fates {
@@ -42,7 +42,7 @@ fn story_of(fates: [Fate]) -> Story {
     away = view.team(competition.away(at)) else panic("every match has a winner")
     teams.push([home, away].sorted())
     date = samples.january(days[at] + (fate.moved else continue))
-    row = Row { date, home, away, score: results[competition.matches[at].id] }
+    row = ListedRow { date, home, away, score: results[competition.matches[at].id] }
     list.push(Report { row, about: at })
   }
 
@@ -50,7 +50,7 @@ fn story_of(fates: [Fate]) -> Story {
 }
 
 // Places the rows for one match, while all the others have their results by id.
-fn Story.placed_for(self, at: Size, remembered: Scorelines, list: [Report]) -> Placing {
+fn Story.placed_for(self, at: Size, remembered: PlacedRows, list: [Report]) -> Placing {
   var by_id = copy @results
   _ = by_id.swap_remove(@competition.matches[at].id)
   place(@competition, by_id, remembered, list.map(report => report.row))
@@ -87,7 +87,7 @@ test "however the dates change, a remembered row counts just where it would if i
     story_of(between(0, 10).map(at => Fate { ..fates[at], day: new_days[at] else fates[at].day }))
   for at in 0..fates.size {
     report = story.taken_by(at) else continue
-    remembered = story.placed_for(at, Map(), story.list).scorelines
+    remembered = story.placed_for(at, Map(), story.list).placed_rows
     expect later.placed_for(at, remembered, []).scores()
       == later.placed_for(at, Map(), [report]).scores()
   }
@@ -132,7 +132,7 @@ const whole_cup: List<Text> = [
 fn placed(
   lines: [Text],
   by_id: Str = "",
-  remembered: Scorelines = Map(),
+  remembered: PlacedRows = Map(),
   file: Str = samples.cup_file,
 ) -> Placing {
   competition = samples.read(file)
@@ -195,7 +195,7 @@ test "a row that could be the next game's isn't taken, and doesn't block one tha
 test "a result that's given by id outranks its row, and decides who goes through" {
   placing = placed(whole_cup + ["2027-01-20,Deal,Ely,5-0"], by_id: "S2 3-0")
   expect placing.scores() == results_of(samples.all_results + "\nS2 3-0\nF 5-0")
-  expect not placing.scorelines.has("S2") and not placing.fresh.has("S2")
+  expect not placing.placed_rows.has("S2") and not placing.fresh.has("S2")
 }
 
 test "a match takes no row while having watched everything wouldn't name its teams" {
@@ -214,8 +214,8 @@ test "matches that can't be told apart take no row" {
 
 // Returns the final's result in a later run, which has no rows.
 fn final_after(by_id: Str, file: Str = samples.cup_file) -> Text {
-  later = placed([], by_id, placed(whole_cup).scorelines, file)
-  expect later.fresh.is_empty() and later.scorelines.has("F")
+  later = placed([], by_id, placed(whole_cup).placed_rows, file)
+  expect later.fresh.is_empty() and later.placed_rows.has("F")
   later.scores().get("F").map(score => samples.written(score)) else "none"
 }
 
@@ -240,6 +240,6 @@ test "a remembered row stays with a team that's renamed" {
   expect final_after("", each(renamed, aliased)) == "3-2"
   expect final_after("S2 3-0", aliased) == "none"
 
-  remembered = placed([], "", placed(whole_cup).scorelines, renamed).scorelines
+  remembered = placed([], "", placed(whole_cup).placed_rows, renamed).placed_rows
   expect not placed([], "S2 3-0", remembered, renamed).scores().has("F")
 }

@@ -10,8 +10,9 @@ import ./competition { Competition }
 import ./lines { spelling_key, single_spaced }
 import ./score { Score }
 
-// The teams have the competition's own names, and are in the list's order.
-pub data Row { date: time.Date, home: Text, away: Text, score: Score }
+// A row as a list has it, before any match has taken it. The teams have the competition's own
+// names, and are in the list's order.
+pub data ListedRow { date: time.Date, home: Text, away: Text, score: Score }
 
 pub table MissingColumn | wording: Str {
   date                  | "date column"
@@ -26,7 +27,7 @@ pub table MissingColumn | wording: Str {
 data Columns { date: Size, home: Size, away: Size, score: ScoreColumns }
 type ScoreColumns = whole(Size) | apart(home: Size, away: Size)
 
-pub fn read(file: [u8], competition: Competition) -> List<Row> {
+pub fn read(file: [u8], competition: Competition) -> List<ListedRow> {
   // Only the first line that isn't blank has a say in whether a list is refused, or why.
   spec first_line = lines_of(file).first()
   claim if first_line is none { fails :date }
@@ -80,9 +81,9 @@ fn find_score_columns(names: [Text]) -> ScoreColumns {
   }
 }
 
-fn read_row(line: Str, columns: Columns, competition: Competition) -> Row? {
+fn read_row(line: Str, columns: Columns, competition: Competition) -> ListedRow? {
   fields = fields_of(line)
-  Row {
+  ListedRow {
     date: try read_date(try fields.get(columns.date)),
     home: try competition.spellings.get(spelling_key(try fields.get(columns.home))),
     away: try competition.spellings.get(spelling_key(try fields.get(columns.away))),

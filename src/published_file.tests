@@ -55,7 +55,7 @@ test "any score is read, with or without capitals and spaces" (score: Score) {
   text = written(score)
   field = each(text, text.upper_ascii().replace("-", " - "), text.replace("-", "-  "))
   expect read(heading + "2027-01-01,Ashford,Brill,{field}", cup())
-    == [Row { date: january(1), home: "Ashford", away: "Brill", score }]
+    == [ListedRow { date: january(1), home: "Ashford", away: "Brill", score }]
 }
 
 test "a row that can't be read is passed over, and the next is still read" {

@@ -6,39 +6,39 @@ import ./competition { Competition, has_distinct_ids }
 import ./lines { Line }
 import ./score { Score, score_text }
 
-// A score of none takes back a result that was given by mistake.
-pub data Entry { id: Text, score: Score? }
+// A result that's given by id. A score of none takes back a result that was given by mistake.
+pub data ResultLine { id: Text, score: Score? }
 
-// The line is one of the competition's ids, in either case, and then this entry's score.
-spec fn gives_entry(line: Line, competition: Competition, entry: Entry) -> Bool {
+// The line is one of the competition's ids, in either case, and then this result's score.
+spec fn gives_result(line: Line, competition: Competition, meant: ResultLine) -> Bool {
   (word, some(rest)) = line.text.cut(' ') else return false
-  competition.matches.any(fixture => fixture.id == entry.id)
-    and word.lower_ascii() == entry.id.lower_ascii()
-    and if entry.score is some(given) { rest == score_text(given) } else { rest == "none" }
+  competition.matches.any(fixture => fixture.id == meant.id)
+    and word.lower_ascii() == meant.id.lower_ascii()
+    and if meant.score is some(given) { rest == score_text(given) } else { rest == "none" }
 }
 
-pub fn read(file: Str, competition: Competition) -> List<Entry> {
+pub fn read(file: Str, competition: Competition) -> List<ResultLine> {
   // A file whose lines each give a result is read as just those results, in order.
   claim if has_distinct_ids(competition.matches) and lines.meaningful(file) returns found {
-    every entries: List<Entry> {
-      if entries.size == found.size
-          and every at, line in found { gives_entry(line, competition, entries[at]) } {
-        succeeds and result == entries
+    every result_lines: List<ResultLine> {
+      if result_lines.size == found.size
+          and every at, line in found { gives_result(line, competition, result_lines[at]) } {
+        succeeds and result == result_lines
       }
     }
   }
 
   positions = competition.positions_by_key()
-  lines.meaningful(file).map(line => read_entry(line, competition, positions))
+  lines.meaningful(file).map(line => read_line(line, competition, positions))
 }
 
-fn read_entry(line: Line, competition: Competition, positions: Map<Text, Size>) -> Entry {
+fn read_line(line: Line, competition: Competition, positions: Map<Text, Size>) -> ResultLine {
   proved require competition.is_indexed_by(positions)
 
   // A line that gives a result is accepted, and read as that result, whatever the score is.
-  claim every entry: Entry {
-    if has_distinct_ids(competition.matches) and gives_entry(line, competition, entry) {
-      succeeds and result == entry
+  claim every meant: ResultLine {
+    if has_distinct_ids(competition.matches) and gives_result(line, competition, meant) {
+      succeeds and result == meant
     }
   }
 
@@ -56,8 +56,8 @@ fn read_entry(line: Line, competition: Competition, positions: Map<Text, Size>) 
     score.every_score_is_read(text, given)
   }
 
-  if text == "none" { return Entry { id, score: none } }
-  Entry { id, score: score.parse(text) else fail line.bad(expected_result) }
+  if text == "none" { return ResultLine { id, score: none } }
+  ResultLine { id, score: score.parse(text) else fail line.bad(expected_result) }
 }
 
 const unknown_id = "the competition has no match with this id"

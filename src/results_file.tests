@@ -7,7 +7,7 @@ fn league() -> Competition {
 
 test "results are read in order, under the competition's own spelling of each id" {
   expect read("# Saturday\nl1 2-1\nL1 none\n", league())
-    == [Entry { id: "L1", score: score.parse("2-1") }, Entry { id: "L1", score: none }]
+    == [ResultLine { id: "L1", score: score.parse("2-1") }, ResultLine { id: "L1", score: none }]
 }
 
 test "a bad line is refused without being quoted" {

@@ -1,12 +1,12 @@
 import ./reveals { between, revealed_by }
-import ./samples { cup_with, dated, findings_of }
+import ./samples { cup_with, dated, dated_scores_of }
 import ./screen
 
 // Returns how many days out a row may be for a match, once the cup's results have all been seen.
 fn free_days(file: Str, id: Str) -> List<Int> {
   competition = samples.read(file)
   watcher = samples.having_watched(competition.ids().keys().join(" "))
-  statuses = screen.screen(competition, watcher, findings_of(samples.all_results))
+  statuses = screen.screen(competition, watcher, dated_scores_of(samples.all_results))
   at = competition.positions_by_key()[id.lower_ascii()]
   view = View { competition, statuses: statuses[..at] }
   day = competition.matches[at].day()

@@ -7,7 +7,7 @@ import ./backlog
 import ./competition { Competition, League, Match, Stage, has_distinct_ids }
 import ./fan { Fan }
 import ./reveals { between, revealed_by }
-import ./screen { Findings, Results, agree_where_open, lacks_only_withheld }
+import ./screen { DatedScores, Results, agree_where_open, lacks_only_withheld }
 import ./view { Status, View }
 import ./wording { are_match_cells, starts_with_table }
 
@@ -24,7 +24,12 @@ pub data Occasion {
 // `reported` is for the next roundup's Occasion.
 pub data Roundup { text: Text, reported: Results }
 
-pub fn make(competition: Competition, fan: Fan, results: Findings, occasion: Occasion) -> Roundup {
+pub fn make(
+  competition: Competition,
+  fan: Fan,
+  results: DatedScores,
+  occasion: Occasion,
+) -> Roundup {
   spec view = View { competition, statuses: screen.screen(competition, fan, results) }
 
   // The text has each new result that's let out, with its teams and its score.
@@ -54,8 +59,8 @@ pub fn make(competition: Competition, fan: Fan, results: Findings, occasion: Occ
 pub proof fn gives_nothing_away(
   competition: Competition,
   fan: Fan,
-  one: Findings,
-  other: Findings,
+  one: DatedScores,
+  other: DatedScores,
   occasion: Occasion,
 ) {
   claim if screen.screen(competition, fan, one) returns statuses
@@ -71,8 +76,8 @@ pub proof fn gives_nothing_away(
 pub proof fn protected_results_change_nothing(
   competition: Competition,
   fan: Fan,
-  one: Findings,
-  other: Findings,
+  one: DatedScores,
+  other: DatedScores,
   occasion: Occasion,
 ) {
   require has_distinct_ids(competition.matches)
@@ -93,8 +98,8 @@ pub proof fn protected_results_change_nothing(
 pub proof fn late_rows_change_nothing(
   competition: Competition,
   fan: Fan,
-  one: Findings,
-  other: Findings,
+  one: DatedScores,
+  other: DatedScores,
   occasion: Occasion,
 ) {
   claim if screen.screen(competition, fan, one) returns statuses

@@ -1,7 +1,7 @@
-import ./samples { all_results, findings_of, having_watched, january, results_of }
+import ./samples { all_results, dated_scores_of, having_watched, january, results_of }
 
 fn text_for(watched: Str, occasion: Occasion, results: Str = all_results) -> Text {
-  make(samples.cup(), having_watched(watched), findings_of(results), occasion).text
+  make(samples.cup(), having_watched(watched), dated_scores_of(results), occasion).text
 }
 
 test "a roundup has results, ties, tables, the backlog, what's waiting and what's to come" {
@@ -38,7 +38,7 @@ test "a roundup has results, ties, tables, the backlog, what's waiting and what'
 }
 
 test "what was reported last time isn't new, unless it has been corrected" {
-  first = make(samples.cup(), having_watched("A1"), findings_of(all_results), Occasion {
+  first = make(samples.cup(), having_watched("A1"), dated_scores_of(all_results), Occasion {
     today: january(1),
   })
 

@@ -6,7 +6,7 @@ import ./fan { Fan, Mark }
 import ./published
 import ./results_file
 import ./score { Score }
-import ./screen { Findings, Results }
+import ./screen { DatedScores, Results }
 
 // A group, whose winner plays two legs to reach a final against the winner of a series.
 pub const cup_file = """
@@ -60,11 +60,11 @@ pub fn ids(competition: Competition, matches: [Size]) -> Text {
 pub const all_results = "A1 1-0\nA2 1-0\nA3 0-1\nS1 2-0\nS2 1-0\nP1 1-0\nP2 0-1\nF 3-2"
 
 pub fn results_of(file: Str) -> Results {
-  entries = results_file.read(file, cup())
-  Map.of(entries, entry => (entry.id, entry.score else panic("each line has a score")))
+  result_lines = results_file.read(file, cup())
+  Map.of(result_lines, line => (line.id, line.score else panic("each line has a score")))
 }
 
-pub fn findings_of(file: Str) -> Findings { published.as_findings(results_of(file)) }
+pub fn dated_scores_of(file: Str) -> DatedScores { published.as_dated_scores(results_of(file)) }
 
 pub fn having_watched(ids: Str, following: List<Text> = []) -> Fan {
   Fan { marks: Map.of(ids.words().list(), id => (Text(id), Mark.watched)), following }

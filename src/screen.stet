@@ -8,10 +8,10 @@ import ./view { Status, View, fills_in, is_won_before, known_team, shows_ties_in
 
 pub type Results = Map<Text, Score>
 
-// A result, with the date of its row if it came from a list.
-pub data Finding { score: Score, row_date: time.Date? = none }
+// A match's result as it's screened: a score, with the date of its row if it came from a list.
+pub data DatedScore { score: Score, row_date: time.Date? = none }
 
-pub type Findings = Map<Text, Finding>
+pub type DatedScores = Map<Text, DatedScore>
 
 // Says why the next match's result is closed to the fan, or returns none if it's open. This isn't
 // given the results, so it can only go by what the fan may know of the earlier matches.
@@ -29,11 +29,11 @@ fn reason_to_close(competition: Competition, fan: Fan, earlier: [Status]) -> Sta
 
 // Says whether the next match's row is dated after the days that the fan gave up on, and is one
 // that they would be protected from otherwise.
-fn is_too_late(competition: Competition, fan: Fan, earlier: [Status], finding: Finding) -> Bool {
+fn is_too_late(competition: Competition, fan: Fan, earlier: [Status], dated: DatedScore) -> Bool {
   at = earlier.size
   id = competition.matches[at].id
   view = View { competition, statuses: earlier }
-  finding.row_date is some(played)
+  dated.row_date is some(played)
     and fan.gave_up_before(id, played)
     and fan.would_protect(id, view.team(competition.home(at)), view.team(competition.away(at)))
 }
@@ -42,17 +42,17 @@ pub fn next_status(
   competition: Competition,
   fan: Fan,
   earlier: [Status],
-  found: Finding?,
+  found: DatedScore?,
 ) -> Status {
   if reason_to_close(competition, fan, earlier) is some(closed) { return closed }
-  finding = found else return :awaited
-  if is_too_late(competition, fan, earlier, finding) { :awaited } else { :shown(finding.score) }
+  dated = found else return :awaited
+  if is_too_late(competition, fan, earlier, dated) { :awaited } else { :shown(dated.score) }
 }
 
 pub spec fn has_right_status(
   competition: Competition,
   fan: Fan,
-  results: Findings,
+  results: DatedScores,
   statuses: [Status],
   at: Int,
 ) -> Bool {
@@ -64,7 +64,7 @@ pub spec fn has_right_status(
 pub spec fn is_screening(
   competition: Competition,
   fan: Fan,
-  results: Findings,
+  results: DatedScores,
   statuses: [Status],
 ) -> Bool {
   statuses.size == competition.matches.size
@@ -72,7 +72,7 @@ pub spec fn is_screening(
 }
 
 // Returns each match's status.
-pub fn screen(competition: Competition, fan: Fan, results: Findings) -> List<Status> {
+pub fn screen(competition: Competition, fan: Fan, results: DatedScores) -> List<Status> {
   claim is_screening(competition, fan, results, result)
 
   // A score that's shown is that match's own.
@@ -154,7 +154,7 @@ spec fn is_wanted_unmarked(
 pub spec fn is_withheld(
   competition: Competition,
   fan: Fan,
-  results: Findings,
+  results: DatedScores,
   statuses: [Status],
   at: Int,
 ) -> Bool {
@@ -175,7 +175,7 @@ spec fn may_be_followed(fan: Fan, seen: View, side: Side) -> Bool {
 pub proof fn a_followed_team_is_protected(
   competition: Competition,
   fan: Fan,
-  results: Findings,
+  results: DatedScores,
   truth: [Status],
   at: Size,
   side: Side,
@@ -220,8 +220,8 @@ pub spec fn is_open(status: Status) -> Bool { status is :shown(_) | :awaited }
 pub spec fn agree_where_open(
   competition: Competition,
   statuses: [Status],
-  one: Findings,
-  other: Findings,
+  one: DatedScores,
+  other: DatedScores,
 ) -> Bool {
   every at, fixture in competition.matches {
     if at < statuses.size and is_open(statuses[at]) { one.get(fixture.id) == other.get(fixture.id) }
@@ -231,8 +231,8 @@ pub spec fn agree_where_open(
 pub proof fn closed_results_change_nothing(
   competition: Competition,
   fan: Fan,
-  one: Findings,
-  other: Findings,
+  one: DatedScores,
+  other: DatedScores,
 ) {
   claim if screen(competition, fan, one) returns first
       and screen(competition, fan, other) returns second {
@@ -252,8 +252,8 @@ pub spec fn lacks_only_withheld(
   competition: Competition,
   fan: Fan,
   statuses: [Status],
-  one: Findings,
-  other: Findings,
+  one: DatedScores,
+  other: DatedScores,
 ) -> Bool {
   statuses.size == competition.matches.size and every at, fixture in competition.matches {
     one.get(fixture.id) == other.get(fixture.id)
@@ -264,8 +264,8 @@ pub spec fn lacks_only_withheld(
 pub proof fn withheld_rows_change_nothing(
   competition: Competition,
   fan: Fan,
-  one: Findings,
-  other: Findings,
+  one: DatedScores,
+  other: DatedScores,
 ) {
   claim if screen(competition, fan, one) returns first
       and screen(competition, fan, other) returns second {
@@ -280,7 +280,7 @@ pub proof fn withheld_rows_change_nothing(
 pub proof fn there_is_one_screening(
   competition: Competition,
   fan: Fan,
-  results: Findings,
+  results: DatedScores,
   statuses: [Status],
 ) {
   claim if is_screening(competition, fan, results, statuses)
@@ -297,8 +297,8 @@ pub proof fn there_is_one_screening(
 proof fn same_so_far(
   competition: Competition,
   fan: Fan,
-  one: Findings,
-  other: Findings,
+  one: DatedScores,
+  other: DatedScores,
   first: [Status],
   second: [Status],
   count: Size,

@@ -1,8 +1,8 @@
-import ./samples { all_results, having_watched, findings_of }
+import ./samples { all_results, having_watched, dated_scores_of }
 
 // Returns a word for each match of the sample cup.
 fn outline(fan: Fan, file: Str = all_results) -> Text {
-  words = screen(samples.cup(), fan, findings_of(file)).map(status => match status {
+  words = screen(samples.cup(), fan, dated_scores_of(file)).map(status => match status {
     :shown(score) => samples.written(score)
     :awaited => "awaited"
     :not_needed => "unneeded"

@@ -10,7 +10,7 @@ import ./score { Game }
 
 // Of two sides on the same points, head-to-head favors the one with the lower `tier`. In a league
 // that goes by goal difference, every tier is 0.
-pub data Row {
+pub data TableRow {
   side: Size,
   won: Int = 0,
   drawn: Int = 0,
@@ -21,12 +21,12 @@ pub data Row {
   tier: Int = 0,
 }
 
-pub fn Row.played(self) -> Int { @won + @drawn + @lost }
+pub fn TableRow.played(self) -> Int { @won + @drawn + @lost }
 
-pub fn Row.difference(self) -> Int { @scored - @conceded }
+pub fn TableRow.difference(self) -> Int { @scored - @conceded }
 
 // The rows are in order, best first.
-pub data Table { rows: List<Row>, tiebreak: List<Size> }
+pub data Table { rows: List<TableRow>, tiebreak: List<Size> }
 
 pub spec fn plays_in(side: Int, game: Game) -> Bool { game.home == side or game.away == side }
 
@@ -50,7 +50,7 @@ pub spec fn goals_against(side: Int, game: Game) -> Int {
   }
 }
 
-pub spec fn adds_up(row: Row, games: [Game], points: Points) -> Bool {
+pub spec fn adds_up(row: TableRow, games: [Game], points: Points) -> Bool {
   row.won == games.count(game => goals_for(row.side, game) > goals_against(row.side, game))
     and row.lost == games.count(game => goals_for(row.side, game) < goals_against(row.side, game))
     and row.drawn == games.count(
@@ -62,13 +62,13 @@ pub spec fn adds_up(row: Row, games: [Game], points: Points) -> Bool {
 }
 
 // No side is listed below one that it's above.
-pub spec fn is_in_order(contest: Contest, rows: [Row]) -> Bool {
+pub spec fn is_in_order(contest: Contest, rows: [TableRow]) -> Bool {
   every low in 0..rows.size {
     every high in 0..low { not is_above(contest, rows[low].side, rows[high].side) }
   }
 }
 
-fn Row.add(edit self, scored: u32, conceded: u32, points: Points) {
+fn TableRow.add(edit self, scored: u32, conceded: u32, points: Points) {
   @scored += scored
   @conceded += conceded
   if scored > conceded { @won += 1 } else if scored == conceded { @drawn += 1 } else { @lost += 1 }
@@ -77,7 +77,7 @@ fn Row.add(edit self, scored: u32, conceded: u32, points: Points) {
 }
 
 // Returns a row for each side, in the sides' own order.
-fn tally(side_count: Size, games: [Game], points: Points) -> List<Row> {
+fn tally(side_count: Size, games: [Game], points: Points) -> List<TableRow> {
   require games.all(game => game.home != game.away)
   claim result.size == side_count
   claim every side, row in result { row.side == side and adds_up(row, games, points) }
@@ -86,7 +86,7 @@ fn tally(side_count: Size, games: [Game], points: Points) -> List<Row> {
   claim result.sum(row => row.scored) == result.sum(row => row.conceded)
   claim result.sum(row => row.won) == result.sum(row => row.lost)
 
-  var rows = List.filled_by(side_count, side => Row { side })
+  var rows = List.filled_by(side_count, side => TableRow { side })
   for at, game in games {
     invariant rows.size == side_count
     invariant every side, row in rows { row.side == side and adds_up(row, games[..at], points) }
@@ -103,7 +103,7 @@ fn tally(side_count: Size, games: [Game], points: Points) -> List<Row> {
 
 // Returns each side's head-to-head tier, given the rows in the sides' own order. The sides start in
 // tiers by their points, and each tier is split by the games within it, until no more will split.
-fn head_to_head_tiers(rows: [Row], games: [Game], points: Points) -> List<Int> {
+fn head_to_head_tiers(rows: [TableRow], games: [Game], points: Points) -> List<Int> {
   require games.all(game => game.home != game.away)
   proved require every side, row in rows { row.side == side and adds_up(row, games, points) }
 
@@ -224,7 +224,7 @@ pub fn table_of(
 }
 
 // A lower rank is better.
-fn rank(row: Row, tiebreak: [Size]) -> (Int, Int, Int, Int, Int) {
+fn rank(row: TableRow, tiebreak: [Size]) -> (Int, Int, Int, Int, Int) {
   claim result == exact_rank(row, tiebreak)
 
   (
@@ -237,14 +237,14 @@ fn rank(row: Row, tiebreak: [Size]) -> (Int, Int, Int, Int, Int) {
 }
 
 // Returns the position of a row, from 1. Sides that nothing separates share one.
-pub fn Table.position(self, row: Row) -> Int {
+pub fn Table.position(self, row: TableRow) -> Int {
   claim result
     == 1 + @rows.count(other => exact_rank(other, @tiebreak) < exact_rank(row, @tiebreak))
 
   1 + @rows.count(other => rank(other, @tiebreak) < rank(row, @tiebreak))
 }
 
-pub fn Table.is_shared(self, row: Row) -> Bool {
+pub fn Table.is_shared(self, row: TableRow) -> Bool {
   claim result
     == (@rows.count(other => exact_rank(other, @tiebreak) == exact_rank(row, @tiebreak)) > 1)
 

@@ -9,10 +9,10 @@ fn Table.sides(self) -> List<Size> { @rows.map(row => row.side) }
 test "a table counts each game for both sides, and ignores a shoot-out" {
   games = [game(0, 1, "0-2"), game(1, 2, "1-1 pens 5-4")]
   expect table_of(4, games, Points { win: 4, draw: 2, loss: 1 }, []).rows == [
-    Row { side: 1, won: 1, drawn: 1, scored: 3, conceded: 1, points: 6 },
-    Row { side: 2, drawn: 1, scored: 1, conceded: 1, points: 2 },
-    Row { side: 0, lost: 1, conceded: 2, points: 1 },
-    Row { side: 3 },
+    TableRow { side: 1, won: 1, drawn: 1, scored: 3, conceded: 1, points: 6 },
+    TableRow { side: 2, drawn: 1, scored: 1, conceded: 1, points: 2 },
+    TableRow { side: 0, lost: 1, conceded: 2, points: 1 },
+    TableRow { side: 3 },
   ]
 }
 

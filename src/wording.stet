@@ -5,7 +5,7 @@ import ./competition { Kickoff, League, Stage }
 import ./knockout { Tie }
 import ./ranking { count_above }
 import ./score { Score }
-import ./standings { Row, adds_up, is_in_order }
+import ./standings { TableRow, adds_up, is_in_order }
 import ./view { Status, View, is_called, shown_contest }
 
 pub fn date(day: time.Date) -> Text {
@@ -103,7 +103,7 @@ pub fn tie_line(view: View, stage_index: Size, tie: Tie) -> Text {
 }
 
 // Each of a row's totals is under its own heading.
-spec fn are_row_cells(cells: [Text], row: Row, position: Int) -> Bool {
+spec fn are_row_cells(cells: [Text], row: TableRow, position: Int) -> Bool {
   difference = signed_decimal(row.scored - row.conceded)
   cells.size == 10
     and cells[0] == signed_decimal(position)
@@ -120,7 +120,7 @@ spec fn are_row_cells(cells: [Text], row: Row, position: Int) -> Bool {
 // Below the headings there's a line for each side, in order, that adds up from the shown results.
 spec fn are_table_cells(
   lines: [List<Text>],
-  rows: [Row],
+  rows: [TableRow],
   view: View,
   stage: Stage,
   league: League,
@@ -141,7 +141,7 @@ spec fn are_table_cells(
 
 pub spec fn starts_with_table(text: Str, view: View, stage: Stage, league: League) -> Bool {
   any lines: List<List<Text>> {
-    (any rows: List<Row> { are_table_cells(lines, rows, view, stage, league) })
+    (any rows: List<TableRow> { are_table_cells(lines, rows, view, stage, league) })
       and unicode.format_table(lines, table_alignments) returns _
       and unicode.format_table(lines, table_alignments).bytes.is_prefix_of(text.bytes)
   }
@@ -150,7 +150,7 @@ pub spec fn starts_with_table(text: Str, view: View, stage: Stage, league: Leagu
 const table_alignments: List<Align> =
   List.filled_by(10, column => if column == 1 { Align.left } else { :right })
 
-fn row_cells(row: Row, position: Int, name: Text) -> List<Text> {
+fn row_cells(row: TableRow, position: Int, name: Text) -> List<Text> {
   claim are_row_cells(result, row, position) and result[1] == name
 
   [

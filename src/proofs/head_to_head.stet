@@ -218,7 +218,12 @@ proof fn final_tiers_suit_any_tiebreak(contest: Contest, tiers: [Int]) {
 }
 
 // A side's games within all of the tiers are its games within its own.
-proof fn games_within_tiers_give_records(contest: Contest, tiers: [Int], within: [Game], row: Row) {
+proof fn games_within_tiers_give_records(
+  contest: Contest,
+  tiers: [Int],
+  within: [Game],
+  row: TableRow,
+) {
   require within == contest.games.filter(game => tiers.get(game.home) == tiers.get(game.away))
   require row.side < tiers.size, adds_up(row, within, contest.points)
   claim record_in_tier(contest, tiers, row.side)
@@ -245,7 +250,7 @@ proof fn games_within_tiers_give_records(contest: Contest, tiers: [Int], within:
 }
 
 proof fn others_games_are_ignored(
-  row: Row,
+  row: TableRow,
   games: [Game],
   points: Points,
   one: fn(Game) -> Bool,

@@ -1,26 +1,31 @@
 // Why forgetting results and then adding others does what memory_spec.stet describes.
 part of memory
 
-proof fn only_what_is_given_changes(one: Results, other: Results, entries: [Entry], id: Str) {
-  claim latest_score(one, entries, id)
-    == if is_given(entries, id) { latest_score(other, entries, id) } else { one.get(id) }
+proof fn only_what_is_given_changes(
+  one: Results,
+  other: Results,
+  result_lines: [ResultLine],
+  id: Str,
+) {
+  claim latest_score(one, result_lines, id)
+    == if is_given(result_lines, id) { latest_score(other, result_lines, id) } else { one.get(id) }
 }
 
 // When a hidden result was given, or whether it was, has no say in what the fan is told is
 // withdrawn.
 pub proof fn only_shown_days_count(
   one: Season,
-  entries: [Entry],
+  result_lines: [ResultLine],
   other: Season,
-  other_entries: [Entry],
+  other_lines: [ResultLine],
   competition: Competition,
   today: time.Date,
 ) {
   require identical(one.reported, other.reported), identical(one.lineups, other.lineups)
   require agree_on_shown_days(one, other)
   claim identical(
-    one.updated(entries, competition, today).forgotten,
-    other.updated(other_entries, competition, today).forgotten,
+    one.updated(result_lines, competition, today).forgotten,
+    other.updated(other_lines, competition, today).forgotten,
   )
 
   taken_over = lineups.taken_over(one.lineups, competition)

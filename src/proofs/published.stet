@@ -2,7 +2,7 @@
 // worked out from every result.
 part of published
 
-spec fn is_listing_of(listing: Listing, rows: [Row]) -> Bool {
+spec fn is_listing_of(listing: Listing, rows: [ListedRow]) -> Bool {
   (every key, position in listing {
     position < rows.size
       and (key == (rows[position].date.day_number(), rows[position].home, rows[position].away)
@@ -16,16 +16,16 @@ spec fn is_listing_of(listing: Listing, rows: [Row]) -> Bool {
 }
 
 // With these other statuses, the match has the same teams, the same days and the same row.
-spec fn agree_on_row(seen: View, full: [Status], at: Size, rows: [Row]) -> Bool {
+spec fn agree_on_row(seen: View, full: [Status], at: Size, rows: [ListedRow]) -> Bool {
   full_view = View { competition: seen.competition, statuses: full }
   teams_of(seen, at) == teams_of(full_view, at)
-    and listed_line(seen, at, rows) == listed_line(full_view, at, rows)
+    and listed_row(seen, at, rows) == listed_row(full_view, at, rows)
     and every day: Int { is_day_for(seen, at, day) == is_day_for(full_view, at, day) }
 }
 
-spec fn is_untouched(placing: Placing, id: Str, by_id: Results, remembered: Scorelines) -> Bool {
-  placing.results.get(id) == by_id.get(id).map(score => Finding { score })
-    and placing.scorelines.get(id) == remembered.get(id)
+spec fn is_untouched(placing: Placing, id: Str, by_id: Results, remembered: PlacedRows) -> Bool {
+  placing.results.get(id) == by_id.get(id).map(score => DatedScore { score })
+    and placing.placed_rows.get(id) == remembered.get(id)
     and not placing.fresh.has(id)
 }
 
@@ -35,8 +35,8 @@ spec fn is_placed_so_far(
   view: View,
   watcher: Fan,
   by_id: Results,
-  remembered: Scorelines,
-  rows: [Row],
+  remembered: PlacedRows,
+  rows: [ListedRow],
 ) -> Bool {
   matches = view.competition.matches
   done = min(view.statuses.size, matches.size)
@@ -54,12 +54,12 @@ spec fn is_placed_so_far(
 // fan has seen all that it depends on.
 proof fn watching_all_agrees(
   competition: Competition,
-  results: Findings,
+  results: DatedScores,
   fan: Fan,
   seen: [Status],
   watcher: Fan,
   full: [Status],
-  rows: [Row],
+  rows: [ListedRow],
   count: Size,
 ) {
   require is_screening(competition, fan, results, seen), keeps_secrets(competition, seen)
@@ -81,7 +81,13 @@ proof fn watching_all_agrees(
   }
 }
 
-proof fn same_row(competition: Competition, seen: [Status], full: [Status], at: Size, rows: [Row]) {
+proof fn same_row(
+  competition: Competition,
+  seen: [Status],
+  full: [Status],
+  at: Size,
+  rows: [ListedRow],
+) {
   require at < seen.size, seen.size == competition.matches.size, full.size == seen.size
   require keeps_secrets(competition, seen),
     seen[at] is not (:protected | :held),
@@ -101,7 +107,7 @@ proof fn same_row(competition: Competition, seen: [Status], full: [Status], at: 
 
 proof fn same_status(
   competition: Competition,
-  results: Findings,
+  results: DatedScores,
   fan: Fan,
   seen: [Status],
   watcher: Fan,
@@ -141,8 +147,8 @@ proof fn placed_alike_so_far(
 ) {
   require is_screening(competition, fan, first.results, seen), count <= seen.size
   require is_screening(competition, fan, second.results, other_seen)
-  require every id, score in one.by_id { first.results.get(id) == Finding { score } }
-  require every id, score in other.by_id { second.results.get(id) == Finding { score } }
+  require every id, score in one.by_id { first.results.get(id) == DatedScore { score } }
+  require every id, score in other.by_id { second.results.get(id) == DatedScore { score } }
   require are_open_matches_placed(
     first,
     View { competition, statuses: seen },

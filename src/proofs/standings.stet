@@ -6,7 +6,7 @@ spec fn covered(contest: Contest) -> [Size] {
   contest.tiebreak.filter(side => tiebreak_covers(contest, points_of(contest, side)))
 }
 
-spec fn ranks_rightly(contest: Contest, rows: [Row], deciding: [Size]) -> Bool {
+spec fn ranks_rightly(contest: Contest, rows: [TableRow], deciding: [Size]) -> Bool {
   every row in rows {
     every other in rows {
       (exact_rank(row, deciding) < exact_rank(other, deciding))
@@ -15,7 +15,7 @@ spec fn ranks_rightly(contest: Contest, rows: [Row], deciding: [Size]) -> Bool {
   }
 }
 
-spec fn exact_rank(row: Row, deciding: [Size]) -> (Int, Int, Int, Int, Int) {
+spec fn exact_rank(row: TableRow, deciding: [Size]) -> (Int, Int, Int, Int, Int) {
   (-row.points, turn_in(deciding, row.side), row.tier, row.conceded - row.scored, -row.scored)
 }
 
@@ -37,7 +37,7 @@ proof fn filter_keeps_turns(sides: [Size], keep: fn(Size) -> Bool, one: Size, ot
   }
 }
 
-spec fn tiers_agree(contest: Contest, row: Row, other: Row) -> Bool {
+spec fn tiers_agree(contest: Contest, row: TableRow, other: TableRow) -> Bool {
   match contest.ranking {
     :goal_difference => row.tier == other.tier
     :head_to_head => if points_of(contest, row.side) == points_of(contest, other.side) {
@@ -48,7 +48,7 @@ spec fn tiers_agree(contest: Contest, row: Row, other: Row) -> Bool {
   }
 }
 
-proof fn rank_agrees(contest: Contest, row: Row, other: Row) {
+proof fn rank_agrees(contest: Contest, row: TableRow, other: TableRow) {
   require row.side < contest.side_count, other.side < contest.side_count
   require adds_up(row, contest.games, contest.points), adds_up(other, contest.games, contest.points)
   require tiers_agree(contest, row, other)
@@ -70,7 +70,7 @@ proof fn rank_agrees(contest: Contest, row: Row, other: Row) {
   }
 }
 
-proof fn ranks_agree(contest: Contest, rows: [Row], deciding: [Size]) {
+proof fn ranks_agree(contest: Contest, rows: [TableRow], deciding: [Size]) {
   require deciding == covered(contest)
   require every row in rows {
     row.side < contest.side_count and adds_up(row, contest.games, contest.points)
@@ -112,7 +112,7 @@ proof fn positions_agree(contest: Contest, standing: Table) {
   }
 }
 
-spec fn level_with(standing: Table, row: Row) -> Int {
+spec fn level_with(standing: Table, row: TableRow) -> Int {
   standing.rows.count(
     other => exact_rank(other, standing.tiebreak) == exact_rank(row, standing.tiebreak)
   )
