@@ -7,7 +7,7 @@ import ./backlog
 import ./competition { Competition, League, Match, Stage, has_distinct_ids }
 import ./fan { Fan }
 import ./reveals { between, revealed_by }
-import ./screen { DatedScores, Results, agree_where_open, lacks_only_withheld }
+import ./screen { DatedScores, Results, agree_where_open, lacks_only_late_rows }
 import ./view { Status, View }
 import ./wording { are_match_cells, starts_with_table }
 
@@ -105,10 +105,10 @@ pub proof fn late_rows_change_nothing(
   claim if screen.screen(competition, fan, one) returns statuses
       and make(competition, fan, one, occasion) returns first
       and make(competition, fan, other, occasion) returns second {
-    if lacks_only_withheld(competition, fan, statuses, one, other) { identical(first, second) }
+    if lacks_only_late_rows(competition, fan, statuses, one, other) { identical(first, second) }
   }
 
-  screen.withheld_rows_change_nothing(competition, fan, one, other)
+  screen.late_rows_change_no_status(competition, fan, one, other)
 }
 
 spec fn is_protected(competition: Competition, statuses: [Status], id: Str) -> Bool {

@@ -27,9 +27,9 @@ fn reason_to_close(competition: Competition, fan: Fan, earlier: [Status]) -> Sta
   if is_clear { none } else { :held }
 }
 
-// Says whether the next match's row is dated after the days that the fan gave up on, and is one
-// that they would be protected from otherwise.
-fn is_too_late(competition: Competition, fan: Fan, earlier: [Status], dated: DatedScore) -> Bool {
+// Says whether the next match's row is late. That's one that's dated after the days that the fan
+// gave up on, for a match that they would be protected from otherwise.
+fn is_late_row(competition: Competition, fan: Fan, earlier: [Status], dated: DatedScore) -> Bool {
   at = earlier.size
   id = competition.matches[at].id
   view = View { competition, statuses: earlier }
@@ -46,7 +46,7 @@ pub fn next_status(
 ) -> Status {
   if reason_to_close(competition, fan, earlier) is some(closed) { return closed }
   dated = found else return :awaited
-  if is_too_late(competition, fan, earlier, dated) { :awaited } else { :shown(dated.score) }
+  if is_late_row(competition, fan, earlier, dated) { :awaited } else { :shown(dated.score) }
 }
 
 pub spec fn has_right_status(
@@ -82,7 +82,7 @@ pub fn screen(competition: Competition, fan: Fan, results: DatedScores) -> List<
 
   // Giving up never lets out a row that's dated after the last day that it covers.
   claim every at in 0..result.size {
-    if result[at] is :shown(_) { not is_withheld(competition, fan, results, result, at) }
+    if result[at] is :shown(_) { not has_late_row(competition, fan, results, result, at) }
   }
 
   // What the fan wants to watch is protected, unless they've seen that it won't be played, and
@@ -111,7 +111,7 @@ pub fn screen(competition: Competition, fan: Fan, results: DatedScores) -> List<
       result[at] is :not_needed
         or result[at] is :shown(_)
         or (result[at] is :awaited
-          and (not results.has(fixture.id) or is_withheld(competition, fan, results, result, at)))
+          and (not results.has(fixture.id) or has_late_row(competition, fan, results, result, at)))
     }
   }
 
@@ -150,8 +150,9 @@ spec fn is_wanted_unmarked(
     or may_be_followed(fan, seen, sides[fixture.away])
 }
 
-// The fan would want the match but for giving up, which doesn't cover the date of its row.
-pub spec fn is_withheld(
+// The fan would want the match but for giving up, which doesn't cover the date of its row. This is
+// the spec of `is_late_row`, and is kept apart from it on purpose.
+pub spec fn has_late_row(
   competition: Competition,
   fan: Fan,
   results: DatedScores,
@@ -247,8 +248,8 @@ pub proof fn closed_results_change_nothing(
   }
 }
 
-// The second set of results is the first, less any of the rows that are kept back as too late.
-pub spec fn lacks_only_withheld(
+// The second set of results is the first, less any of its late rows.
+pub spec fn lacks_only_late_rows(
   competition: Competition,
   fan: Fan,
   statuses: [Status],
@@ -257,11 +258,11 @@ pub spec fn lacks_only_withheld(
 ) -> Bool {
   statuses.size == competition.matches.size and every at, fixture in competition.matches {
     one.get(fixture.id) == other.get(fixture.id)
-      or (is_withheld(competition, fan, one, statuses, at) and not other.has(fixture.id))
+      or (has_late_row(competition, fan, one, statuses, at) and not other.has(fixture.id))
   }
 }
 
-pub proof fn withheld_rows_change_nothing(
+pub proof fn late_rows_change_no_status(
   competition: Competition,
   fan: Fan,
   one: DatedScores,
@@ -269,7 +270,7 @@ pub proof fn withheld_rows_change_nothing(
 ) {
   claim if screen(competition, fan, one) returns first
       and screen(competition, fan, other) returns second {
-    if lacks_only_withheld(competition, fan, first, one, other) { first == second }
+    if lacks_only_late_rows(competition, fan, first, one, other) { first == second }
   }
 
   if screen(competition, fan, one) returns first {
