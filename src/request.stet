@@ -1,5 +1,7 @@
 // Applies what the fan says on the command line. No result is in reach here, so a refusal can't
 // give one away.
+part request_spec
+
 import time
 import ./backlog
 import ./competition { Competition, Match }
@@ -14,45 +16,6 @@ pub data Request {
 }
 
 pub data Refusal { reason: Text }
-
-// The fan typed this id, in either case, to give it this mark.
-spec fn gives_mark(marks: [(Text, Mark)], id: Str, mark: Mark) -> Bool {
-  any given in marks {
-    given.0.lower_ascii() == id.lower_ascii() and given.1 == mark
-  }
-}
-
-spec fn names_id(marks: [(Text, Mark)], id: Str) -> Bool {
-  any given in marks { given.0.lower_ascii() == id.lower_ascii() }
-}
-
-spec fn lets_go(marks: [(Text, Mark)], id: Str) -> Bool {
-  gives_mark(marks, id, :watched) or gives_mark(marks, id, :given_up)
-}
-
-spec fn is_done_with(fan: Fan, id: Str) -> Bool { fan.marks.get(id) is some(:watched | :given_up) }
-
-spec fn is_done_in_time(fan: Fan, matches: [Match]) -> Bool {
-  every fixture in matches {
-    if is_done_with(fan, fixture.id) {
-      fan.last_days.get(fixture.id) is some(day) and fixture.kickoff.date <= day
-    }
-  }
-}
-
-spec fn has_saved(fan: Fan, competition: Competition, typed: Str) -> Bool {
-  any fixture in competition.matches {
-    fixture.id.lower_ascii() == typed.lower_ascii() and fan.marks.get(fixture.id) == :saved
-  }
-}
-
-spec fn is_dated_by(competition: Competition, id: Str, last_day: time.Date) -> Bool {
-  any fixture in competition.matches { fixture.id == id and fixture.kickoff.date <= last_day }
-}
-
-spec fn names_team(typed: [Text], team: Str) -> Bool {
-  any name in typed { spelling_key(name) == spelling_key(team) }
-}
 
 // Returns the fan as they are after the request. `taken_over` has the ids whose sides have changed.
 pub fn apply(
@@ -263,12 +226,6 @@ fn give_up_through(edit fan: Fan, last_day: time.Date, competition: Competition)
   for fixture in competition.matches {
     if fixture.kickoff.date <= last_day { fan.give_up_through(fixture.id, last_day) }
   }
-}
-
-// A match keeps its mark and its last day, or else the fan was done with it and now it has no mark.
-spec fn keeps_or_drops(fan: Fan, before: Fan, id: Str) -> Bool {
-  if is_done_with(before, id) and not fan.marks.has(id) { return true }
-  fan.marks.get(id) == before.marks.get(id) and fan.last_days.get(id) == before.last_days.get(id)
 }
 
 fn drop_postponed_marks(edit fan: Fan, competition: Competition) {
