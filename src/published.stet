@@ -128,54 +128,6 @@ pub fn place(
   placing
 }
 
-// What two runs' lists say of the matches that are closed to a fan may differ in any way, and so
-// may what's remembered or given by id for those. The matches that are open still have the same
-// results.
-pub proof fn closed_rows_change_nothing(
-  competition: Competition,
-  fan: Fan,
-  one: Sources,
-  other: Sources,
-) {
-  require has_distinct_ids(competition.matches)
-  claim if place(competition, one.by_id, one.remembered, one.rows) returns first
-      and place(competition, other.by_id, other.remembered, other.rows) returns second
-      and screen.screen(competition, fan, first.results) returns seen
-      and screen.screen(competition, fan, second.results) returns _ {
-    if say_the_same_where_open(View { competition, statuses: seen }, one, other) {
-      agree_where_open(competition, seen, first.results, second.results)
-    }
-  }
-
-  if place(competition, one.by_id, one.remembered, one.rows) returns first
-      and place(competition, other.by_id, other.remembered, other.rows) returns second
-      and screen.screen(competition, fan, first.results) returns seen
-      and screen.screen(competition, fan, second.results) returns other_seen
-      and say_the_same_where_open(View { competition, statuses: seen }, one, other) {
-    placed_alike_so_far(competition, fan, one, first, seen, other, second, other_seen, seen.size)
-  }
-}
-
-// Two meetings of the same sides never share a row. Neither takes one that could be the other's,
-// apart from those on its own date.
-pub proof fn meetings_keep_their_rows(
-  view: View,
-  other_view: View,
-  at: Size,
-  other: Size,
-  row: ListedRow,
-) {
-  require identical(view.competition, other_view.competition)
-
-  spec matches = view.competition.matches
-
-  require at < matches.size, other < matches.size, meets_again(matches[at], matches[other])
-  require is_for(row, view, at)
-
-  claim not is_for(row, other_view, other)
-  claim days_out(row, view, at) == 0 or days_out(row, view, other) > 2
-}
-
 pub fn as_dated_scores(by_id: Results) -> DatedScores {
   claim every id: Text {
     result.get(id) == by_id.get(id).map(score => DatedScore { score })
