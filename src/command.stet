@@ -107,8 +107,8 @@ pub fn Command.run(
   }
 
   edit season = memory.seasons.get_or_insert(@competition.title, Season {})
-  update = season.updated(result_lines, @competition, @today)
-  fan = request.apply(@request, season.fan, @competition, update.taken_over, @today)
+  update = replace(edit season, Season {}).updated(result_lines, @competition, @today)
+  fan = request.apply(@request, update.season.fan, @competition, update.taken_over, @today)
   occasion = @occasion(update)
   season = Season { ..update.season, fan }
   placed = published.place(@competition, season.results, season.placed_rows, rows)

@@ -56,49 +56,53 @@ pub data Update { season: Season, taken_over: Set<Text>, forgotten: Set<Text> }
 // Fits a season to the competition file as it is now, by forgetting the results whose ids have new
 // matches, and adds those that are given by id today.
 pub fn Season.updated(
-  self,
+  take self,
   result_lines: [ResultLine],
   competition: Competition,
   today: time.Date,
 ) -> Update {
-  claim has_right_results(result.season, self, result_lines, competition)
-  claim has_right_days(result.season, self, result_lines, competition.matches, today)
+  spec before = old self
+  claim has_right_results(result.season, before, result_lines, competition)
+  claim has_right_days(result.season, before, result_lines, competition.matches, today)
   claim if has_distinct_ids(competition.matches) {
     has_no_stale_result(result.season, competition.matches)
   }
 
-  claim has_right_rows(result.season, self, result_lines, Set(), competition, today)
-  claim every id, row in result.season.placed_rows { @placed_rows.get(id) == row }
+  claim has_right_rows(result.season, before, result_lines, Set(), competition, today)
+  claim every id, row in result.season.placed_rows { before.placed_rows.get(id) == row }
 
-  claim identical(result.taken_over, lineups.taken_over(@lineups, competition))
-  claim identical(result.season.lineups, lineups.brought_up_to_date(@lineups, competition))
-  claim identical(result.season.reported, @reported)
+  claim identical(result.taken_over, lineups.taken_over(before.lineups, competition))
+  claim identical(result.season.lineups, lineups.brought_up_to_date(before.lineups, competition))
+  claim identical(result.season.fan, before.fan)
+  claim identical(result.season.reported, before.reported)
   claim every id: Text {
-    result.forgotten.has(id) == (@reported.has(id) and is_outdated(self, competition, id))
+    result.forgotten.has(id) == (before.reported.has(id) and is_outdated(before, competition, id))
   }
 
   taken_over = lineups.taken_over(@lineups, competition)
   outdated = @outdated_ids(competition.matches, taken_over)
-  var season = copy self
-  season.forget_results(outdated)
-  season.lineups = lineups.brought_up_to_date(season.lineups, competition)
+  prove every id: Text { outdated.has(id) == is_outdated(before, competition, id) }
 
-  spec kept = season.results
+  forgotten = @reported_among(outdated)
+  @forget_results(outdated)
+  @lineups = lineups.brought_up_to_date(@lineups, competition)
+
+  spec kept = @results
   days = Map.of(competition.matches, fixture => (fixture.id, fixture.last_day_meant(today)))
-  season.date_older_results(days, today)
-  season.add_results(result_lines, days, today)
+  @date_older_results(days, today)
+  @add_results(result_lines, days, today)
   prove every id: Text {
     latest_score(kept, result_lines, id)
       == if is_given(result_lines, id) {
-        latest_score(@results, result_lines, id)
+        latest_score(before.results, result_lines, id)
       } else {
         kept.get(id)
       }
   } by {
-    only_what_is_given_changes(kept, @results, result_lines, id)
+    only_what_is_given_changes(kept, before.results, result_lines, id)
   }
 
-  Update { season, taken_over, forgotten: @reported_among(outdated) }
+  Update { season: self, taken_over, forgotten }
 }
 
 pub fn Season.remember_rows(edit self, placing: Placing, matches: [Match], today: time.Date) {
@@ -120,6 +124,13 @@ pub fn Season.remember_rows(edit self, placing: Placing, matches: [Match], today
 // A match isn't the one that its id's result was given for if it has taken over that id, or has
 // moved past the result's last day.
 fn Season.outdated_ids(self, matches: [Match], taken_over: Set<Text>) -> Set<Text> {
+  claim every id: Text {
+    result.has(id) == any fixture in matches {
+      fixture.id == id
+        and (taken_over.has(id) or (@last_days.get(id) is some(day) and fixture.kickoff.date > day))
+    }
+  }
+
   outdated = matches.filter(fixture => {
     taken_over.has(fixture.id)
       or (@last_days.get(fixture.id) is some(day) and fixture.kickoff.date > day)
@@ -129,6 +140,8 @@ fn Season.outdated_ids(self, matches: [Match], taken_over: Set<Text>) -> Set<Tex
 }
 
 fn Season.reported_among(self, ids: Set<Text>) -> Set<Text> {
+  claim every id: Text { result.has(id) == (@reported.has(id) and ids.has(id)) }
+
   Set.of(@reported.keys().filter(id => ids.has(id)))
 }
 
@@ -199,10 +212,12 @@ fn Season.add_results(
   }
 
   for line in result_lines {
-    @forget_result(line.id)
     if line.score is some(score) {
+      _ = @placed_rows.swap_remove(line.id)
       @results[line.id] = score
       @last_days[line.id] = last_day_for(line.id, days, today)
+    } else {
+      @forget_result(line.id)
     }
   }
 }

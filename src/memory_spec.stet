@@ -17,9 +17,10 @@ spec fn is_given(result_lines: [ResultLine], id: Str) -> Bool {
 
 // The id has other sides than it had, or its match has moved past its result's last day.
 spec fn is_outdated(season: Season, competition: Competition, id: Str) -> Bool {
+  taken_over = lineups.taken_over(season.lineups, competition)
   any fixture in competition.matches {
     fixture.id == id
-      and (lineups.taken_over(season.lineups, competition).has(id)
+      and (taken_over.has(id)
         or (season.last_days.get(id) is some(day) and fixture.kickoff.date > day))
   }
 }

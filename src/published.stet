@@ -25,7 +25,7 @@ pub type PlacedRows = Map<Text, PlacedRow>
 // remember of the rows, and `fresh` has the ids of the matches that took one in this run.
 pub data Placing { results: DatedScores, placed_rows: PlacedRows, fresh: Set<Text> = Set() }
 
-fn Placing.give(edit self, id: Str, placed: PlacedRow) {
+fn Placing.give(edit self, id: Str, take placed: PlacedRow) {
   @results[id] = DatedScore { score: placed.score, row_date: placed.date }
   @placed_rows[id] = placed
 }

@@ -105,7 +105,9 @@ fn Calendar.has_rival_in_stage(self, competition: Competition, at: Size, day: In
   }
 
   fixture = competition.matches[at]
-  any_day_near(day, near => near != fixture.day() and @meetings.has((near, pairing_of(fixture))))
+  own_day = fixture.day()
+  pairing = pairing_of(fixture)
+  any_day_near(day, near => near != own_day and @meetings.has((near, pairing)))
 }
 
 fn Calendar.has_later_rival(self, competition: Competition, at: Size, day: Int) -> Bool {
@@ -114,7 +116,8 @@ fn Calendar.has_later_rival(self, competition: Competition, at: Size, day: Int) 
     result == any rival in competition.matches { is_later_rival(competition, fixture, rival, day) }
   }
 
-  any_day_near(day, near => @rematches.has((near, competition.matches[at].stage)))
+  stage = competition.matches[at].stage
+  any_day_near(day, near => @rematches.has((near, stage)))
 }
 
 fn Calendar.has_earlier_rival(self, view: View, at: Size, day: Int) -> Bool {

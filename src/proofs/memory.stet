@@ -28,10 +28,24 @@ pub proof fn only_shown_days_count(
     other.updated(other_lines, competition, today).forgotten,
   )
 
-  taken_over = lineups.taken_over(one.lineups, competition)
-  filter_same(
-    one.reported.keys(),
-    id => one.outdated_ids(competition.matches, taken_over).has(id),
-    id => other.outdated_ids(competition.matches, taken_over).has(id),
+  if one.updated(result_lines, competition, today) returns update {
+    same_reports_are_outdated(one, other, competition.matches, update.taken_over)
+  }
+}
+
+proof fn same_reports_are_outdated(
+  one: Season,
+  other: Season,
+  matches: [Match],
+  taken_over: Set<Text>,
+) {
+  require identical(one.reported, other.reported), agree_on_shown_days(one, other)
+  claim identical(
+    one.reported_among(one.outdated_ids(matches, taken_over)),
+    other.reported_among(other.outdated_ids(matches, taken_over)),
   )
+
+  outdated = one.outdated_ids(matches, taken_over)
+  other_outdated = other.outdated_ids(matches, taken_over)
+  filter_same(one.reported.keys(), id => outdated.has(id), id => other_outdated.has(id))
 }
