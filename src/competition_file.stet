@@ -65,7 +65,7 @@ fn read_spellings(all: [Line], teams: [Text]) -> Map<Text, Text> {
 const expected_alias = "expected `alias: TEAM = SPELLING, SPELLING`"
 
 // Returns the value of a line such as `teams: Ashford, Brill`, if the line has this key.
-fn setting(line: Line, key: Str) -> Str? { line.text.strip_prefix("{key}: ") }
+fn setting(line: Line, key: Str) -> Str? { line.text.strip_prefix(key)?.strip_prefix(": ") }
 
 fn sections(all: [Line]) -> List<Section> {
   var found = List<Section>()
