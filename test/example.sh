@@ -1,7 +1,16 @@
 #!/bin/sh
-# Follows a fan through the example in README.md with the built program, $PROGRAM.
+# Follows two fans through the example with the built program, $PROGRAM.
 set -eu
 example=$(dirname "$0")/../example
+
+# The commands in README.md print just what it shows.
+readme=$example/../README.md
+ln -s "$example" example
+sed -n 's/^    tmp\/main //p' "$readme" | while read -r arguments; do "$PROGRAM" $arguments; done > out
+awk '/^```/ { is_shown = !is_shown; next } is_shown' "$readme" > shown
+test -s shown
+diff shown out
+rm scores.memory
 
 scores() { "$PROGRAM" "$example/cup.txt" --today 2027-01-17 "$@" > out; }
 has() { grep -qF -- "$1" out || { echo "expected '$1' in:"; cat out; exit 1; }; }
